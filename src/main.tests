@@ -1,0 +1,61 @@
+// These tests run the real main on a simulated network, disk and clock.
+import server/scenarios { checkpoint, power_loss, send_sigterm, start, write_bytes }
+
+with scenarios
+
+// The clock starts just after 09:00 on this day.
+fn at(time_of_day: Str) -> Text { "2027-03-01T{time_of_day}Z" }
+
+fn with_server(scenario: fn()) {
+  scenarios.run(main, settings: ["--listen", "127.0.0.1:8090", "--data", "data"], scenario)
+}
+
+// Sends a request on the named connection. The reply is empty if there wasn't one.
+fn send(connection: Str, request: Str) -> Text {
+  write_bytes(connection, "{request}\n", 10s).bytes().utf8_lossy().trim_end()
+}
+
+// Sends a request that should be refused, and returns the word that says why.
+fn refusal_of(connection: Str, request: Str) -> Text {
+  reply = send(connection, request)
+  ["ERR", reason, ..] = reply.words().list() else return reply
+  reason
+}
+
+const crane: Text = "crane {at("10:00:00")} {at("10:05:00")} 40,-10,0 60,10.5,80"
+
+test "a closure is listed, and survives a power failure" {
+  with_server(() => {
+    expect send("manager", "CLOSE {crane}") == "OK"
+    expect refusal_of("manager", "CLOSE {crane}") == "exists"
+
+    power_loss()
+    start([])
+    expect send("red", "CLOSURES") == "OK 1\n{crane}"
+  })
+}
+
+test "a line that isn't a command closes the connection, and later lines aren't run" {
+  with_server(() => {
+    reply = write_bytes("manager", "HELLO\nCLOSE {crane}\n", 1s)
+    expect reply.bytes() == "ERR unknown there is no such command\n"
+    expect reply.is_closed()
+    expect send("red", "CLOSURES") == "OK 0"
+  })
+}
+
+test "a line that's too long is refused" {
+  with_server(() => {
+    expect refusal_of("red", "CLOSURES".pad_end(16_385)) == "too_long"
+  })
+}
+
+test "a shutdown doesn't wait for an idle client" {
+  with_server(() => {
+    expect send("red", "CLOSURES") == "OK 0"
+    since = checkpoint()
+    send_sigterm()
+    expect since.exit_codes() == [0]
+    expect checkpoint().at - since.at < 1000
+  })
+}

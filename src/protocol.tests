@@ -1,0 +1,27 @@
+test "a point is read exactly, and is never rounded or cut to fit" {
+  expect parse_point("-1.25,10000,0.5") == Point { x: -125, y: 1_000_000, z: 50 }
+  word = each("1,2", "1,2,3,4", "1,,3", "0.001,0,0", "10000.01,0,0", "0,0,-0.01", "a,b,c")
+  expect parse_point(word) fails :bad_point
+}
+
+test "a time is a whole second, with any offset" {
+  expect parse_time("1970-01-01T01:00:07+01:00") == 7
+  expect parse_time("9999-01-01T00:00:00Z") == units.last_time
+  word = each("2040-05-01T09:00:00.5Z", "1969-12-31T23:59:59Z", "9999-01-01T00:00:01Z", "60")
+  expect parse_time(word) fails :bad_time
+}
+
+test "a closure's times and corners have to be in order" {
+  (early, late) = ("2040-05-01T09:00:00Z", "2040-05-01T10:00:00Z")
+  expect parse("CLOSE crane {early} {late} 0,0,0 1,1,1") is :close(_, _)
+  expect parse("CLOSE crane {late} {each(early, late)} 0,0,0 1,1,1") fails :bad_box
+  expect parse("CLOSE crane {early} {late} 0,0,0 {each("-1,1,1", "1,0,1", "1,1,0")}") fails :bad_box
+}
+
+expect parse_name("red/one") fails :bad_name
+expect parse("") fails :unknown
+expect parse("CLOSURES now") fails :syntax
+
+test "no line makes the parser panic" (line: List<u8>) {
+  _ = parse(line) catch _ {}
+}
