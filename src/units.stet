@@ -13,6 +13,16 @@ pub type Height = Int where 0 <= it <= 10_000 * meter
 // East, north and up from the field's origin.
 pub data Point { x: Coordinate, y: Coordinate, z: Height }
 
+pub type Axis = x | y | z
+
+pub fn Point.along(self, axis: Axis) -> Coordinate {
+  match axis {
+    :x => @x
+    :y => @y
+    :z => @z
+  }
+}
+
 // This is 9999-01-01T00:00:00Z, so that a flight's landing still has a year of four digits.
 pub const last_time = 253_370_764_800
 

@@ -1,0 +1,25 @@
+// Times between whole seconds, as exact fractions.
+
+// Any rational time, `ticks / rate` seconds after 1970. Claims say "at every instant" with this.
+pub spec data Instant { ticks: Int, rate: Int }
+
+pub spec fn Instant.is_between(self, first: Int, last: Int) -> Bool {
+  @rate > 0 and first * @rate <= @ticks <= last * @rate
+}
+
+// The ticks that have passed since a whole second.
+pub spec fn Instant.ticks_since(self, second: Int) -> Int { @ticks - second * @rate }
+
+pub data Fraction { numerator: i128, denominator: i128 } where denominator > 0
+
+// An instant that the program has worked out, `elapsed` seconds after the whole second `base`.
+pub data ExactTime { base: Int, elapsed: Fraction }
+
+pub spec fn ExactTime.instant(self) -> Instant {
+  Instant { ticks: @base * @elapsed.denominator + @elapsed.numerator, rate: @elapsed.denominator }
+}
+
+// Milliseconds since 1970, rounded down.
+pub fn ExactTime.ms(self) -> Int {
+  @base * 1000 + Int((@elapsed.numerator * 1000).floor_div(@elapsed.denominator))
+}

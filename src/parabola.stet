@@ -1,0 +1,60 @@
+// The lowest point of a parabola over an interval, in whole numbers. The squared distance between
+// two aircraft that each fly a straight line is such a parabola in time.
+import ./instants { Fraction }
+
+// a·s² + 2b·s + c
+pub data Parabola { a: i128, b: i128, c: i128 } where a >= 0
+
+// The value at s = n / q, multiplied by q².
+pub spec fn Parabola.scaled_value(self, n: Int, q: Int) -> Int {
+  @a * n * n + 2 * @b * n * q + @c * q * q
+}
+
+// `value` is rounded down.
+pub data Minimum { at: Fraction, value: i128 }
+
+pub spec fn Parabola.has_minimum(self, span: Int, minimum: Minimum) -> Bool {
+  (n, q) = (minimum.at.numerator, minimum.at.denominator)
+  slope = @a * n + @b * q
+  0 <= n <= span * q
+    and (n == 0 or slope <= 0)
+    and (n == span * q or slope >= 0)
+    and minimum.value * q * q <= @scaled_value(n, q) < (minimum.value + 1) * q * q
+}
+
+// Finds the lowest value for s from 0 to `span`, and the first s that has it.
+pub fn Parabola.minimum(self, span: Size) -> Minimum {
+  claim @has_minimum(span, result)
+
+  if @b >= 0 {
+    return Minimum { at: Fraction { numerator: 0, denominator: 1 }, value: @c }
+  }
+
+  if @a * span + @b <= 0 {
+    value = @a * span * span + 2 * @b * span + @c
+    return Minimum { at: Fraction { numerator: span, denominator: 1 }, value }
+  }
+
+  dip = @b.mul_div(@b, @a, :ceiling) else panic("a is positive, and the dip is under -b * span")
+  Minimum { at: Fraction { numerator: -@b, denominator: @a }, value: @c - dip }
+}
+
+// No s = n / q in the interval has a lower value than the minimum.
+pub proof fn nothing_is_lower(curve: Parabola, span: Int, minimum: Minimum, n: Int, q: Int) {
+  require curve.has_minimum(span, minimum), q > 0, 0 <= n <= span * q
+  claim minimum.value * q * q <= curve.scaled_value(n, q)
+
+  (m, p) = (minimum.at.numerator, minimum.at.denominator)
+  step = n * p - m * q
+  slope = curve.a * m + curve.b * p
+  prove step * slope >= 0
+  prove curve.scaled_value(n, q) * p * p
+    == curve.scaled_value(m, p) * q * q + 2 * (step * slope) * q + curve.a * (step * step)
+  square_is_not_negative(step)
+  mul_nonnegative(curve.a, step * step)
+  prove (step * slope) * q >= 0
+  prove minimum.value * p * p * (q * q) <= curve.scaled_value(m, p) * (q * q)
+  prove minimum.value * q * q * (p * p) <= curve.scaled_value(n, q) * (p * p)
+}
+
+pub proof fn square_is_not_negative(n: Int) { claim n * n >= 0 }

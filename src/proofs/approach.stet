@@ -1,0 +1,92 @@
+// Why the lowest point of the parabola is the closest approach.
+part of approach
+
+// `curve` is the squared distance while both legs are flown, and `lowest` is its minimum.
+spec fn is_minimum_of(a: Leg, b: Leg, curve: Parabola, lowest: Minimum) -> Bool {
+  start = max(a.start, b.start)
+  curve.has_minimum(min(a.end(), b.end()) - start, lowest) and every instant: Instant {
+    curve.scaled_value(instant.ticks_since(start), instant.rate)
+      == scaled_square_distance(a, b, instant)
+  }
+}
+
+proof fn minimum_is_not_negative(a: Leg, b: Leg, curve: Parabola, lowest: Minimum) {
+  require is_minimum_of(a, b, curve, lowest)
+  claim lowest.value >= 0
+
+  instant = ExactTime { base: max(a.start, b.start), elapsed: lowest.at }.instant()
+  prove instant.ticks_since(max(a.start, b.start)) == lowest.at.numerator
+  prove curve.scaled_value(lowest.at.numerator, lowest.at.denominator)
+    == scaled_square_distance(a, b, instant)
+  parabola.square_is_not_negative(scaled_gap(a, b, :x, instant))
+  parabola.square_is_not_negative(scaled_gap(a, b, :y, instant))
+  parabola.square_is_not_negative(scaled_gap(a, b, :z, instant))
+  prove scaled_square_distance(a, b, instant) >= 0
+}
+
+proof fn rounding_keeps_order(value: Int, scale: Int, root: Int, limit: Int) {
+  require value >= 0, scale > 0, root >= 0, limit >= 0
+  require root * root <= value / (scale * scale) < (root + 1) * (root + 1)
+  claim (root < limit) == (value < square(limit * scale))
+
+  quotient = value / (scale * scale)
+  if root < limit {
+    product_grows(root + 1, root + 1, limit, limit)
+    mul_monotonic(quotient + 1, limit * limit, scale * scale)
+  } else {
+    product_grows(limit, limit, root, root)
+    mul_monotonic(limit * limit, quotient, scale * scale)
+  }
+}
+
+proof fn within_at_minimum(
+  a: Leg,
+  b: Leg,
+  curve: Parabola,
+  lowest: Minimum,
+  limit: Int,
+  instant: Instant,
+) {
+  require is_minimum_of(a, b, curve, lowest)
+  require lowest.value < square(limit * (a.duration * b.duration))
+  require instant == ExactTime { base: max(a.start, b.start), elapsed: lowest.at }.instant()
+  claim are_within(a, b, limit, instant)
+
+  prove instant.ticks_since(max(a.start, b.start)) == lowest.at.numerator
+  prove curve.scaled_value(lowest.at.numerator, lowest.at.denominator)
+    == scaled_square_distance(a, b, instant)
+
+  both_are_flown(a, b, instant)
+  mul_monotonic(
+    lowest.value + 1,
+    square(limit * (a.duration * b.duration)),
+    instant.rate * instant.rate,
+  )
+}
+
+proof fn never_within(a: Leg, b: Leg, curve: Parabola, lowest: Minimum, limit: Int) {
+  require is_minimum_of(a, b, curve, lowest)
+  require lowest.value >= square(limit * (a.duration * b.duration))
+  claim every instant: Instant { not are_within(a, b, limit, instant) } by {
+    start = max(a.start, b.start)
+    both_are_flown(a, b, instant)
+    if a.is_flown_at(instant) and b.is_flown_at(instant) {
+      span = min(a.end(), b.end()) - start
+      parabola.nothing_is_lower(curve, span, lowest, instant.ticks_since(start), instant.rate)
+      prove curve.scaled_value(instant.ticks_since(start), instant.rate)
+        == scaled_square_distance(a, b, instant)
+      mul_monotonic(
+        square(limit * (a.duration * b.duration)),
+        lowest.value,
+        instant.rate * instant.rate,
+      )
+    }
+  }
+}
+
+proof fn both_are_flown(a: Leg, b: Leg, instant: Instant) {
+  spec start = max(a.start, b.start)
+  spec span = min(a.end(), b.end()) - start
+  claim (a.is_flown_at(instant) and b.is_flown_at(instant))
+    == (instant.rate > 0 and 0 <= instant.ticks_since(start) <= span * instant.rate)
+}
