@@ -29,6 +29,12 @@ pub spec fn are_within(a: Leg, b: Leg, distance: Int, instant: Instant) -> Bool 
       < square(distance * a.duration * b.duration * instant.rate)
 }
 
+pub spec fn stay_apart(a: Leg, b: Leg, distance: Int) -> Bool {
+  claim if a.end() < b.start or b.end() < a.start { result }
+
+  every instant: Instant { not are_within(a, b, distance, instant) }
+}
+
 // `distance` is rounded down to a centimeter, so it's under a whole limit just if the true one is.
 pub data Approach { time: ExactTime, distance: Size }
 
@@ -40,7 +46,7 @@ pub fn closest(a: Leg, b: Leg) -> Approach? {
     if result is some(approach) and approach.distance < limit {
       are_within(a, b, limit, approach.time.instant())
     } else {
-      every instant: Instant { not are_within(a, b, limit, instant) }
+      stay_apart(a, b, limit)
     }
   }
 
@@ -64,9 +70,7 @@ pub fn closest(a: Leg, b: Leg) -> Approach? {
   }
 
   prove every limit: Size {
-    if distance >= limit {
-      every instant: Instant { not are_within(a, b, limit, instant) }
-    }
+    if distance >= limit { stay_apart(a, b, limit) }
   } by {
     never_within(a, b, curve, lowest, limit)
   }

@@ -1,0 +1,88 @@
+// Whether two flights keep their separation. In each function, `delay` applies to the first flight.
+import ./approach { Approach }
+import ./flights { Delay, Flight }
+import ./legs { Leg }
+
+// **Separation.** At no instant are the two flights' planned positions nearer than the larger of
+// their separations plus both of their drifts.
+pub spec fn are_separated(a: Flight, delay: Delay, b: Flight) -> Bool {
+  stay_apart(a, delay, b, max(a.plan.separation, b.plan.separation) + a.plan.drift + b.plan.drift)
+}
+
+pub spec fn stay_apart(a: Flight, delay: Delay, b: Flight, limit: Int) -> Bool {
+  every i in 0..a.leg_count() { leg_stays_apart(a.leg(i, delay), b, limit) }
+}
+
+pub spec fn leg_stays_apart(leg: Leg, flight: Flight, limit: Int) -> Bool {
+  every j in 0..flight.leg_count() { approach.stay_apart(leg, flight.leg(j), limit) }
+}
+
+pub fn required_distance(a: Flight, b: Flight) -> Size {
+  max(a.plan.separation, b.plan.separation) + a.plan.drift + b.plan.drift
+}
+
+// Returns the closest approach, if it's too close.
+pub fn loss(a: Flight, delay: Delay, b: Flight) -> Approach? {
+  claim (result is none) == are_separated(a, delay, b)
+
+  nearest = try closest(a, delay, b)
+  if nearest.distance < required_distance(a, b) { nearest } else { none }
+}
+
+// Returns none if the two are never in the air together. The earlier legs win a tie.
+fn closest(a: Flight, delay: Delay, b: Flight) -> Approach? {
+  claim every limit: Size { is_at_least(result, limit) == stay_apart(a, delay, b, limit) }
+
+  proof flights.waypoints_are_in_order(a.plan.value)
+  proof flights.waypoints_are_in_order(b.plan.value)
+  if a.lands() + delay < b.departs or b.lands() < a.departs + delay { return none }
+
+  var nearest: Approach? = none
+  for i in 0..a.leg_count() {
+    invariant every limit: Size {
+      is_at_least(nearest, limit)
+        == every done in 0..i { leg_stays_apart(a.leg(done, delay), b, limit) }
+    }
+
+    nearest = nearer(nearest, closest_to_leg(a.leg(i, delay), b))
+  }
+
+  nearest
+}
+
+// Only looks at the flight's legs that share some time with `leg`.
+fn closest_to_leg(leg: Leg, flight: Flight) -> Approach? {
+  claim every limit: Size {
+    is_at_least(result, limit) == leg_stays_apart(leg, flight, limit)
+  }
+
+  proof flights.waypoints_are_in_order(flight.plan.value)
+  passed =
+    flight.plan.waypoints.partition_point(waypoint => flight.departs + waypoint.at < leg.start)
+  var nearest: Approach? = none
+  for j in max(passed - 1, 0)..flight.leg_count() {
+    invariant every limit: Size {
+      is_at_least(nearest, limit)
+        == every done in 0..j { approach.stay_apart(leg, flight.leg(done), limit) }
+    }
+
+    other = flight.leg(j)
+    if other.start > leg.end() { break }
+    nearest = nearer(nearest, approach.closest(leg, other))
+  }
+
+  nearest
+}
+
+spec fn is_at_least(nearest: Approach?, limit: Int) -> Bool {
+  if nearest is some(found) { found.distance >= limit } else { true }
+}
+
+fn nearer(earlier: Approach?, later: Approach?) -> Approach? {
+  claim every limit: Size {
+    is_at_least(result, limit) == (is_at_least(earlier, limit) and is_at_least(later, limit))
+  }
+
+  first = earlier else return later
+  if later is some(second) and second.distance < first.distance { second } else { first }
+}
