@@ -1,6 +1,99 @@
-// Boxes of closed airspace.
-import ./units { Point, Time }
+// Boxes of closed airspace, and whether a flight enters one.
+import ./flights { Delay, Drift, Flight }
+import ./instants { ExactTime, Fraction, Instant }
+import ./legs { Leg, Motion }
+import ./stretches { Stretch }
+import ./units { Axis, Point, Time }
 
 // The box's faces are closed too, as are its first and last instants.
 pub data Closure { from: Time, until: Time, low: Point, high: Point }
   where from < until and low.x < high.x and low.y < high.y and low.z < high.z
+
+// **Closed airspace.** At no instant of the closure is the flight's planned position in the box,
+// once each face is moved out by the flight's drift.
+pub spec fn stays_out(flight: Flight, delay: Delay, closure: Closure) -> Bool {
+  every i in 0..flight.leg_count() {
+    leg_stays_out(flight.leg(i, delay), flight.plan.drift, closure)
+  }
+}
+
+pub spec fn leg_stays_out(leg: Leg, drift: Int, closure: Closure) -> Bool {
+  opaque
+
+  claim if leg.end() < closure.from or closure.until < leg.start { result }
+
+  every instant: Instant { not is_inside(leg, drift, closure, instant) }
+}
+
+spec fn is_inside(leg: Leg, drift: Int, closure: Closure, instant: Instant) -> Bool {
+  leg.is_flown_at(instant)
+    and instant.is_between(closure.from, closure.until)
+    and is_between_faces(leg, drift, closure, :x, instant)
+    and is_between_faces(leg, drift, closure, :y, instant)
+    and is_between_faces(leg, drift, closure, :z, instant)
+}
+
+spec fn is_between_faces(
+  leg: Leg,
+  drift: Int,
+  closure: Closure,
+  axis: Axis,
+  instant: Instant,
+) -> Bool {
+  scale = leg.duration * instant.rate
+  (low, high) = (closure.low.along(axis) - drift, closure.high.along(axis) + drift)
+  low * scale <= leg.scaled_position(axis, instant) <= high * scale
+}
+
+// Returns when the flight first enters the closure, if it departs `delay` seconds late.
+pub fn entry(flight: Flight, delay: Delay, closure: Closure) -> ExactTime? {
+  claim (result is none) == stays_out(flight, delay, closure)
+
+  proof flights.waypoints_are_in_order(flight.plan.value)
+  if flight.lands() + delay < closure.from or closure.until < flight.departs + delay { return none }
+
+  for i in 0..flight.leg_count() {
+    if leg_entry(flight.leg(i, delay), flight.plan.drift, closure) is some(time) { return time }
+  }
+
+  none
+}
+
+fn leg_entry(leg: Leg, drift: Drift, closure: Closure) -> ExactTime? {
+  claim (result is none) == leg_stays_out(leg, drift, closure)
+
+  var inside = Stretch {
+    first: Fraction.whole(max(leg.start, closure.from)),
+    last: Fraction.whole(min(leg.end(), closure.until)),
+  }
+
+  prove every instant: Instant {
+    inside.has(instant)
+      == (leg.is_flown_at(instant) and instant.is_between(closure.from, closure.until))
+  }
+
+  keep_between_faces(edit inside, leg, drift, closure, :x)
+  keep_between_faces(edit inside, leg, drift, closure, :y)
+  keep_between_faces(edit inside, leg, drift, closure, :z)
+  prove every instant: Instant {
+    inside.has(instant) == is_inside(leg, drift, closure, instant)
+  }
+
+  if inside.is_empty() { return none }
+
+  time = ExactTime { base: 0, elapsed: inside.first }
+  prove inside.has(time.instant())
+  prove is_inside(leg, drift, closure, time.instant())
+  time
+}
+
+fn keep_between_faces(edit inside: Stretch, leg: Leg, drift: Drift, closure: Closure, axis: Axis) {
+  claim every instant: Instant {
+    inside.has(instant)
+      == ((old inside).has(instant) and is_between_faces(leg, drift, closure, axis, instant))
+  }
+
+  Motion { offset, speed } = leg.motion(axis, 0)
+  inside.keep_where_not_negative(offset - (closure.low.along(axis) - drift) * leg.duration, speed)
+  inside.keep_where_not_negative((closure.high.along(axis) + drift) * leg.duration - offset, -speed)
+}

@@ -12,6 +12,8 @@ pub spec fn Instant.ticks_since(self, second: Int) -> Int { @ticks - second * @r
 
 pub data Fraction { numerator: i128, denominator: i128 } where denominator > 0
 
+pub fn Fraction.whole(n: Int) -> Fraction { Fraction { numerator: n, denominator: 1 } }
+
 // An instant that the program has worked out, `elapsed` seconds after the whole second `base`.
 pub data ExactTime { base: Int, elapsed: Fraction }
 

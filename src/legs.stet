@@ -29,7 +29,7 @@ pub spec fn Motion.scaled_value(self, start: Int, instant: Instant) -> Int {
   @offset * instant.rate + @speed * instant.ticks_since(start)
 }
 
-// The motion along an axis from a second of the leg on. It's multiplied by the leg's duration,
+// The motion along an axis with time counted from `second`. It's multiplied by the leg's duration,
 // which makes the speed a whole number.
 pub fn Leg.motion(self, axis: Axis, second: Int) -> Motion {
   claim every instant: Instant {

@@ -26,13 +26,11 @@ pub spec fn Parabola.has_minimum(self, span: Int, minimum: Minimum) -> Bool {
 pub fn Parabola.minimum(self, span: Size) -> Minimum {
   claim @has_minimum(span, result)
 
-  if @b >= 0 {
-    return Minimum { at: Fraction { numerator: 0, denominator: 1 }, value: @c }
-  }
+  if @b >= 0 { return Minimum { at: Fraction.whole(0), value: @c } }
 
   if @a * span + @b <= 0 {
     value = @a * span * span + 2 * @b * span + @c
-    return Minimum { at: Fraction { numerator: span, denominator: 1 }, value }
+    return Minimum { at: Fraction.whole(span), value }
   }
 
   dip = @b.mul_div(@b, @a, :ceiling) else panic("a is positive, and the dip is under -b * span")

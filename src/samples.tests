@@ -1,4 +1,5 @@
 // Builds the values that tests share. Lengths are in meters.
+import ./closures { Closure }
 import ./flights { Flight, Plan, Waypoint }
 import ./units { Point, meter }
 
@@ -20,6 +21,11 @@ pub fn flight(
 
 pub fn hover(departs: Int, seconds: Int, x: Int, separation: Int = 10, drift: Int = 0) -> Flight {
   flight(departs, [(0, x, 0, 30), (seconds, x, 0, 30)], separation, drift)
+}
+
+// A box that a `hover` is in if its x is from 40 to 60.
+pub fn crane(from: Int, until: Int) -> Closure {
+  Closure { from, until, low: point(40, -10, 0), high: point(60, 10, 80) }
 }
 
 pub type Digit = Int where 0 <= it <= 9
@@ -44,6 +50,17 @@ pub fn SmallFlight.flight(self) -> Flight {
   }
 
   flight(@start.pause, path, if @is_wide { 3 } else { 1 }, if @drifts { 1 } else { 0 })
+}
+
+pub data SmallClosure { corner: Hop, size: Hop }
+
+pub fn SmallClosure.closure(self) -> Closure {
+  Closure {
+    from: @corner.pause,
+    until: @corner.pause + @size.pause + 1,
+    low: point(@corner.x, @corner.y, @corner.z),
+    high: point(@corner.x + @size.x + 1, @corner.y + @size.y + 1, @corner.z + @size.z + 1),
+  }
 }
 
 // A plain model of where a flight is, in centimeters, which shares nothing with the program.
