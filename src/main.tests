@@ -6,8 +6,25 @@ with scenarios
 // The clock starts just after 09:00 on this day.
 fn at(time_of_day: Str) -> Text { "2027-03-01T{time_of_day}Z" }
 
+const teams: List<Text> = ["red", "blue", "manager"]
+
+fn token_of(team: Str) -> Text { "the-secret-token-of-{team}" }
+
+// Starts the server, and signs each team in on a connection that has the team's name.
 fn with_server(scenario: fn()) {
-  scenarios.run(main, settings: ["--listen", "127.0.0.1:8090", "--data", "data"], scenario)
+  tokens = teams.map(team => "{team}:{token_of(team)}").join(",")
+  scenarios.run(
+    main,
+    settings: ["--listen", "127.0.0.1:8090", "--data", "data", "TOKENS={tokens}"],
+    () => {
+      for team in teams { sign_in(team, team) }
+      scenario()
+    },
+  )
+}
+
+fn sign_in(connection: Str, team: Str) {
+  expect send(connection, "LOGIN {token_of(team)}") == "OK {team}"
 }
 
 // Sends a request on the named connection. The reply is empty if there wasn't one.
@@ -24,6 +41,31 @@ fn refusal_of(connection: Str, request: Str) -> Text {
 
 const crane: Text = "crane {at("10:00:00")} {at("10:05:00")} 40,-10,0 60,10.5,80"
 
+test "nothing runs before a valid login, and a token is never logged" {
+  with_server(() => {
+    since = checkpoint()
+    first = each("LOGIN not-the-token-of-anyone", "LOGIN", "CLOSURES")
+    reply = write_bytes("stranger", "{first}\nLOGIN {token_of("manager")}\nCLOSE {crane}\n", 1s)
+    expect reply.bytes() == "ERR login begin with LOGIN and a valid token\n"
+    expect reply.is_closed()
+    expect send("red", "CLOSURES") == "OK 0"
+    expect not since.was_logged("token-of")
+  })
+}
+
+test "the server won't start with a team's name that the protocol can't carry" {
+  with_server(() => {
+    send_sigterm()
+    since = checkpoint()
+    start(["TOKENS=red/one:{token_of("red")}"])
+    expect since.exit_codes() == [2]
+  })
+}
+
+test "only the manager closes airspace" {
+  with_server(() => { expect refusal_of("red", "CLOSE {crane}") == "forbidden" })
+}
+
 test "a closure is listed, and survives a power failure" {
   with_server(() => {
     expect send("manager", "CLOSE {crane}") == "OK"
@@ -31,7 +73,8 @@ test "a closure is listed, and survives a power failure" {
 
     power_loss()
     start([])
-    expect send("red", "CLOSURES") == "OK 1\n{crane}"
+    sign_in("again", "red")
+    expect send("again", "CLOSURES") == "OK 1\n{crane}"
   })
 }
 

@@ -7,6 +7,12 @@ import ./units { Coordinate, Height, Meters, Point, Time }
 
 pub type Request = close(name: Name, closure: Closure) | closures
 
+// Returns the token from a connection's first line.
+pub fn parse_login(line: [u8]) -> Text? {
+  ["LOGIN", token] = (try line.utf8()).words().list() else return none
+  token
+}
+
 pub fn parse(line: [u8]) -> Request fails Refusal {
   text = line.utf8() else fail Refusal.unknown
   words = text.words().list()

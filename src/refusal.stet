@@ -1,11 +1,13 @@
 // Why a request was refused. The client gets "ERR", the case's name and its explanation.
 pub table Refusal | explanation: Str {
+  login           | "begin with LOGIN and a valid token"
   unknown         | "there is no such command"
   syntax          | "the arguments don't fit the command"
   bad_name        | "a name is 1 to 64 of a-z, 0-9, - and _"
   bad_time        | "a time is RFC 3339 in whole seconds, from 1970 to 9998"
   bad_point       | "a point is x,y,z in meters, to 2 decimals, each within 10000 and z not below 0"
   bad_box         | "a closure needs its earlier time and its lower x, y and z first"
+  forbidden       | "only the manager may do that"
   exists          | "that name is in use"
   too_many        | "that would be over a limit"
   too_long        | "a line has at most 16384 bytes"

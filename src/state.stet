@@ -5,6 +5,9 @@ import ./closures { Closure }
 import ./names { Name }
 import ./refusal { Refusal }
 
+// Whoever signs in under this name runs the field.
+const manager = "manager"
+
 const max_closures = 1_000
 
 pub type State { pub readonly closures: store.Table<Name, Closure> = store.Table() }
@@ -17,7 +20,10 @@ pub State is saved_state.Stored {
   fn rules(_before: State, _after: State, edit _tx: saved_state.Tx) {}
 }
 
-pub fn State.close(edit self, name: Name, closure: Closure) fails Refusal {
+pub fn State.close(edit self, caller: Name, name: Name, closure: Closure) fails Refusal {
+  claim if caller != "manager" { fails :forbidden }
+
+  if caller != manager { fail Refusal.forbidden }
   if @closures.has(name) { fail Refusal.exists }
   if @closures.size() >= max_closures { fail Refusal.too_many }
   @closures.insert(name, closure)

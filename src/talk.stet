@@ -1,14 +1,19 @@
-// Handles one connection: it reads each line, has it carried out, and sends the reply.
+// Handles one connection: it signs a team in, and then answers each of its lines.
 import error
 import net
+import server/auth_throttle
+import server/config
 import server/listener
-import server/rules
-import ./protocol { Request }
+import ./names { Name }
+import ./protocol
 import ./refusal { Refusal }
 import ./replies
-import ./state { database }
+import ./session { Session }
 
 const max_line_size = 16_384
+
+// A draft is lost with its connection, so a team that has signed in gets time to think.
+const session_idle_timeout = 1h
 
 pub const options: listener.Options = listener.Options {
   files_per_connection: 0,
@@ -16,11 +21,30 @@ pub const options: listener.Options = listener.Options {
   shutdown_timeout: 4s,
 }
 
-pub fn handle_connection(edit connection: listener.Connection) {
+pub fn handle_connection(edit connection: listener.Connection, tokens: config.Tokens) {
+  greeting = next_line(edit connection)
+  team = sign_in(connection.socket, greeting, tokens) catch reason {
+    return connection.send("{replies.refused(reason)}\n")
+  }
+
+  connection.send("OK {team}\n")
+  connection.idle_timeout = session_idle_timeout
+  run_session(edit connection, Session(team))
+}
+
+fn sign_in(socket: net.Conn, line: [u8], tokens: config.Tokens) -> Name {
+  token = protocol.parse_login(line) else fail Refusal.login
+  match auth_throttle.verify_token_text(socket, token, tokens) {
+    :valid(team) => Name.of(team) else panic("main checked each team's name")
+    :invalid => fail Refusal.login
+    :try_later => fail Refusal.busy
+  }
+}
+
+fn run_session(edit connection: listener.Connection, take session: Session) {
   loop {
-    connection.mark_idle()
-    line = connection.read_line(max_line_size)
-    reply = respond(protocol.parse(line)) catch e {
+    line = next_line(edit connection)
+    reply = session.respond(protocol.parse(line)) catch e {
       match e {
         // The client may be speaking another protocol, so its later lines mustn't run.
         Refusal(:unknown) => return connection.send("{replies.refused(:unknown)}\n")
@@ -36,16 +60,9 @@ pub fn handle_connection(edit connection: listener.Connection) {
   }
 }
 
-fn respond(request: Request) -> Text {
-  match request {
-    :close(name, closure) => {
-      database.change(rules.no_caller(), (state, _) => state.close(name, closure))
-      "OK"
-    }
-    :closures => replies.listing(
-      database.state().closures.all().map(row => replies.closure_row(row.key(), row.value()))
-    )
-  }
+fn next_line(edit connection: listener.Connection) -> List<u8> {
+  connection.mark_idle()
+  connection.read_line(max_line_size)
 }
 
 pub fn send_goodbye(socket: net.Conn, reason: listener.EndReason) {
