@@ -41,6 +41,21 @@ fn refusal_of(connection: Str, request: Str) -> Text {
 
 const crane: Text = "crane {at("10:00:00")} {at("10:05:00")} 40,-10,0 60,10.5,80"
 
+fn flight(name: Str, departs: Str, path: Str) -> Text {
+  "{name} DEPART {at(departs)} SEPARATION 10 DRIFT 2.5 FROM {path}"
+}
+
+// These two cross above the origin, ten seconds after they depart.
+const eastward = "-100,0,30 TO 100,0,30 AT 20"
+const northward = "0,-100,30 TO 0,100,30 AT 20"
+
+// This is far from both of those, and from the crane.
+const aside = "500,500,0 TO 500,500,30 AT 5 HOVER 15"
+
+fn draft(connection: Str, name: Str, departs: Str, path: Str) {
+  expect send(connection, "FLIGHT {flight(name, departs, path)}") == "OK"
+}
+
 test "nothing runs before a valid login, and a token is never logged" {
   with_server(() => {
     since = checkpoint()
@@ -59,6 +74,22 @@ test "the server won't start with a team's name that the protocol can't carry" {
     since = checkpoint()
     start(["TOKENS=red/one:{token_of("red")}"])
     expect since.exit_codes() == [2]
+  })
+}
+
+test "a session edits a draft that no other session sees" {
+  with_server(() => {
+    draft("red", "one", "10:00:00", eastward)
+    draft("red", "two", "10:01:00", aside)
+    expect refusal_of("red", "FLIGHT {flight("two", "11:00:00", aside)}") == "exists"
+    expect send("red", "DROP one") == "OK"
+    expect refusal_of("red", "DROP one") == "missing"
+    expect send("red", "DELAY 61") == "OK"
+    expect send("red", "DRAFT") == "OK 1\n{flight("two", "10:02:01", aside)}"
+
+    sign_in("teammate", "red")
+    expect send("teammate", "DRAFT") == "OK 0"
+    expect send("red", "ROLLBACK\nDRAFT") == "OK\nOK 0"
   })
 }
 

@@ -1,11 +1,20 @@
 // Parses a line into a request. Every number's range is checked here.
 import time
 import ./closures { Closure }
+import ./flights { Delay, Drift, Elapsed, Flight, Plan, Separation, Waypoint }
 import ./names { Name }
 import ./refusal { Refusal }
+import ./series { Draft }
 import ./units { Coordinate, Height, Meters, Point, Time }
 
-pub type Request = close(name: Name, closure: Closure) | closures
+pub type Request =
+  | flight(Draft)
+  | drop(Name)
+  | delay(Delay)
+  | draft
+  | rollback
+  | close(name: Name, closure: Closure)
+  | closures
 
 // Returns the token from a connection's first line.
 pub fn parse_login(line: [u8]) -> Text? {
@@ -19,6 +28,11 @@ pub fn parse(line: [u8]) -> Request fails Refusal {
   command = words.first() else fail Refusal.unknown
   arguments = words[1..]
   match command {
+    "FLIGHT" => :flight(parse_draft(arguments))
+    "DROP" => :drop(parse_name(only_argument(arguments)))
+    "DELAY" => :delay(parse_seconds(only_argument(arguments)))
+    "DRAFT" => without_arguments(arguments, :draft)
+    "ROLLBACK" => without_arguments(arguments, :rollback)
     "CLOSE" => {
       [name, from, until, low, high] = arguments else fail Refusal.syntax
       :close(parse_name(name), parse_closure(from, until, low, high))
@@ -31,6 +45,56 @@ pub fn parse(line: [u8]) -> Request fails Refusal {
 fn without_arguments(arguments: [Str], take request: Request) -> Request {
   if not arguments.is_empty() { fail Refusal.syntax }
   request
+}
+
+fn only_argument(arguments: [Str]) -> Str {
+  [argument] = arguments else fail Refusal.syntax
+  argument
+}
+
+fn parse_draft(words: [Str]) -> Draft {
+  [name, "DEPART", departs, "SEPARATION", separation, "DRIFT", drift, ..] =
+    words else fail Refusal.syntax
+  plan = Plan {
+    separation: parse_separation(separation),
+    drift: parse_drift(drift),
+    waypoints: parse_path(words[7..]),
+  }
+
+  Draft {
+    name: parse_name(name),
+    flight: Flight { departs: parse_time(departs), plan: Frozen.of(plan) },
+  }
+}
+
+fn parse_path(words: [Str]) -> List<Waypoint> {
+  ["FROM", origin, ..] = words else fail Refusal.syntax
+  var waypoints: List<Waypoint> = [Waypoint { at: 0, point: parse_point(origin) }]
+  var rest = words[2..]
+  while not rest.is_empty() {
+    previous = waypoints[waypoints.size - 1]
+    match rest {
+      ["TO", point, "AT", seconds, ..] => {
+        waypoints.push(waypoint_after(previous, parse_seconds(seconds), parse_point(point)))
+        rest = rest[4..]
+      }
+      ["HOVER", seconds, ..] => {
+        waypoints.push(
+          waypoint_after(previous, previous.at + parse_seconds(seconds), previous.point)
+        )
+        rest = rest[2..]
+      }
+      else => fail Refusal.syntax
+    }
+  }
+
+  if not 2 <= waypoints.size <= flights.max_waypoints { fail Refusal.bad_path }
+  waypoints
+}
+
+fn waypoint_after(previous: Waypoint, at: Int, point: Point) -> Waypoint {
+  if at <= previous.at { fail Refusal.bad_path }
+  Waypoint { at: Elapsed.of(at) else fail Refusal.bad_path, point }
 }
 
 fn parse_closure(from_word: Str, until_word: Str, low_word: Str, high_word: Str) -> Closure {
@@ -47,6 +111,18 @@ fn parse_time(word: Str) -> Time {
   (seconds, nanoseconds) = timestamp.to_parts()
   if nanoseconds != 0 { fail Refusal.bad_time }
   Time.of(seconds) else fail Refusal.bad_time
+}
+
+fn parse_seconds(word: Str) -> Delay {
+  Delay.of(word.parse_digits(10) else fail Refusal.bad_seconds) else fail Refusal.bad_seconds
+}
+
+fn parse_separation(word: Str) -> Separation {
+  Separation.of(centimeters(word) else fail Refusal.bad_separation) else fail Refusal.bad_separation
+}
+
+fn parse_drift(word: Str) -> Drift {
+  Drift.of(centimeters(word) else fail Refusal.bad_drift) else fail Refusal.bad_drift
 }
 
 fn parse_point(word: Str) -> Point { read_point(word) else fail Refusal.bad_point }

@@ -1,3 +1,5 @@
+import ./samples
+
 test "a point is read exactly, and is never rounded or cut to fit" {
   expect parse_point("-1.25,10000,0.5") == Point { x: -125, y: 1_000_000, z: 50 }
   word = each("1,2", "1,2,3,4", "1,,3", "0.001,0,0", "10000.01,0,0", "0,0,-0.01", "a,b,c")
@@ -16,6 +18,39 @@ test "a closure's times and corners have to be in order" {
   expect parse("CLOSE crane {early} {late} 0,0,0 1,1,1") is :close(_, _)
   expect parse("CLOSE crane {late} {each(early, late)} 0,0,0 1,1,1") fails :bad_box
   expect parse("CLOSE crane {early} {late} 0,0,0 {each("-1,1,1", "1,0,1", "1,1,0")}") fails :bad_box
+}
+
+fn parse_flight(path: Str, room: Str = "SEPARATION 10 DRIFT 2") -> Request {
+  parse("FLIGHT survey DEPART 1970-01-01T00:01:00Z {room} FROM 0,0,0 {path}")
+}
+
+test "a hover stays at the waypoint before it" {
+  expected =
+    samples.flight(60, [(0, 0, 0, 0), (10, 0, 0, 30), (15, 0, 0, 30), (20, 7, 8, 9)], drift: 2)
+  expect parse_flight("TO 0,0,30 AT 10 HOVER 5 TO 7,8,9 AT 20")
+    == :flight(Draft { name: "survey", flight: expected })
+}
+
+test "a path has to go forward in time, within its limits" {
+  expect parse_flight(each("HOVER 86400", "HOVER 1 ".repeat(199))) is :flight(_)
+  path = each(
+    "",
+    "HOVER 0",
+    "HOVER 5 TO 1,1,1 AT 5",
+    "HOVER 5 TO 1,1,1 AT 4",
+    "HOVER 86400 HOVER 1",
+    "HOVER 1 ".repeat(200),
+  )
+  expect parse_flight(path) fails :bad_path
+}
+
+test "a flight is refused for any word that's out of range or left over" {
+  expect parse_flight(
+    each("HOVER -1", "HOVER 1.5", "HOVER 99999999999999999999")
+  ) fails :bad_seconds
+  expect parse_flight(each("HOVER", "HOVER 1 TO 1,1,1", "HOVER 1 LAND")) fails :syntax
+  expect parse_flight("HOVER 1", "SEPARATION 0.99 DRIFT 0") fails :bad_separation
+  expect parse_flight("HOVER 1", "SEPARATION 1 DRIFT -0.01") fails :bad_drift
 }
 
 expect parse_name("red/one") fails :bad_name

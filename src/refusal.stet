@@ -7,8 +7,13 @@ pub table Refusal | explanation: Str {
   bad_time        | "a time is RFC 3339 in whole seconds, from 1970 to 9998"
   bad_point       | "a point is x,y,z in meters, to 2 decimals, each within 10000 and z not below 0"
   bad_box         | "a closure needs its earlier time and its lower x, y and z first"
+  bad_separation  | "a separation is 1 to 1000 meters, to 2 decimals"
+  bad_drift       | "a drift is 0 to 1000 meters, to 2 decimals"
+  bad_seconds     | "seconds are a whole number from 0 to 86400"
+  bad_path        | "a path has 2 to 200 waypoints, each later than the last, within 86400 seconds"
   forbidden       | "only the manager may do that"
   exists          | "that name is in use"
+  missing         | "nothing has that name"
   too_many        | "that would be over a limit"
   too_long        | "a line has at most 16384 bytes"
   busy            | "the server has too much to do"

@@ -1,6 +1,7 @@
 // Writes replies in the forms that protocol.stet reads.
 import time
 import ./closures { Closure }
+import ./flights { Flight }
 import ./names { Name }
 import ./refusal { Refusal }
 import ./units { Meters, Point }
@@ -11,6 +12,24 @@ pub fn listing(rows: [Text]) -> Text {
   var reply = "OK {rows.size}"
   for row in rows { reply.add("\n{row}") }
   reply
+}
+
+pub fn flight_row(name: Str, flight: Flight) -> Text {
+  path = flight.plan.waypoints
+  room = "SEPARATION {meters(flight.plan.separation)} DRIFT {meters(flight.plan.drift)}"
+  var row = "{name} DEPART {timestamp(flight.departs)} {room} FROM {place(path[0].point)}"
+  for i in 1..path.size {
+    (from, to) = (path[i - 1], path[i])
+    row.add(
+      if to.point == from.point {
+        " HOVER {to.at - from.at}"
+      } else {
+        " TO {place(to.point)} AT {to.at}"
+      }
+    )
+  }
+
+  row
 }
 
 pub fn closure_row(name: Name, closure: Closure) -> Text {

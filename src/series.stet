@@ -1,0 +1,34 @@
+// The flights that a team is drafting, to file together. They may conflict until they're committed.
+import ./flights { Delay, Flight }
+import ./names { Name }
+import ./refusal { Refusal }
+import ./units { last_time }
+
+const max_drafts = 100
+
+pub data Draft { name: Name, flight: Flight }
+
+pub type Series { pub readonly drafts: List<Draft> = [] }
+
+pub fn Series.new() -> Series { Series {} }
+
+pub fn Series.add(edit self, take draft: Draft) fails Refusal {
+  if @drafts.any(other => other.name == draft.name) { fail Refusal.exists }
+  if @drafts.size >= max_drafts { fail Refusal.too_many }
+  @drafts.push(draft)
+}
+
+pub fn Series.remove(edit self, name: Name) fails Refusal {
+  index = @drafts.find_where(draft => draft.name == name) else fail Refusal.missing
+  _ = @drafts.remove(index)
+}
+
+pub fn Series.can_delay(self, delay: Delay) -> Bool {
+  @drafts.all(draft => draft.flight.departs + delay <= last_time)
+}
+
+// Puts every departure back by the same number of seconds.
+pub fn Series.delay(edit self, delay: Delay) fails Refusal {
+  if not @can_delay(delay) { fail Refusal.bad_time }
+  for edit draft in @drafts { draft.flight.departs += delay }
+}
