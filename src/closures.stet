@@ -12,6 +12,7 @@ pub data Closure { from: Time, until: Time, low: Point, high: Point }
 // **Closed airspace.** At no instant of the closure is the flight's planned position in the box,
 // once each face is moved out by the flight's drift.
 pub spec fn stays_out(flight: Flight, delay: Delay, closure: Closure) -> Bool {
+  opaque
   every i in 0..flight.leg_count() {
     leg_stays_out(flight.leg(i, delay), flight.plan.drift, closure)
   }

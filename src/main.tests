@@ -1,5 +1,6 @@
 // These tests run the real main on a simulated network, disk and clock.
-import server/scenarios { checkpoint, power_loss, send_sigterm, start, write_bytes }
+import tasks
+import server/scenarios { checkpoint, power_loss, send_sigterm, set_disk_fault, start, write_bytes }
 
 with scenarios
 
@@ -56,6 +57,18 @@ fn draft(connection: Str, name: Str, departs: Str, path: Str) {
   expect send(connection, "FLIGHT {flight(name, departs, path)}") == "OK"
 }
 
+fn file(connection: Str, name: Str, departs: Str, path: Str) {
+  draft(connection, name, departs, path)
+  expect send(connection, "COMMIT 1") == "OK 1"
+}
+
+fn filed_names(connection: Str) -> List<Text> {
+  listing = send(connection, "FLIGHTS")
+  lines = listing.lines()
+  expect lines.first() == "OK {lines.size - 1}"
+  lines[1..].map(line => "{line.cut(' ').0}")
+}
+
 test "nothing runs before a valid login, and a token is never logged" {
   with_server(() => {
     since = checkpoint()
@@ -90,6 +103,96 @@ test "a session edits a draft that no other session sees" {
     sign_in("teammate", "red")
     expect send("teammate", "DRAFT") == "OK 0"
     expect send("red", "ROLLBACK\nDRAFT") == "OK\nOK 0"
+  })
+}
+
+test "a committed series leaves the draft, and every team sees it" {
+  with_server(() => {
+    draft("red", "one", "10:00:00", eastward)
+    draft("red", "two", "10:00:00", aside)
+    expect send("red", "COMMIT 2\nDRAFT") == "OK 2\nOK 0"
+    times = "{at("10:00:00")} {at("10:00:20")}"
+    expect send("blue", "FLIGHTS") == "OK 2\nred/one {times}\nred/two {times}"
+    expect send("blue", "SHOW red/two") == "OK {flight("red/two", "10:00:00", aside)}"
+    expect refusal_of("blue", "SHOW blue/two") == "missing"
+  })
+}
+
+test "a refused series files no flights, and stays in the draft" {
+  with_server(() => {
+    file("red", "taken", "10:30:00", northward)
+    expect send("manager", "CLOSE {crane}") == "OK"
+    (name, departs, path, count, reason) = each(
+      ("crossing", "10:30:00", eastward, 2, "conflict"),
+      ("through-crane", "10:00:00", eastward, 2, "conflict"),
+      ("twin", "12:00:20", aside, 2, "self_conflict"),
+      ("taken", "11:00:00", aside, 2, "exists"),
+      ("late", "08:59:59", aside, 2, "past"),
+      ("miscounted", "11:00:00", aside, 3, "count"),
+    )
+    draft("red", "fine", "12:00:00", "500,500,0 HOVER 20")
+    draft("red", name, departs, path)
+    expect refusal_of("red", "COMMIT {count}") == reason
+    expect filed_names("blue") == ["red/taken"]
+    expect send("red", "DROP {name}\nCOMMIT 1") == "OK\nOK 1"
+  })
+}
+
+test "of conflicting drafts that are committed at once, exactly one is filed" {
+  with_server(() => {
+    for index, team in teams {
+      draft(team, "apart", "1{index}:00:00", aside)
+      draft(team, "crossing", "10:00:00", if index == 0 { eastward } else { northward })
+    }
+
+    replies = simulate(only: [], () => tasks.map(teams, team => refusal_of(team, "COMMIT 2")))
+    expect replies.sorted() == ["OK 2", "conflict", "conflict"]
+    winner = teams[replies.find("OK 2") else panic("one reply is OK")]
+    expect filed_names("red") == ["{winner}/apart", "{winner}/crossing"]
+  })
+}
+
+test "a closure and a flight through it aren't both accepted" {
+  with_server(() => {
+    draft("red", "one", "10:00:00", eastward)
+    replies = simulate(
+      only: [],
+      () => tasks.all(() => refusal_of("red", "COMMIT 1"), () => send("manager", "CLOSE {crane}")),
+    )
+    expect replies is ("conflict", "OK")
+      | ("OK 1", "ERR occupied red/one is filed through that box")
+  })
+}
+
+test "whatever fails, a series is filed whole or not at all, and a confirmed one is kept" {
+  with_server(() => {
+    draft("red", "one", "10:00:00", eastward)
+    draft("red", "two", "10:00:00", aside)
+    reply = simulate(() => refusal_of("red", "COMMIT 2"))
+
+    power_loss()
+    start([])
+    sign_in("again", "blue")
+    filed = filed_names("again")
+    match reply {
+      "OK 2" => expect filed == ["red/one", "red/two"]
+      "not_saved" => expect filed.is_empty()
+      else => {
+        expect reply is "" | "unconfirmed"
+        expect filed.is_empty() or filed == ["red/one", "red/two"]
+      }
+    }
+  })
+}
+
+test "a series that couldn't be saved can be committed again" {
+  with_server(() => {
+    draft("red", "one", "10:00:00", eastward)
+    set_disk_fault(:full)
+    expect refusal_of("red", "COMMIT 1") == "not_saved"
+    expect filed_names("blue").is_empty()
+    set_disk_fault(:ok)
+    expect send("red", "COMMIT 1") == "OK 1"
   })
 }
 

@@ -2,10 +2,12 @@
 import time
 import ./closures { Closure }
 import ./flights { Delay, Drift, Elapsed, Flight, Plan, Separation, Waypoint }
-import ./names { Name }
+import ./names { FlightId, Name }
 import ./refusal { Refusal }
 import ./series { Draft }
 import ./units { Coordinate, Height, Meters, Point, Time }
+
+pub type Count = Int where 1 <= it <= 1_000
 
 pub type Request =
   | flight(Draft)
@@ -13,6 +15,9 @@ pub type Request =
   | delay(Delay)
   | draft
   | rollback
+  | commit(count: Count)
+  | flights
+  | show(FlightId)
   | close(name: Name, closure: Closure)
   | closures
 
@@ -33,6 +38,9 @@ pub fn parse(line: [u8]) -> Request fails Refusal {
     "DELAY" => :delay(parse_seconds(only_argument(arguments)))
     "DRAFT" => without_arguments(arguments, :draft)
     "ROLLBACK" => without_arguments(arguments, :rollback)
+    "COMMIT" => :commit(parse_count(only_argument(arguments)))
+    "FLIGHTS" => without_arguments(arguments, :flights)
+    "SHOW" => :show(parse_flight_id(only_argument(arguments)))
     "CLOSE" => {
       [name, from, until, low, high] = arguments else fail Refusal.syntax
       :close(parse_name(name), parse_closure(from, until, low, high))
@@ -105,6 +113,15 @@ fn parse_closure(from_word: Str, until_word: Str, low_word: Str, high_word: Str)
 }
 
 fn parse_name(word: Str) -> Name { Name.of(word) else fail Refusal.bad_name }
+
+fn parse_flight_id(word: Str) -> FlightId {
+  (team, name) = word.cut('/')
+  (parse_name(team), parse_name(name else fail Refusal.syntax))
+}
+
+fn parse_count(word: Str) -> Count {
+  Count.of(word.parse_digits(10) else fail Refusal.bad_count) else fail Refusal.bad_count
+}
 
 fn parse_time(word: Str) -> Time {
   timestamp = time.Timestamp.parse(word) catch _ { fail Refusal.bad_time }

@@ -1,4 +1,7 @@
-// Why a request was refused. The client gets "ERR", the case's name and its explanation.
+// Why a request was refused.
+import ./names { FlightId }
+
+// The client gets "ERR", the case's name and its explanation.
 pub table Refusal | explanation: Str {
   login           | "begin with LOGIN and a valid token"
   unknown         | "there is no such command"
@@ -10,13 +13,21 @@ pub table Refusal | explanation: Str {
   bad_separation  | "a separation is 1 to 1000 meters, to 2 decimals"
   bad_drift       | "a drift is 0 to 1000 meters, to 2 decimals"
   bad_seconds     | "seconds are a whole number from 0 to 86400"
+  bad_count       | "a count is a whole number from 1 to 1000"
   bad_path        | "a path has 2 to 200 waypoints, each later than the last, within 86400 seconds"
   forbidden       | "only the manager may do that"
   exists          | "that name is in use"
   missing         | "nothing has that name"
   too_many        | "that would be over a limit"
+  count           | "the draft has a different number of flights"
+  past            | "a departure is in the past"
+  self_conflict   | "two of the draft's flights conflict with each other"
+  conflict        | "the draft conflicts with a filed flight or a closure"
   too_long        | "a line has at most 16384 bytes"
   busy            | "the server has too much to do"
   not_saved       | "nothing was saved, so try again later"
   unconfirmed     | "the change may or may not have been saved"
 }
+
+// A closure was refused because this filed flight would enter it.
+pub data Occupied { flight: FlightId }

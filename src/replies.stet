@@ -2,16 +2,26 @@
 import time
 import ./closures { Closure }
 import ./flights { Flight }
-import ./names { Name }
-import ./refusal { Refusal }
+import ./names { FlightId, Name }
+import ./refusal { Occupied, Refusal }
 import ./units { Meters, Point }
 
 pub fn refused(reason: Refusal) -> Text { "ERR {reason.name} {reason.explanation}" }
+
+pub fn occupied(refusal: Occupied) -> Text {
+  "ERR occupied {flight_name(refusal.flight)} is filed through that box"
+}
 
 pub fn listing(rows: [Text]) -> Text {
   var reply = "OK {rows.size}"
   for row in rows { reply.add("\n{row}") }
   reply
+}
+
+pub fn flight_name(id: FlightId) -> Text { "{id.0}/{id.1}" }
+
+pub fn schedule_row(id: FlightId, flight: Flight) -> Text {
+  "{flight_name(id)} {timestamp(flight.departs)} {timestamp(flight.lands())}"
 }
 
 pub fn flight_row(name: Str, flight: Flight) -> Text {

@@ -6,6 +6,7 @@ import ./legs { Leg }
 // **Separation.** At no instant are the two flights' planned positions nearer than the larger of
 // their separations plus both of their drifts.
 pub spec fn are_separated(a: Flight, delay: Delay, b: Flight) -> Bool {
+  opaque
   stay_apart(a, delay, b, max(a.plan.separation, b.plan.separation) + a.plan.drift + b.plan.drift)
 }
 
@@ -15,6 +16,19 @@ pub spec fn stay_apart(a: Flight, delay: Delay, b: Flight, limit: Int) -> Bool {
 
 pub spec fn leg_stays_apart(leg: Leg, flight: Flight, limit: Int) -> Bool {
   every j in 0..flight.leg_count() { approach.stay_apart(leg, flight.leg(j), limit) }
+}
+
+pub proof fn is_mutual(a: Flight, b: Flight) {
+  claim are_separated(a, 0, b) == are_separated(b, 0, a)
+
+  limit = required_distance(a, b)
+  prove every p: Leg {
+    every q: Leg {
+      approach.stay_apart(p, q, limit) == approach.stay_apart(q, p, limit)
+    }
+  } by {
+    approach.is_mutual(p, q, limit)
+  }
 }
 
 pub fn required_distance(a: Flight, b: Flight) -> Size {

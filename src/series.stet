@@ -2,6 +2,7 @@
 import ./flights { Delay, Flight }
 import ./names { Name }
 import ./refusal { Refusal }
+import ./separation
 import ./units { last_time }
 
 const max_drafts = 100
@@ -21,6 +22,28 @@ pub fn Series.add(edit self, take draft: Draft) fails Refusal {
 pub fn Series.remove(edit self, name: Name) fails Refusal {
   index = @drafts.find_where(draft => draft.name == name) else fail Refusal.missing
   _ = @drafts.remove(index)
+}
+
+pub spec fn Series.is_separated(self) -> Bool {
+  every later in 0..@drafts.size {
+    every earlier in 0..later {
+      separation.are_separated(@drafts[later].flight, 0, @drafts[earlier].flight)
+    }
+  }
+}
+
+pub fn Series.has_self_conflict(self) -> Bool {
+  claim result == not @is_separated()
+
+  for index, draft in @drafts {
+    if @drafts[..index].any(
+      earlier => separation.loss(draft.flight, 0, earlier.flight) is not none
+    ) {
+      return true
+    }
+  }
+
+  false
 }
 
 pub fn Series.can_delay(self, delay: Delay) -> Bool {

@@ -1,7 +1,7 @@
 // A signed-in team's session, which carries out its requests.
 import server/rules
 import ./names { Name }
-import ./protocol { Request }
+import ./protocol { Count, Request }
 import ./refusal { Refusal }
 import ./replies
 import ./series { Series }
@@ -20,6 +20,14 @@ pub fn Session.respond(edit self, request: Request) -> Text {
     :rollback => @edit_series(series => { series = Series() })
     :draft =>
       replies.listing(@series.drafts.map(draft => replies.flight_row(draft.name, draft.flight)))
+    :commit(count) => @commit(count)
+    :flights => replies.listing(
+      database.state().flights.all().map(row => replies.schedule_row(row.key(), row.value()))
+    )
+    :show(id) => {
+      flight = database.state().flights.get(id) else fail Refusal.missing
+      "OK {replies.flight_row(replies.flight_name(id), flight)}"
+    }
     :close(name, closure) => {
       database.change(rules.no_caller(), (state, _) => state.close(@team, name, closure))
       "OK"
@@ -33,4 +41,13 @@ pub fn Session.respond(edit self, request: Request) -> Text {
 fn Session.edit_series(edit self, change: fn(edit Series) fails Refusal) -> Text {
   change(edit @series)
   "OK"
+}
+
+// The client says how many flights it means to file, so that one which sends its lines without
+// waiting doesn't file the rest of a series after one of its flights was refused.
+fn Session.commit(edit self, count: Count) -> Text {
+  if count != @series.drafts.size { fail Refusal.count }
+  database.change(rules.no_caller(), (state, tx) => state.file(@team, @series, tx.now.seconds()))
+  @series = Series()
+  "OK {count}"
 }

@@ -1,30 +1,154 @@
 // What's on file, and the rules that every change to it has to follow.
 import server/saved_state
 import server/store
+import ./airspace { Obstacle }
 import ./closures { Closure }
-import ./names { Name }
-import ./refusal { Refusal }
+import ./flights { Delay, Flight }
+import ./names { FlightId, Name }
+import ./refusal { Occupied, Refusal }
+import ./separation { are_separated }
+import ./series { Series }
 
 // Whoever signs in under this name runs the field.
 const manager = "manager"
 
+const max_flights_per_team = 1_000
 const max_closures = 1_000
 
-pub type State { pub readonly closures: store.Table<Name, Closure> = store.Table() }
+pub type State {
+  pub readonly flights: store.Table<FlightId, Flight> = store.Table(),
+  pub readonly closures: store.Table<Name, Closure> = store.Table(),
+}
 
 pub State is store.Tables
 
 pub const database = saved_state.Database<State>.new()
 
 pub State is saved_state.Stored {
-  fn rules(_before: State, _after: State, edit _tx: saved_state.Tx) {}
+  fn rules(before: State, after: State, edit _tx: saved_state.Tx) {
+    // This covers every change that the server makes, including any that's added later.
+    proved require if before.is_safe() { after.is_safe() }
+  }
 }
 
-pub fn State.close(edit self, caller: Name, name: Name, closure: Closure) fails Refusal {
+// **Safety.** Every two filed flights keep their separation, and none enters closed airspace.
+pub spec fn State.is_safe(self) -> Bool {
+  every id: FlightId {
+    if @flights.row(id) is some(flight) {
+      (every other_id: FlightId {
+        if other_id != id and @flights.row(other_id) is some(other) {
+          are_separated(flight, 0, other)
+        }
+      })
+        and every name: Name {
+          if @closures.row(name) is some(closure) { closures.stays_out(flight, 0, closure) }
+        }
+    }
+  }
+}
+
+pub proof fn an_empty_field_is_safe() { claim State {}.is_safe() }
+
+// The flight, `delay` seconds late, conflicts with nothing that's on file.
+pub spec fn State.is_clear_for(self, flight: Flight, delay: Delay) -> Bool {
+  (every id: FlightId {
+    if @flights.row(id) is some(other) { are_separated(flight, delay, other) }
+  })
+    and every name: Name {
+      if @closures.row(name) is some(closure) { closures.stays_out(flight, delay, closure) }
+    }
+}
+
+pub fn State.obstacles(self) -> List<Obstacle> {
+  claim every flight: Flight {
+    every delay: Delay {
+      airspace.avoids_all(flight, delay, result) == @is_clear_for(flight, delay)
+    }
+  }
+
+  filed = @flights.all().to_list().map(((id, flight)) => Obstacle.flight(id, flight))
+  closed = @closures.all().to_list().map(((name, closure)) => Obstacle.closure(name, closure))
+  filed + closed
+}
+
+// Files all of the series' flights, or none.
+pub fn State.file(edit self, team: Name, series: Series, now: Int) fails Refusal {
+  claim if (old self).is_safe() { @is_safe() }
+
+  // **Whole or not at all.** A refusal changes nothing, and otherwise each flight is filed as it
+  // was drafted.
+  claim if fails { identical(self, old self) }
+  claim if succeeds {
+    every draft in series.drafts { @flights.row((team, draft.name)) == draft.flight }
+  }
+
+  // No flight that was on file is replaced.
+  claim every id: FlightId {
+    if (old @flights).row(id) is some(flight) { @flights.row(id) == flight }
+  }
+
+  // A series is only refused for a conflict if it has one.
+  claim if fails :conflict {
+    any draft in series.drafts { not (old self).is_clear_for(draft.flight, 0) }
+  }
+
+  claim if fails :self_conflict { not series.is_separated() }
+
+  drafts = series.drafts
+  if drafts.any(draft => @flights.has((team, draft.name))) { fail Refusal.exists }
+  if @flights.count_under(team) + drafts.size > max_flights_per_team { fail Refusal.too_many }
+  if drafts.any(draft => draft.flight.departs < now) { fail Refusal.past }
+  if series.has_self_conflict() { fail Refusal.self_conflict }
+
+  obstacles = @obstacles()
+  if drafts.any(draft => obstacles.any(obstacle => obstacle.blocks(draft.flight, 0))) {
+    fail Refusal.conflict
+  }
+
+  prove every draft in drafts { airspace.avoids_all(draft.flight, 0, obstacles) }
+  for done, draft in drafts {
+    invariant if (old self).is_safe() { @is_safe() }
+    invariant every i in done..drafts.size { @is_clear_for(drafts[i].flight, 0) }
+    invariant every i in 0..done { @flights.row((team, drafts[i].name)) == drafts[i].flight }
+    invariant every id: FlightId {
+      if (old @flights).row(id) is some(flight) { @flights.row(id) == flight }
+    }
+
+    @add_flight((team, draft.name), draft.flight)
+  }
+}
+
+fn State.add_flight(edit self, id: FlightId, flight: Flight) {
+  proved require @is_clear_for(flight, 0)
+  claim if (old self).is_safe() { @is_safe() }
+  claim every next: Flight {
+    if (old self).is_clear_for(next, 0) and are_separated(next, 0, flight) {
+      @is_clear_for(next, 0)
+    }
+  }
+
+  prove every other: Flight {
+    are_separated(flight, 0, other) == are_separated(other, 0, flight)
+  } by {
+    separation.is_mutual(flight, other)
+  }
+
+  @flights.insert(id, flight)
+}
+
+pub fn State.close(edit self, caller: Name, name: Name, closure: Closure) fails Refusal | Occupied {
+  claim if (old self).is_safe() { @is_safe() }
   claim if caller != "manager" { fails :forbidden }
 
   if caller != manager { fail Refusal.forbidden }
   if @closures.has(name) { fail Refusal.exists }
   if @closures.size() >= max_closures { fail Refusal.too_many }
+  if @flights.all()
+        .to_list()
+        .first_where(((_, flight)) => closures.entry(flight, 0, closure) is not none)
+      is some((id, _)) {
+    fail Occupied { flight: id }
+  }
+
   @closures.insert(name, closure)
 }

@@ -6,7 +6,7 @@ import server/config
 import server/listener
 import ./names { Name }
 import ./protocol
-import ./refusal { Refusal }
+import ./refusal { Occupied, Refusal }
 import ./replies
 import ./session { Session }
 
@@ -49,6 +49,7 @@ fn run_session(edit connection: listener.Connection, take session: Session) {
         // The client may be speaking another protocol, so its later lines mustn't run.
         Refusal(:unknown) => return connection.send("{replies.refused(:unknown)}\n")
         Refusal(reason) => replies.refused(reason)
+        Occupied(refusal) => replies.occupied(refusal)
         error.Error(failure) => {
           Log.line("can't save a change: {failure}")
           replies.refused(if failure.had_no_effect() { :not_saved } else { :unconfirmed })

@@ -90,3 +90,11 @@ proof fn both_are_flown(a: Leg, b: Leg, instant: Instant) {
   claim (a.is_flown_at(instant) and b.is_flown_at(instant))
     == (instant.rate > 0 and 0 <= instant.ticks_since(start) <= span * instant.rate)
 }
+
+pub proof fn is_mutual(a: Leg, b: Leg, limit: Int) {
+  claim stay_apart(a, b, limit) == stay_apart(b, a, limit)
+
+  prove every instant: Instant {
+    are_within(a, b, limit, instant) == are_within(b, a, limit, instant)
+  }
+}
