@@ -138,6 +138,29 @@ test "a refused series files no flights, and stays in the draft" {
   })
 }
 
+test "a team takes the suggested delay and commits, and a second less wouldn't do" {
+  with_server(() => {
+    file("red", "one", "10:00:00", eastward)
+    expect refusal_of("blue", "SUGGEST 60") == "empty"
+    draft("blue", "one", "10:00:00", northward)
+    expect refusal_of("blue", "SUGGEST 2") == "blocked"
+    expect send("blue", "SUGGEST 60") == "OK 3"
+
+    expect send("blue", "DELAY 2") == "OK"
+    expect refusal_of("blue", "COMMIT 1") == "conflict"
+    expect send("blue", "DELAY 1\nCOMMIT 1") == "OK\nOK 1"
+  })
+}
+
+test "a suggestion reserves nothing" {
+  with_server(() => {
+    draft("blue", "one", "10:00:00", northward)
+    expect send("blue", "SUGGEST 60") == "OK 0"
+    file("red", "one", "10:00:00", eastward)
+    expect refusal_of("blue", "COMMIT 1") == "conflict"
+  })
+}
+
 test "of conflicting drafts that are committed at once, exactly one is filed" {
   with_server(() => {
     for index, team in teams {

@@ -15,6 +15,7 @@ pub type Request =
   | delay(Delay)
   | draft
   | rollback
+  | suggest(window: Delay)
   | commit(count: Count)
   | flights
   | show(FlightId)
@@ -38,6 +39,7 @@ pub fn parse(line: [u8]) -> Request fails Refusal {
     "DELAY" => :delay(parse_seconds(only_argument(arguments)))
     "DRAFT" => without_arguments(arguments, :draft)
     "ROLLBACK" => without_arguments(arguments, :rollback)
+    "SUGGEST" => :suggest(parse_seconds(only_argument(arguments)))
     "COMMIT" => :commit(parse_count(only_argument(arguments)))
     "FLIGHTS" => without_arguments(arguments, :flights)
     "SHOW" => :show(parse_flight_id(only_argument(arguments)))

@@ -19,10 +19,12 @@ pub table Refusal | explanation: Str {
   exists          | "that name is in use"
   missing         | "nothing has that name"
   too_many        | "that would be over a limit"
+  empty           | "the draft has no flights"
   count           | "the draft has a different number of flights"
   past            | "a departure is in the past"
   self_conflict   | "two of the draft's flights conflict with each other"
   conflict        | "the draft conflicts with a filed flight or a closure"
+  blocked         | "no delay in the window is clear"
   too_long        | "a line has at most 16384 bytes"
   busy            | "the server has too much to do"
   not_saved       | "nothing was saved, so try again later"

@@ -1,6 +1,7 @@
 // Builds the values that tests share. Lengths are in meters.
 import ./closures { Closure }
 import ./flights { Flight, Plan, Waypoint }
+import ./series { Draft, Series }
 import ./units { Point, meter }
 
 pub fn point(x: Int, y: Int, z: Int) -> Point { Point { x: x * meter, y: y * meter, z: z * meter } }
@@ -21,6 +22,16 @@ pub fn flight(
 
 pub fn hover(departs: Int, seconds: Int, x: Int, separation: Int = 10, drift: Int = 0) -> Flight {
   flight(departs, [(0, x, 0, 30), (seconds, x, 0, 30)], separation, drift)
+}
+
+// Names the flights test-0, test-1 and so on.
+pub fn series_of(drafted: [Flight]) -> Series {
+  var series = Series()
+  for index, each_flight in drafted {
+    series.add(Draft { name: "test-{index}", flight: each_flight })
+  }
+
+  series
 }
 
 // A box that a `hover` is in if its x is from 40 to 60.

@@ -1,11 +1,17 @@
 // A signed-in team's session, which carries out its requests.
+import cores
+import tasks
 import server/rules
+import ./delays
+import ./flights { Delay }
 import ./names { Name }
 import ./protocol { Count, Request }
 import ./refusal { Refusal }
 import ./replies
 import ./series { Series }
 import ./state { database }
+
+const search_timeout = 30s
 
 pub type Session { team: Name, series: Series = Series() }
 
@@ -20,6 +26,7 @@ pub fn Session.respond(edit self, request: Request) -> Text {
     :rollback => @edit_series(series => { series = Series() })
     :draft =>
       replies.listing(@series.drafts.map(draft => replies.flight_row(draft.name, draft.flight)))
+    :suggest(window) => "OK {@suggest(window)}"
     :commit(count) => @commit(count)
     :flights => replies.listing(
       database.state().flights.all().map(row => replies.schedule_row(row.key(), row.value()))
@@ -41,6 +48,17 @@ pub fn Session.respond(edit self, request: Request) -> Text {
 fn Session.edit_series(edit self, change: fn(edit Series) fails Refusal) -> Text {
   change(edit @series)
   "OK"
+}
+
+fn Session.suggest(self, window: Delay) -> Delay {
+  if @series.drafts.is_empty() { fail Refusal.empty }
+  (obstacles, now) = (database.state().obstacles(), Clock.now().seconds())
+  search(() => delays.earliest(@series, window, obstacles, now))
+}
+
+// Runs long work on another thread, so that other sessions are still answered.
+fn search<T: Copy + Owned>(work: pure fn() -> T fails Refusal) -> T {
+  tasks.limit_waits(search_timeout, () => cores.compute(work)) else fail Refusal.busy
 }
 
 // The client says how many flights it means to file, so that one which sends its lines without
