@@ -1,4 +1,5 @@
 // A flight: when it departs, the timed path that it follows, and the room that it needs.
+import ./instants { ExactTime }
 import ./legs { Leg }
 import ./units { Point, Time, day, meter }
 
@@ -39,6 +40,13 @@ pub fn Flight.leg(self, index: Size, delay: Delay = 0) -> Leg {
     from: from.point,
     to: to.point,
   }
+}
+
+// Where the aircraft is at a time during the flight.
+pub fn Flight.position_at(self, time: ExactTime) -> Point {
+  elapsed = time.ms() / 1000 - @departs
+  begun = @plan.waypoints[..@leg_count()].partition_point(waypoint => waypoint.at <= elapsed)
+  @leg(begun - 1).position_at(time)
 }
 
 pub proof fn waypoints_are_in_order(plan: Plan) {

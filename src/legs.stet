@@ -1,6 +1,6 @@
 // A leg is a straight line that's flown at a steady speed. A hover is a leg that ends where it
 // began.
-import ./instants { Instant }
+import ./instants { ExactTime, Fraction, Instant }
 import ./units { Axis, Point, day }
 
 pub type LegDuration = Int where 1 <= it <= day
@@ -38,4 +38,16 @@ pub fn Leg.motion(self, axis: Axis, second: Int) -> Motion {
 
   speed = @to.along(axis) - @from.along(axis)
   Motion { offset: @from.along(axis) * @duration + speed * (second - @start), speed }
+}
+
+// Where the aircraft is at a time during the leg, to the nearest centimeter.
+pub fn Leg.position_at(self, time: ExactTime) -> Point {
+  Point { x: @coordinate_at(:x, time), y: @coordinate_at(:y, time), z: @coordinate_at(:z, time) }
+}
+
+fn Leg.coordinate_at(self, axis: Axis, time: ExactTime) -> Int {
+  Motion { offset, speed } = @motion(axis, time.base)
+  Fraction { numerator, denominator } = time.elapsed
+  scaled = offset * denominator + speed * numerator
+  Int(scaled.div_round(denominator * @duration, :half_even) else panic("the divisor is positive"))
 }

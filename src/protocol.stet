@@ -15,6 +15,8 @@ pub type Request =
   | delay(Delay)
   | draft
   | rollback
+  | check
+  | fetch(Count)
   | suggest(window: Delay)
   | commit(count: Count)
   | flights
@@ -39,6 +41,8 @@ pub fn parse(line: [u8]) -> Request fails Refusal {
     "DELAY" => :delay(parse_seconds(only_argument(arguments)))
     "DRAFT" => without_arguments(arguments, :draft)
     "ROLLBACK" => without_arguments(arguments, :rollback)
+    "CHECK" => without_arguments(arguments, :check)
+    "FETCH" => :fetch(parse_count(only_argument(arguments)))
     "SUGGEST" => :suggest(parse_seconds(only_argument(arguments)))
     "COMMIT" => :commit(parse_count(only_argument(arguments)))
     "FLIGHTS" => without_arguments(arguments, :flights)

@@ -19,6 +19,7 @@ pub table Refusal | explanation: Str {
   exists          | "that name is in use"
   missing         | "nothing has that name"
   too_many        | "that would be over a limit"
+  no_cursor       | "send CHECK first, and again after each change to the draft"
   empty           | "the draft has no flights"
   count           | "the draft has a different number of flights"
   past            | "a departure is in the past"

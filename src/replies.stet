@@ -1,6 +1,7 @@
 // Writes replies in the forms that protocol.stet reads.
 import time
 import ./closures { Closure }
+import ./conflicts { Conflict, NearMiss, Page }
 import ./flights { Flight }
 import ./names { FlightId, Name }
 import ./refusal { Occupied, Refusal }
@@ -12,8 +13,14 @@ pub fn occupied(refusal: Occupied) -> Text {
   "ERR occupied {flight_name(refusal.flight)} is filed through that box"
 }
 
-pub fn listing(rows: [Text]) -> Text {
-  var reply = "OK {rows.size}"
+pub fn listing(rows: [Text]) -> Text { with_rows("OK {rows.size}", rows) }
+
+pub fn page(fetched: Page) -> Text {
+  rows = fetched.conflicts.map(conflict_row)
+  with_rows("OK {rows.size} {if fetched.has_more { "more" } else { "done" }}", rows)
+}
+
+fn with_rows(take reply: Text, rows: [Text]) -> Text {
   for row in rows { reply.add("\n{row}") }
   reply
 }
@@ -45,6 +52,20 @@ pub fn flight_row(name: Str, flight: Flight) -> Text {
 pub fn closure_row(name: Name, closure: Closure) -> Text {
   times = "{timestamp(closure.from)} {timestamp(closure.until)}"
   "{name} {times} {place(closure.low)} {place(closure.high)}"
+}
+
+fn conflict_row(conflict: Conflict) -> Text {
+  cause = match conflict.cause {
+    :flight(id, miss) => "FLIGHT {flight_name(id)} {near_miss(miss)}"
+    :draft(name, miss) => "DRAFT {name} {near_miss(miss)}"
+    :closure(name) => "CLOSURE {name}"
+  }
+
+  "{conflict.draft} {time.format_ms(conflict.time)} {place(conflict.place)} {cause}"
+}
+
+fn near_miss(miss: NearMiss) -> Text {
+  "{place(miss.place)} DISTANCE {meters(miss.distance)} REQUIRED {meters(miss.required)}"
 }
 
 fn timestamp(seconds: Int) -> Text { time.Timestamp.of(Moment.from_seconds(seconds)).text() }

@@ -1,19 +1,17 @@
 // A signed-in team's session, which carries out its requests.
-import cores
-import tasks
 import server/rules
+import ./conflicts { Cursor }
 import ./delays
 import ./flights { Delay }
 import ./names { Name }
 import ./protocol { Count, Request }
 import ./refusal { Refusal }
 import ./replies
+import ./searches
 import ./series { Series }
 import ./state { database }
 
-const search_timeout = 30s
-
-pub type Session { team: Name, series: Series = Series() }
+pub type Session { team: Name, series: Series = Series(), cursor: Cursor? = none }
 
 pub fn Session.new(team: Name) -> Session { Session { team } }
 
@@ -26,6 +24,14 @@ pub fn Session.respond(edit self, request: Request) -> Text {
     :rollback => @edit_series(series => { series = Series() })
     :draft =>
       replies.listing(@series.drafts.map(draft => replies.flight_row(draft.name, draft.flight)))
+    :check => {
+      @cursor = Cursor(@series, database.state().obstacles())
+      "OK"
+    }
+    :fetch(count) => {
+      edit cursor = @cursor else fail Refusal.no_cursor
+      replies.page(cursor.fetch(count))
+    }
     :suggest(window) => "OK {@suggest(window)}"
     :commit(count) => @commit(count)
     :flights => replies.listing(
@@ -47,18 +53,14 @@ pub fn Session.respond(edit self, request: Request) -> Text {
 
 fn Session.edit_series(edit self, change: fn(edit Series) fails Refusal) -> Text {
   change(edit @series)
+  @cursor = none  // It was about the old draft.
   "OK"
 }
 
 fn Session.suggest(self, window: Delay) -> Delay {
   if @series.drafts.is_empty() { fail Refusal.empty }
   (obstacles, now) = (database.state().obstacles(), Clock.now().seconds())
-  search(() => delays.earliest(@series, window, obstacles, now))
-}
-
-// Runs long work on another thread, so that other sessions are still answered.
-fn search<T: Copy + Owned>(work: pure fn() -> T fails Refusal) -> T {
-  tasks.limit_waits(search_timeout, () => cores.compute(work)) else fail Refusal.busy
+  searches.run(() => delays.earliest(@series, window, obstacles, now))
 }
 
 // The client says how many flights it means to file, so that one which sends its lines without
@@ -66,6 +68,6 @@ fn search<T: Copy + Owned>(work: pure fn() -> T fails Refusal) -> T {
 fn Session.commit(edit self, count: Count) -> Text {
   if count != @series.drafts.size { fail Refusal.count }
   database.change(rules.no_caller(), (state, tx) => state.file(@team, @series, tx.now.seconds()))
-  @series = Series()
+  self = Session(@team)
   "OK {count}"
 }

@@ -17,6 +17,7 @@ const session_idle_timeout = 1h
 
 pub const options: listener.Options = listener.Options {
   files_per_connection: 0,
+  memory_per_connection: 4 << 20,  // the largest draft, and a cursor's snapshot of a busy field
   request_read_timeout: 30s,
   shutdown_timeout: 4s,
 }
