@@ -7,6 +7,7 @@ import system
 import tasks
 import server/config
 import server/listener
+import server/rules
 import server/saved_state
 import ./names { Name }
 import ./state { database }
@@ -26,6 +27,17 @@ fn read_tokens() -> config.Tokens {
   tokens
 }
 
+fn remove_expired_hourly() {
+  while tasks.sleep(1h) is :woke {
+    database.change(
+      rules.no_caller(),
+      (state, tx) => state.remove_expired(tx.now.seconds()),
+    ) catch e {
+      Log.line("can't remove what has expired: {e}")
+    }
+  }
+}
+
 fn serve(address: net.Address, tokens: config.Tokens) {
   has_listened = listener.serve(
     address.host,
@@ -34,6 +46,7 @@ fn serve(address: net.Address, tokens: config.Tokens) {
     port => Console.line("listening on {address.line_with_port(port)}"),
     connection => talk.handle_connection(edit connection, tokens),
     talk.send_goodbye,
+    background: remove_expired_hourly,
   )
   if not has_listened { tasks.quit(1) }
 }

@@ -1,6 +1,8 @@
 // These tests run the real main on a simulated network, disk and clock.
 import tasks
-import server/scenarios { checkpoint, power_loss, send_sigterm, set_disk_fault, start, write_bytes }
+import server/scenarios {
+  checkpoint, power_loss, send_sigterm, set_disk_fault, start, wait, write_bytes,
+}
 
 with scenarios
 
@@ -258,8 +260,36 @@ test "a series that couldn't be saved can be committed again" {
   })
 }
 
-test "only the manager closes airspace" {
-  with_server(() => { expect refusal_of("red", "CLOSE {crane}") == "forbidden" })
+test "a canceled flight's airspace can be used again" {
+  with_server(() => {
+    file("red", "one", "10:00:00", eastward)
+    expect refusal_of("blue", "CANCEL red/one") == "forbidden"
+    expect send(each("red", "manager"), "CANCEL red/one") == "OK"
+    file("blue", "one", "10:00:00", northward)
+  })
+}
+
+test "a flight that has departed stays on file until the day after" {
+  with_server(() => {
+    file("red", "one", "09:01:00", eastward)
+    wait(1m)
+    expect refusal_of("red", "CANCEL red/one") == "departed"
+
+    wait(26h)
+    sign_in("later", "red")
+    expect filed_names("later").is_empty()
+  })
+}
+
+test "only the manager closes and reopens airspace" {
+  with_server(() => {
+    expect refusal_of("red", "CLOSE {crane}") == "forbidden"
+    expect send("manager", "CLOSE {crane}") == "OK"
+    expect refusal_of("red", "REOPEN crane") == "forbidden"
+    expect send("manager", "REOPEN crane") == "OK"
+    expect refusal_of("manager", "REOPEN crane") == "missing"
+    file("red", "one", "10:00:00", eastward)
+  })
 }
 
 test "a closure is listed, and survives a power failure" {

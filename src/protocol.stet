@@ -21,7 +21,9 @@ pub type Request =
   | commit(count: Count)
   | flights
   | show(FlightId)
+  | cancel(FlightId)
   | close(name: Name, closure: Closure)
+  | reopen(Name)
   | closures
 
 // Returns the token from a connection's first line.
@@ -47,10 +49,12 @@ pub fn parse(line: [u8]) -> Request fails Refusal {
     "COMMIT" => :commit(parse_count(only_argument(arguments)))
     "FLIGHTS" => without_arguments(arguments, :flights)
     "SHOW" => :show(parse_flight_id(only_argument(arguments)))
+    "CANCEL" => :cancel(parse_flight_id(only_argument(arguments)))
     "CLOSE" => {
       [name, from, until, low, high] = arguments else fail Refusal.syntax
       :close(parse_name(name), parse_closure(from, until, low, high))
     }
+    "REOPEN" => :reopen(parse_name(only_argument(arguments)))
     "CLOSURES" => without_arguments(arguments, :closures)
     else => fail Refusal.unknown
   }

@@ -23,6 +23,7 @@ pub table Refusal | explanation: Str {
   empty           | "the draft has no flights"
   count           | "the draft has a different number of flights"
   past            | "a departure is in the past"
+  departed        | "only the manager may cancel a flight that has departed"
   self_conflict   | "two of the draft's flights conflict with each other"
   conflict        | "the draft conflicts with a filed flight or a closure"
   blocked         | "no delay in the window is clear"

@@ -41,8 +41,16 @@ pub fn Session.respond(edit self, request: Request) -> Text {
       flight = database.state().flights.get(id) else fail Refusal.missing
       "OK {replies.flight_row(replies.flight_name(id), flight)}"
     }
+    :cancel(id) => {
+      database.change(rules.no_caller(), (state, tx) => state.cancel(@team, id, tx.now.seconds()))
+      "OK"
+    }
     :close(name, closure) => {
       database.change(rules.no_caller(), (state, _) => state.close(@team, name, closure))
+      "OK"
+    }
+    :reopen(name) => {
+      database.change(rules.no_caller(), (state, _) => state.reopen(@team, name))
       "OK"
     }
     :closures => replies.listing(

@@ -8,9 +8,13 @@ import ./names { FlightId, Name }
 import ./refusal { Occupied, Refusal }
 import ./separation { are_separated }
 import ./series { Series }
+import ./units
 
 // Whoever signs in under this name runs the field.
 const manager = "manager"
+
+// How long a flight or a closure stays on file after it ends. That also allows for a fast clock.
+const retention = units.day
 
 const max_flights_per_team = 1_000
 const max_closures = 1_000
@@ -138,6 +142,27 @@ fn State.add_flight(edit self, id: FlightId, flight: Flight) {
   @flights.insert(id, flight)
 }
 
+pub fn State.cancel(edit self, caller: Name, id: FlightId, now: Int) fails Refusal {
+  claim if (old self).is_safe() { @is_safe() }
+
+  // A team can't cancel another's flight, or one that has departed.
+  claim every other: FlightId {
+    if caller != "manager"
+        and (old @flights).row(other) is some(flight)
+        and (other.0 != caller or flight.departs <= now) {
+      @flights.row(other) == flight
+    }
+  }
+
+  flight = @flights.get(id) else fail Refusal.missing
+  if caller != manager {
+    if caller != id.0 { fail Refusal.forbidden }
+    if flight.departs <= now { fail Refusal.departed }
+  }
+
+  @flights.remove(id)
+}
+
 pub fn State.close(edit self, caller: Name, name: Name, closure: Closure) fails Refusal | Occupied {
   claim if (old self).is_safe() { @is_safe() }
   claim if caller != "manager" { fails :forbidden }
@@ -153,4 +178,29 @@ pub fn State.close(edit self, caller: Name, name: Name, closure: Closure) fails 
   }
 
   @closures.insert(name, closure)
+}
+
+pub fn State.reopen(edit self, caller: Name, name: Name) fails Refusal {
+  claim if (old self).is_safe() { @is_safe() }
+  claim if caller != "manager" { fails :forbidden }
+
+  if caller != manager { fail Refusal.forbidden }
+  if not @closures.has(name) { fail Refusal.missing }
+  @closures.remove(name)
+}
+
+pub fn State.remove_expired(edit self, now: Int) {
+  claim if (old self).is_safe() { @is_safe() }
+
+  for (id, flight) in @flights.all().to_list() {
+    invariant if (old self).is_safe() { @is_safe() }
+
+    if flight.lands() + retention < now { @flights.remove(id) }
+  }
+
+  for (name, closure) in @closures.all().to_list() {
+    invariant if (old self).is_safe() { @is_safe() }
+
+    if closure.until + retention < now { @closures.remove(name) }
+  }
 }

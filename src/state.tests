@@ -1,0 +1,47 @@
+import ./samples { crane, hover, series_of }
+
+const red_flight: FlightId = ("red", "test-0")
+
+// Red's flight is in the air from 100 to 160.
+fn field_with_flight() -> State {
+  var field = State()
+  field.file("red", series_of([hover(100, 60, 0)]), now: 100)
+  field
+}
+
+test "a team cancels its own flight until it departs, and the manager at any time" {
+  var field = field_with_flight()
+  expect field.cancel("blue", red_flight, now: 0) fails :forbidden
+  expect field.cancel("red", red_flight, now: 100) fails :departed
+
+  (caller, now) = each(("red", 99), ("manager", 130))
+  field.cancel(caller, red_flight, now)
+  expect field.cancel(caller, red_flight, now) fails :missing
+}
+
+test "a flight and a closure are kept until a day after they end" {
+  var field = field_with_flight()
+  field.close("manager", "crane", crane(0, 161))
+  for (now, kept) in [(160, (1, 1)), (161, (0, 1)), (162, (0, 0))] {
+    field.remove_expired(now + 86_400)
+    expect field.flights.size() == kept.0 and field.closures.size() == kept.1
+  }
+}
+
+test "a series that would take a team past its quota is refused, and other teams have their own" {
+  var field = State()
+  for i in 0..999 {
+    field.flights.put(("red", "old-{i}"), hover(100 + 2 * i, 1, 0))
+  }
+
+  pair = series_of([hover(0, 1, 0), hover(2, 1, 0)])
+  expect field.file("red", pair, now: 0) fails :too_many
+  field.file("re", pair, now: 0)
+  field.file("red", series_of([hover(4, 1, 0)]), now: 0)
+}
+
+test "there's room for a thousand closures" {
+  var field = State()
+  for i in 0..1000 { field.close("manager", "crane-{i}", crane(0, 1)) }
+  expect field.close("manager", "extra", crane(0, 1)) fails Refusal(:too_many)
+}
