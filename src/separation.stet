@@ -1,7 +1,10 @@
 // Whether two flights keep their separation. In each function, `delay` applies to the first flight.
+part proofs/drift
+
 import ./approach { Approach }
 import ./flights { Delay, Flight }
 import ./legs { Leg }
+import ./parabola
 
 // **Separation.** At no instant are the two flights' planned positions nearer than the larger of
 // their separations plus both of their drifts.
