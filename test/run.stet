@@ -1,0 +1,104 @@
+// Runs the built server at its largest sizes, with many sessions at once, and through a kill.
+import exec
+import net
+import settings
+import tasks
+import server/listener { Connection }
+
+const token = "the-secret-token-of-red"
+
+fn start_server(port: net.Port) -> exec.Child {
+  program = Env.get("PROGRAM") else panic("PROGRAM isn't set")
+  command = exec.any_program(program, ["--listen", "127.0.0.1:{port}", "--data", "data"])
+  how = exec.Start {
+    output: :pipe,
+    error: :inherit,
+    env: [exec.Variable { name: "TOKENS", value: "red:{token}" }],
+  }
+
+  :started(server) = exec.start(command, how) else panic("the server didn't start")
+  if Exec.stream(server, :output)?.next() is none { panic("the server didn't listen") }
+  server
+}
+
+fn with_session<T>(port: net.Port, talk: fn(edit Connection) -> T fails listener.EndReason) -> T {
+  socket = net.connect("127.0.0.1", port)
+  var session = listener.wrap_outgoing(socket.id(), 60s)
+  expect_reply(edit session, "LOGIN {token}", "OK red")
+  talk(edit session)
+}
+
+fn ask(edit session: Connection, request: Str) -> Text {
+  session.send("{request}\n")
+  session.read_line(16_384).utf8_lossy()
+}
+
+fn expect_reply(edit session: Connection, request: Str, expected: Str, rows: Int = 0) {
+  reply = ask(edit session, request)
+  if reply != expected {
+    panic("{request.first_bytes(40)} gave {reply}, not {expected}")
+  }
+
+  for _ in 0..rows { session.skip_line() }
+}
+
+// Drafts 100 flights of 200 waypoints, which cross the whole field for 85,570 s, one above another.
+fn draft_largest_series(edit session: Connection, name: Str, day: Int) {
+  for layer in 0..100 {
+    var line =
+      "FLIGHT {name}-{layer} DEPART 2999-01-{day.zero_pad(2)}T00:00:00Z SEPARATION 1 DRIFT 0.25"
+    line.add(" FROM -9999.99,-9999.99,{2 * layer}")
+    for i in 1..200 {
+      corner = if i % 2 == 0 { "-9999.99" } else { "9999.99" }
+      line.add(" TO {corner},{corner},{2 * layer} AT {430 * i}")
+    }
+
+    expect_reply(edit session, line, "OK")
+  }
+}
+
+fn race_for_one_spot(port: net.Port) {
+  replies = tasks.map_index(50, i => with_session(port, session => {
+    hover = "DEPART 2998-01-01T00:00:00Z SEPARATION 1 DRIFT 0 FROM 0,0,9 HOVER 9"
+    expect_reply(edit session, "FLIGHT racer-{i} {hover}", "OK")
+    ask(edit session, "COMMIT 1")
+  }))
+
+  winner = replies.find("OK 1") else panic("nobody committed")
+  if replies.count(reply => reply.starts_with("ERR conflict ")) != 49 {
+    panic("the others weren't all refused")
+  }
+
+  with_session(port, session => expect_reply(edit session, "CANCEL red/racer-{winner}", "OK"))
+}
+
+fn fill_quota(edit session: Connection) {
+  for day in 1..=10 {
+    draft_largest_series(edit session, "day-{day}", day)
+    expect_reply(edit session, "COMMIT 100", "OK 100")
+  }
+}
+
+fn search_full_field(edit session: Connection) {
+  expect_reply(edit session, "FLIGHTS", "OK 1000", rows: 1000)
+  draft_largest_series(edit session, "again", 10)
+  expect_reply(edit session, "DRAFT", "OK 100", rows: 100)
+  expect_reply(edit session, "CHECK", "OK")
+  expect_reply(edit session, "FETCH 1000", "OK 100 done", rows: 100)
+
+  // Each flight would meet its twin head on, until that has landed or is on its last leg. There the
+  // twin is 65 m ahead after a second.
+  expect_reply(edit session, "SUGGEST 86400", "OK {430 * 198 + 1}")
+}
+
+fn main() {
+  port = settings.port("PORT") else panic("PORT isn't set")
+  first = start_server(port)
+  race_for_one_spot(port)
+  with_session(port, session => fill_quota(edit session))
+  _ = exec.stop(first, :kill, 10s)
+
+  second = start_server(port)
+  with_session(port, session => search_full_field(edit session))
+  if exec.stop(second, :term, 10s) is not :exited(0) { panic("the server didn't stop cleanly") }
+}
