@@ -50,8 +50,7 @@ spec fn is_between_faces(
 pub fn entry(flight: Flight, delay: Delay, closure: Closure) -> ExactTime? {
   claim (result is none) == stays_out(flight, delay, closure)
 
-  proof flights.waypoints_are_in_order(flight.plan.value)
-  if flight.lands() + delay < closure.from or closure.until < flight.departs + delay { return none }
+  if not share_time(flight, delay, closure) { return none }
 
   for i in 0..flight.leg_count() {
     if leg_entry(flight.leg(i, delay), flight.plan.drift, closure) is some(time) { return time }
@@ -60,7 +59,14 @@ pub fn entry(flight: Flight, delay: Delay, closure: Closure) -> ExactTime? {
   none
 }
 
-fn leg_entry(leg: Leg, drift: Drift, closure: Closure) -> ExactTime? {
+pub fn share_time(flight: Flight, delay: Delay, closure: Closure) -> Bool {
+  claim result or stays_out(flight, delay, closure)
+
+  proof flights.waypoints_are_in_order(flight.plan.value)
+  flight.departs + delay <= closure.until and closure.from <= flight.lands() + delay
+}
+
+pub fn leg_entry(leg: Leg, drift: Drift, closure: Closure) -> ExactTime? {
   claim (result is none) == leg_stays_out(leg, drift, closure)
 
   var inside = Stretch {

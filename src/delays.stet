@@ -84,16 +84,28 @@ fn wait_for_each(
 }
 
 fn wait_for(obstacle: Obstacle, flight: Flight, from: Delay, window: Delay) -> Delay? {
+  require from <= window
   claim if result is some(delay) { from <= delay <= window and avoids(flight, delay, obstacle) }
   claim every skipped in from..=window {
     if avoids(flight, skipped, obstacle) { result is some(delay) and delay <= skipped }
   }
 
-  for delay in from..=window {
-    if not obstacle.blocks(flight, delay) { return delay }
+  var delay = from
+  while obstacle.first_blocked_leg(flight, delay) is some(leg) {
+    invariant from <= delay <= window
+    invariant every skipped in from..delay { not avoids(flight, skipped, obstacle) }
+
+    // A leg usually stays blocked for many seconds, and the others needn't be tried meanwhile.
+    while obstacle.blocks_leg(flight, leg, delay) {
+      invariant from <= delay <= window
+      invariant every skipped in from..delay { not avoids(flight, skipped, obstacle) }
+
+      if delay == window { return none }
+      delay += 1
+    }
   }
 
-  none
+  delay
 }
 
 // A flight whose departure has been moved is clear of just what the search said it would be.

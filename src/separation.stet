@@ -46,13 +46,27 @@ pub fn loss(a: Flight, delay: Delay, b: Flight) -> Approach? {
   if nearest.distance < required_distance(a, b) { nearest } else { none }
 }
 
+pub fn is_lost_on_leg(a: Flight, index: Size, delay: Delay, b: Flight) -> Bool {
+  require index < a.leg_count()
+  claim result == not leg_stays_apart(a.leg(index, delay), b, required_distance(a, b))
+
+  closest_to_leg(a.leg(index, delay), b) is some(nearest)
+    and nearest.distance < required_distance(a, b)
+}
+
+pub fn share_time(a: Flight, delay: Delay, b: Flight) -> Bool {
+  claim result or every limit: Size { stay_apart(a, delay, b, limit) }
+
+  proof flights.waypoints_are_in_order(a.plan.value)
+  proof flights.waypoints_are_in_order(b.plan.value)
+  a.departs + delay <= b.lands() and b.departs <= a.lands() + delay
+}
+
 // Returns none if the two are never in the air together. The earlier legs win a tie.
 fn closest(a: Flight, delay: Delay, b: Flight) -> Approach? {
   claim every limit: Size { is_at_least(result, limit) == stay_apart(a, delay, b, limit) }
 
-  proof flights.waypoints_are_in_order(a.plan.value)
-  proof flights.waypoints_are_in_order(b.plan.value)
-  if a.lands() + delay < b.departs or b.lands() < a.departs + delay { return none }
+  if not share_time(a, delay, b) { return none }
 
   var nearest: Approach? = none
   for i in 0..a.leg_count() {
