@@ -13,3 +13,16 @@
 5. A suggested delay is the smallest clear whole number of seconds in my search window, and I'm only told that there's none if there is none.
 6. The cursor lists every conflict once, and nothing that isn't a conflict.
 7. No other team can cancel or replace my flight, and only the manager closes or reopens airspace.
+
+## Other rules
+- A flight can't be committed if it departs before the current second, and a suggestion skips such delays. So a suggestion to leave at once goes stale in a second. For time to prepare, `DELAY` first.
+- A suggestion is refused with `self_conflict` if the series' own flights conflict, since no delay would part them.
+- A team can't have two flights of one name on file, so repeating a commit that was saved gets `exists`.
+- A refused series stays in the draft, and a committed one leaves it.
+- A flight or a closure stays on file, with its name and its share of the quota, until a day after it ends. An hourly sweep then removes it.
+- The cursor goes through the flights as they were drafted, and each one's conflicts by time. A conflict within the series is listed under the flight that was drafted later.
+- The cursor rounds times down to a millisecond and distances down to a centimeter, and places to the nearest centimeter. If two approaches are as close to the centimeter, it gives the earlier.
+- Any change to the draft closes the cursor.
+- A search for a delay, or for one flight's conflicts, gives up with `busy` after 30 s.
+- Every team can see every filed flight and closure.
+- A failed login, an unknown command, a blank line or a line over 16,384 bytes closes the connection. So does an hour of silence, or a minute before the login.

@@ -1,6 +1,104 @@
 # Drone Test Flight Filing
 
-A TCP server with which several teams file timed flight paths over one test field.
+A TCP server with which several teams share one test field. A team drafts a series of flights as timed waypoints, lists its conflicts with other flights and with closed airspace, asks for the earliest clear departure, and commits all of the flights together.
+
+## Running it
 
     stet build
-    tmp/main --listen 127.0.0.1:7400 --data data
+    TOKENS=red:red-example-token,blue:blue-example-token,manager:manager-example-token \
+      tmp/main --listen 127.0.0.1:7400 --data data
+
+`TOKENS` names each team and its token, which in real use should be 16 random bytes in hex. The team named `manager` runs the field. There's no TLS, so keep the server on a network that you trust.
+
+## An example
+
+Connect to the port with any client that sends lines, and send those that follow a `>`. Red flies east across the field:
+
+    > LOGIN red-example-token
+    OK red
+    > FLIGHT survey DEPART 2040-05-01T10:00:00Z SEPARATION 10 DRIFT 2 FROM -100,0,30 TO 100,0,30 AT 20
+    OK
+    > COMMIT 1
+    OK 1
+
+On another connection, Blue drafts two flights. One would cross Red's path between waypoints:
+
+    > LOGIN blue-example-token
+    OK blue
+    > FLIGHT pass DEPART 2040-05-01T10:00:01Z SEPARATION 5 DRIFT 3 FROM 0,-100,30 TO 0,100,30 AT 20
+    OK
+    > FLIGHT camera DEPART 2040-05-01T09:59:50Z SEPARATION 5 DRIFT 1 FROM 40,60,0 TO 40,60,35 AT 10 HOVER 25 TO 40,60,0 AT 50
+    OK
+    > CHECK
+    OK
+    > FETCH 10
+    OK 1 done
+    pass 2040-05-01T10:00:10.500Z 0,-5,30 FLIGHT red/survey 5,0,30 DISTANCE 7.07 REQUIRED 15
+    > COMMIT 2
+    ERR conflict the draft conflicts with a filed flight or a closure
+    > SUGGEST 600
+    OK 2
+    > DELAY 2
+    OK
+    > COMMIT 2
+    OK 2
+    > FLIGHTS
+    OK 3
+    blue/camera 2040-05-01T09:59:52Z 2040-05-01T10:00:42Z
+    blue/pass 2040-05-01T10:00:03Z 2040-05-01T10:00:23Z
+    red/survey 2040-05-01T10:00:00Z 2040-05-01T10:00:20Z
+
+## What counts as a conflict
+
+An aircraft flies straight from one waypoint to the next at a steady speed. It's there from its first waypoint to its last, including both instants.
+
+- **Two flights** conflict if their planned positions are ever nearer than the larger of their separations plus both of their drifts. Exactly that distance is clear. This applies within a series too.
+- **A flight and a closure** conflict if the planned position touches the box while it's closed, after each face is moved out by the flight's drift.
+
+## The protocol
+
+A request is one line of words. The reply is `OK …` or `ERR reason explanation`, and a listing is `OK n` followed by n lines. A time is RFC 3339 in whole seconds. A point is `east,north,up`, and lengths are in meters, with up to two decimals. A name is 1 to 64 of `a-z`, `0-9`, `-` and `_`.
+
+| Request | What it does |
+|-|-|
+| `LOGIN token` | Opens a session. It has to be the first line. Hanging up ends the session and discards its draft. |
+| `FLIGHT name DEPART time SEPARATION meters DRIFT meters FROM point step…` | Adds a flight to the draft. A step is `TO point AT seconds`, counted from the departure, or `HOVER seconds`, which stays put for that long. |
+| `DRAFT` | Lists the draft's flights. |
+| `DROP name`, `ROLLBACK` | Removes one flight from the draft, or all of them. |
+| `CHECK` | Opens a cursor on the draft's conflicts, as the field is now. |
+| `FETCH count` | Lists up to that many more conflicts, under `OK n more` or `OK n done`. |
+| `SUGGEST window` | Gives the smallest delay from 0 to `window` seconds that makes the whole draft clear, or `ERR blocked`. It changes and reserves nothing. |
+| `DELAY seconds` | Puts back every departure in the draft. |
+| `COMMIT count` | Files all of the draft's flights, or none. `count` has to be how many there are, so that a refused `FLIGHT` can't go unnoticed. |
+| `FLIGHTS`, `SHOW team/name` | Lists the filed flights with their departures and landings, or shows one in full. |
+| `CANCEL team/name` | Removes a filed flight. Its team may until it departs, and the manager at any time. |
+| `CLOSE name from until low-corner high-corner`, `REOPEN name` | Closes a box of airspace between two times, or removes the closure. Only the manager may. If a filed flight is in the way, `ERR occupied` names it. |
+| `CLOSURES` | Lists the closures. |
+
+The cursor has one line for each pair that conflicts. It gives the drafted flight's name, and the time and its place at the closest approach, or where it first enters a closure:
+
+    name time point FLIGHT team/name their-point DISTANCE meters REQUIRED meters
+    name time point DRAFT name their-point DISTANCE meters REQUIRED meters
+    name time point CLOSURE name
+
+After `ERR unconfirmed` or no reply, a change may or may not have been saved, so look at `FLIGHTS` or `CLOSURES`. Any other `ERR` changes nothing. src/refusal.stet lists the reasons.
+
+**Limits.** Coordinates reach 10 km from the origin. A separation is 1 to 1,000 m, and a drift 0 to 1,000 m. A flight has up to 200 waypoints, and a flight, a delay or a window lasts up to 86,400 s. There's room for 100 flights in a series, 1,000 on file for each team, and 1,000 closures. A `FETCH` takes up to 1,000 lines. Checking the largest series against 1,000 of the longest flights, all in the air at once, takes 6 to 8 s, and other writes wait while such a commit runs.
+
+## What's proved
+
+"At every instant" covers any fraction of a second, with no rounding. The proofs take the store's tables on trust, and are about calls that return: an overflow would end that session and save nothing.
+
+- Every two filed flights keep the required distance at every instant, and none enters a closure. An empty field starts that way, and every change that the server makes keeps it so. So two conflicting drafts are never both on file.
+- That distance leaves each aircraft its separation, whichever way both stray within their drifts.
+- Filing a series adds every flight as it was drafted and replaces none, or else changes nothing. It's only refused for a conflict if it has one.
+- The search gives the smallest delay in the window with which no flight conflicts or departs in the past, and finds one whenever there is one, unless the window runs into the year 9999. Handing it the current field and time, and applying the delay, are only tested.
+- The cursor's test of a pair reports a conflict exactly when there is one.
+- `CANCEL`'s rule lets no team but the manager remove another's flight or a departed one, and only the manager can close or reopen airspace. Knowing who is asking is only tested.
+
+## What's only tested
+
+- The times, places and order of the cursor's lines, and that its pages list each pair once. Times and places are compared with a plain model that samples the paths. That also checks how waypoints become legs, which the proofs share with the code.
+- That commits made at the same moment take turns, and that a confirmed series survives a crash, a power failure or a bad disk, whole.
+- That a clear series is accepted, and that the largest numbers don't overflow.
+- Signing in, parsing, replies, quotas and the removal of old flights.
