@@ -62,7 +62,6 @@ pub fn entry(flight: Flight, delay: Delay, closure: Closure) -> ExactTime? {
 pub fn share_time(flight: Flight, delay: Delay, closure: Closure) -> Bool {
   claim result or stays_out(flight, delay, closure)
 
-  proof flights.waypoints_are_in_order(flight.plan.value)
   flight.departs + delay <= closure.until and closure.from <= flight.lands() + delay
 }
 
@@ -74,24 +73,17 @@ pub fn leg_entry(leg: Leg, drift: Drift, closure: Closure) -> ExactTime? {
     last: Fraction.whole(min(leg.end(), closure.until)),
   }
 
-  prove every instant: Instant {
-    inside.has(instant)
-      == (leg.is_flown_at(instant) and instant.is_between(closure.from, closure.until))
-  }
-
   keep_between_faces(edit inside, leg, drift, closure, :x)
   keep_between_faces(edit inside, leg, drift, closure, :y)
   keep_between_faces(edit inside, leg, drift, closure, :z)
+
+  // What's left is just the time that the aircraft spends in the closure.
   prove every instant: Instant {
     inside.has(instant) == is_inside(leg, drift, closure, instant)
   }
 
   if inside.is_empty() { return none }
-
-  time = ExactTime { base: 0, elapsed: inside.first }
-  prove inside.has(time.instant())
-  prove is_inside(leg, drift, closure, time.instant())
-  time
+  ExactTime { base: 0, elapsed: inside.first }
 }
 
 fn keep_between_faces(edit inside: Stretch, leg: Leg, drift: Drift, closure: Closure, axis: Axis) {

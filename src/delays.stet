@@ -34,13 +34,11 @@ pub fn earliest(series: Series, window: Delay, obstacles: [Obstacle], now: Int) 
   // Waiting for one obstacle can run into another, so go round until none of them moves the delay.
   var delay: Delay = 0
   loop {
-    invariant delay <= window
     invariant every sooner in 0..delay { not is_clear(series, sooner, obstacles, now) }
 
     tried = delay
     for done, draft in series.drafts {
       invariant tried <= delay <= window
-      invariant every sooner in 0..delay { not is_clear(series, sooner, obstacles, now) }
       invariant if delay == tried {
         every i in 0..done { can_fly(series.drafts[i].flight, delay, obstacles, now) }
       }
@@ -70,12 +68,8 @@ fn wait_for_each(
   soonest = max(from, now - flight.departs)
   if soonest > window { return none }
   var delay: Delay = soonest
-  for done, obstacle in obstacles {
-    invariant soonest <= delay <= window
+  for obstacle in obstacles {
     invariant every skipped in soonest..delay { not avoids_all(flight, skipped, obstacles) }
-    invariant if delay == from {
-      every i in 0..done { avoids(flight, from, obstacles[i]) }
-    }
 
     delay = try wait_for(obstacle, flight, delay, window)
   }
@@ -92,14 +86,10 @@ fn wait_for(obstacle: Obstacle, flight: Flight, from: Delay, window: Delay) -> D
 
   var delay = from
   while obstacle.first_blocked_leg(flight, delay) is some(leg) {
-    invariant from <= delay <= window
     invariant every skipped in from..delay { not avoids(flight, skipped, obstacle) }
 
     // A leg usually stays blocked for many seconds, and the others needn't be tried meanwhile.
     while obstacle.blocks_leg(flight, leg, delay) {
-      invariant from <= delay <= window
-      invariant every skipped in from..delay { not avoids(flight, skipped, obstacle) }
-
       if delay == window { return none }
       delay += 1
     }
@@ -117,6 +107,4 @@ pub proof fn a_moved_flight_is_as_searched(
 ) {
   require moved.plan == flight.plan, moved.departs == flight.departs + delay
   claim avoids(moved, 0, obstacle) == avoids(flight, delay, obstacle)
-
-  prove every i in 0..flight.leg_count() { moved.leg(i) == flight.leg(i, delay) }
 }

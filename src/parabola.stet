@@ -50,9 +50,7 @@ pub proof fn nothing_is_lower(curve: Parabola, span: Int, minimum: Minimum, n: I
     == curve.scaled_value(m, p) * q * q + 2 * (step * slope) * q + curve.a * (step * step)
   square_is_not_negative(step)
   mul_nonnegative(curve.a, step * step)
-  prove (step * slope) * q >= 0
   prove minimum.value * p * p * (q * q) <= curve.scaled_value(m, p) * (q * q)
-  prove minimum.value * q * q * (p * p) <= curve.scaled_value(n, q) * (p * p)
 }
 
 pub proof fn square_is_not_negative(n: Int) { claim n * n >= 0 }

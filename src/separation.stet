@@ -4,7 +4,6 @@ part proofs/drift
 import ./approach { Approach }
 import ./flights { Delay, Flight }
 import ./legs { Leg }
-import ./parabola
 
 // **Separation.** At no instant are the two flights' planned positions nearer than the larger of
 // their separations plus both of their drifts.
@@ -57,8 +56,6 @@ pub fn is_lost_on_leg(a: Flight, index: Size, delay: Delay, b: Flight) -> Bool {
 pub fn share_time(a: Flight, delay: Delay, b: Flight) -> Bool {
   claim result or every limit: Size { stay_apart(a, delay, b, limit) }
 
-  proof flights.waypoints_are_in_order(a.plan.value)
-  proof flights.waypoints_are_in_order(b.plan.value)
   a.departs + delay <= b.lands() and b.departs <= a.lands() + delay
 }
 
@@ -70,11 +67,6 @@ fn closest(a: Flight, delay: Delay, b: Flight) -> Approach? {
 
   var nearest: Approach? = none
   for i in 0..a.leg_count() {
-    invariant every limit: Size {
-      is_at_least(nearest, limit)
-        == every done in 0..i { leg_stays_apart(a.leg(done, delay), b, limit) }
-    }
-
     nearest = nearer(nearest, closest_to_leg(a.leg(i, delay), b))
   }
 

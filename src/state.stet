@@ -199,8 +199,6 @@ pub fn State.remove_expired(edit self, now: Int) {
   }
 
   for (name, closure) in @closures.all().to_list() {
-    invariant if (old self).is_safe() { @is_safe() }
-
     if closure.until + retention < now { @closures.remove(name) }
   }
 }

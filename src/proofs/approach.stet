@@ -16,27 +16,12 @@ proof fn minimum_is_not_negative(a: Leg, b: Leg, curve: Parabola, lowest: Minimu
 
   instant = ExactTime { base: max(a.start, b.start), elapsed: lowest.at }.instant()
   prove instant.ticks_since(max(a.start, b.start)) == lowest.at.numerator
-  prove curve.scaled_value(lowest.at.numerator, lowest.at.denominator)
-    == scaled_square_distance(a, b, instant)
-  parabola.square_is_not_negative(scaled_gap(a, b, :x, instant))
-  parabola.square_is_not_negative(scaled_gap(a, b, :y, instant))
-  parabola.square_is_not_negative(scaled_gap(a, b, :z, instant))
-  prove scaled_square_distance(a, b, instant) >= 0
 }
 
 proof fn rounding_keeps_order(value: Int, scale: Int, root: Int, limit: Int) {
   require value >= 0, scale > 0, root >= 0, limit >= 0
   require root * root <= value / (scale * scale) < (root + 1) * (root + 1)
   claim (root < limit) == (value < square(limit * scale))
-
-  quotient = value / (scale * scale)
-  if root < limit {
-    product_grows(root + 1, root + 1, limit, limit)
-    mul_monotonic(quotient + 1, limit * limit, scale * scale)
-  } else {
-    product_grows(limit, limit, root, root)
-    mul_monotonic(limit * limit, quotient, scale * scale)
-  }
 }
 
 proof fn within_at_minimum(
@@ -52,10 +37,6 @@ proof fn within_at_minimum(
   require instant == ExactTime { base: max(a.start, b.start), elapsed: lowest.at }.instant()
   claim are_within(a, b, limit, instant)
 
-  prove instant.ticks_since(max(a.start, b.start)) == lowest.at.numerator
-  prove curve.scaled_value(lowest.at.numerator, lowest.at.denominator)
-    == scaled_square_distance(a, b, instant)
-
   both_are_flown(a, b, instant)
   mul_monotonic(
     lowest.value + 1,
@@ -69,12 +50,9 @@ proof fn never_within(a: Leg, b: Leg, curve: Parabola, lowest: Minimum, limit: I
   require lowest.value >= square(limit * (a.duration * b.duration))
   claim every instant: Instant { not are_within(a, b, limit, instant) } by {
     start = max(a.start, b.start)
-    both_are_flown(a, b, instant)
     if a.is_flown_at(instant) and b.is_flown_at(instant) {
       span = min(a.end(), b.end()) - start
       parabola.nothing_is_lower(curve, span, lowest, instant.ticks_since(start), instant.rate)
-      prove curve.scaled_value(instant.ticks_since(start), instant.rate)
-        == scaled_square_distance(a, b, instant)
       mul_monotonic(
         square(limit * (a.duration * b.duration)),
         lowest.value,
@@ -93,8 +71,4 @@ proof fn both_are_flown(a: Leg, b: Leg, instant: Instant) {
 
 pub proof fn is_mutual(a: Leg, b: Leg, limit: Int) {
   claim stay_apart(a, b, limit) == stay_apart(b, a, limit)
-
-  prove every instant: Instant {
-    are_within(a, b, limit, instant) == are_within(b, a, limit, instant)
-  }
 }

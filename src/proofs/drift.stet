@@ -31,6 +31,8 @@ pub proof fn drift_is_allowed_for(
 
   wanted = max(a.plan.separation, b.plan.separation) * scale
   triangle_inequality(planned_gap, a_strays, wanted + b.plan.drift * scale, a.plan.drift * scale)
+
+  // Once the first aircraft has strayed, there's still room for the second to.
   triangle_inequality(planned_gap.plus(a_strays), b_strays, wanted, b.plan.drift * scale)
 }
 
@@ -41,9 +43,7 @@ proof fn triangle_inequality(gap: Vector, stray: Vector, wanted: Int, drift: Int
   rest = gap.plus(stray)
   if not rest.is_at_least(wanted) {
     cauchy_schwarz(rest, stray)
-    product_grows(rest.dot(rest), stray.dot(stray), wanted * wanted, drift * drift)
     root_keeps_order(-rest.dot(stray), wanted * drift)
-    prove gap.dot(gap) == rest.dot(rest) - 2 * rest.dot(stray) + stray.dot(stray)
   }
 }
 
@@ -52,23 +52,15 @@ proof fn cauchy_schwarz(u: Vector, v: Vector) {
   claim u.dot(v) * u.dot(v) <= u.dot(u) * v.dot(v)
 
   cross = Vector { x: u.y * v.z - u.z * v.y, y: u.z * v.x - u.x * v.z, z: u.x * v.y - u.y * v.x }
-  length_is_not_negative(u)
-  length_is_not_negative(v)
   length_is_not_negative(cross)
+
+  // This is Lagrange's identity.
   prove u.dot(u) * v.dot(v) == u.dot(v) * u.dot(v) + cross.dot(cross)
 }
 
-proof fn length_is_not_negative(v: Vector) {
-  claim v.dot(v) >= 0
-
-  parabola.square_is_not_negative(v.x)
-  parabola.square_is_not_negative(v.y)
-  parabola.square_is_not_negative(v.z)
-}
+proof fn length_is_not_negative(v: Vector) { claim v.dot(v) >= 0 }
 
 proof fn root_keeps_order(low: Int, high: Int) {
   require high >= 0, low * low <= high * high
   claim low <= high
-
-  product_grows(high + 1, high + 1, low, low)
 }
