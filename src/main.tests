@@ -64,8 +64,10 @@ fn file(connection: Str, name: Str, departs: Str, path: Str) {
   expect send(connection, "COMMIT 1") == "OK 1"
 }
 
-fn filed_names(connection: Str) -> List<Text> {
-  listing = send(connection, "FLIGHTS")
+fn filed_names(connection: Str) -> List<Text> { listed_names(connection, "FLIGHTS") }
+
+fn listed_names(connection: Str, request: Str) -> List<Text> {
+  listing = send(connection, request)
   lines = listing.lines()
   expect lines.first() == "OK {lines.size - 1}"
   lines[1..].map(line => "{line.cut(' ').0}")
@@ -278,6 +280,32 @@ test "a flight that has departed stays on file until the day after" {
     wait(26h)
     sign_in("later", "red")
     expect filed_names("later").is_empty()
+  })
+}
+
+test "each hour's sweep removes what ended over a day ago, and keeps the rest" {
+  with_server(() => {
+    for (name, hour) in [("first", "01T09"), ("second", "01T10"), ("upcoming", "03T09")] {
+      (from, until) = ("2027-03-{hour}:30:00Z", "2027-03-{hour}:31:00Z")
+      expect send("red", "FLIGHT {name} DEPART {from} SEPARATION 1 DRIFT 0 FROM {aside}") == "OK"
+      expect send("manager", "CLOSE {name} {from} {until} 0,0,0 1,1,1") == "OK"
+    }
+
+    expect send("red", "COMMIT 3") == "OK 3"
+
+    // These waits end just after 09:00, 10:00 and 11:00 on the next day.
+    stages: List<(Duration, List<Text>)> = [
+      (24h, ["first", "second", "upcoming"]),
+      (1h, ["second", "upcoming"]),
+      (1h, ["upcoming"]),
+    ]
+    for index, (pause, kept) in stages {
+      wait(pause)
+      visitor = "visitor-{index}"
+      sign_in(visitor, "blue")
+      expect filed_names(visitor) == kept.map(name => "red/{name}")
+      expect listed_names(visitor, "CLOSURES") == kept
+    }
   })
 }
 
