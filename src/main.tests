@@ -1,5 +1,6 @@
 // These tests run the real main on a simulated network, disk and clock.
 import tasks
+import time
 import server/scenarios {
   checkpoint, power_loss, send_sigterm, set_disk_fault, start, wait, write_bytes,
 }
@@ -8,6 +9,11 @@ with scenarios
 
 // The clock starts just after 09:00 on this day.
 fn at(time_of_day: Str) -> Text { "2027-03-01T{time_of_day}Z" }
+
+fn wait_until(time_of_day: Str) {
+  moment = time.parse(at(time_of_day)) else panic("that isn't a time of day")
+  wait(moment - Moment.from_ms(checkpoint().at))
+}
 
 const teams: List<Text> = ["red", "blue", "manager"]
 
@@ -192,6 +198,23 @@ test "a team takes the suggested delay and commits, and a second less wouldn't d
     expect send("blue", "DELAY 2") == "OK"
     expect refusal_of("blue", "COMMIT 1") == "conflict"
     expect send("blue", "DELAY 1\nCOMMIT 1") == "OK\nOK 1"
+  })
+}
+
+test "a suggestion puts a missed departure at the current second, and no earlier" {
+  with_server(() => {
+    draft("red", "one", "09:00:00", eastward)
+    wait_until("09:05:00")
+
+    // These are sent together, so that they all run within that second.
+    expect send("red", "SUGGEST 299\nSUGGEST 300\nDELAY 299\nCOMMIT 1\nDELAY 1\nCOMMIT 1") == """
+      ERR blocked no delay in the window is clear
+      OK 300
+      OK
+      ERR past a departure is in the past
+      OK
+      OK 1
+      """
   })
 }
 

@@ -1,5 +1,6 @@
 // A signed-in team's session, which carries out its requests.
 import server/rules
+import server/saved_state
 import ./conflicts { Cursor }
 import ./delays
 import ./flights { Delay }
@@ -9,7 +10,7 @@ import ./refusal { Refusal }
 import ./replies
 import ./searches
 import ./series { Series }
-import ./state { database }
+import ./state { State, database }
 
 pub type Session { team: Name, series: Series = Series(), cursor: Cursor? = none }
 
@@ -66,6 +67,19 @@ fn Session.edit_series(edit self, change: fn(edit Series) fails Refusal) -> Text
 }
 
 fn Session.suggest(self, window: Delay) -> Delay {
+  // The search is given this draft and window, and the field and the time as they were just read.
+  claim before delays.earliest(searched, limit, in_the_way, from) {
+    searched == @series
+      and limit == window
+      and (last saved_state.Database<State>.state returned field
+        and in_the_way == field.obstacles())
+      and (last Clock.now returned time and from == time.seconds())
+  }
+
+  claim if succeeds {
+    any delays.earliest(_, _, _, _) returned found { found == result }
+  }
+
   if @series.drafts.is_empty() { fail Refusal.empty }
   (obstacles, now) = (database.state().obstacles(), Clock.now().seconds())
   searches.run(() => delays.earliest(@series, window, obstacles, now))
