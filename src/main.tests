@@ -187,6 +187,36 @@ test "a change to the draft closes the cursor" {
   })
 }
 
+test "a refused request leaves the draft alone, and the cursor where it was" {
+  with_server(() => {
+    for name in ["one", "two", "three"] { draft("red", name, "10:00:00", aside) }
+    expect send("red", "FLIGHT last DEPART 9999-01-01T00:00:00Z SEPARATION 1 DRIFT 0 FROM {aside}")
+      == "OK"
+    drafted = send("red", "DRAFT")
+    expect send("red", "CHECK\nFETCH 2").starts_with("OK\nOK 2 more\n")
+
+    (request, reason): (Text, Str) = each(
+      ("FLIGHT {flight("one", "11:00:00", aside)}", "exists"),
+      ("FLIGHT {flight("four", "11:00:00", "0,0,0")}", "bad_path"),
+      ("DROP four", "missing"),
+      ("DELAY 1", "bad_time"),
+      ("DELAY 86401", "bad_seconds"),
+      ("ROLLBACK all", "syntax"),
+      ("FETCH 0", "bad_count"),
+      ("SUGGEST 0", "self_conflict"),
+      ("COMMIT 3", "count"),
+      ("COMMIT 4", "self_conflict"),
+      ("CANCEL red/one", "missing"),
+    )
+    expect refusal_of("red", request) == reason
+    expect send("red", "DRAFT") == drafted
+    expect send("red", "FETCH 9") == """
+      OK 1 done
+      three {at("10:00:00.000")} 500,500,0 DRAFT two 500,500,0 DISTANCE 0 REQUIRED 15
+      """
+  })
+}
+
 test "a team takes the suggested delay and commits, and a second less wouldn't do" {
   with_server(() => {
     file("red", "one", "10:00:00", eastward)

@@ -10,16 +10,25 @@ const max_drafts = 100
 pub data Draft { name: Name, flight: Flight }
 
 pub type Series { pub readonly drafts: List<Draft> = [] }
+  // No two flights have the same name.
+  claim every later in 0..@drafts.size {
+    every earlier in 0..later { @drafts[earlier].name != @drafts[later].name }
+  }
 
 pub fn Series.new() -> Series { Series {} }
 
 pub fn Series.add(edit self, take draft: Draft) fails Refusal {
+  claim @drafts == if succeeds { old @drafts + [draft] } else { old @drafts }
+
   if @drafts.any(other => other.name == draft.name) { fail Refusal.exists }
   if @drafts.size >= max_drafts { fail Refusal.too_many }
   @drafts.push(draft)
 }
 
 pub fn Series.remove(edit self, name: Name) fails Refusal {
+  claim succeeds == (old @drafts).any(draft => draft.name == name)
+  claim @drafts == (old @drafts).filter(draft => draft.name != name)
+
   index = @drafts.find_where(draft => draft.name == name) else fail Refusal.missing
   _ = @drafts.remove(index)
 }

@@ -18,6 +18,13 @@ pub fn Session.new(team: Name) -> Session { Session { team } }
 
 // Returns the reply. A change to what's on file is on disk by then.
 pub fn Session.respond(edit self, request: Request) -> Text {
+  // **Refusal.** A request that fails leaves the draft as it was, and the cursor open at the same
+  // place. A `FETCH` may have looked further ahead before it gave up.
+  claim if fails { identical(@series, old @series) }
+  claim if fails and request is not :fetch(_) { identical(@cursor, old @cursor) }
+
+  claim @team == old @team
+
   match request {
     :flight(draft) => @edit_series(series => series.add(draft))
     :drop(name) => @edit_series(series => series.remove(name))
