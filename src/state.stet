@@ -32,8 +32,13 @@ pub fn State.new() -> State { State {} }
 
 pub State is saved_state.Stored {
   fn rules(before: State, after: State, edit _tx: saved_state.Tx) {
-    // This covers every change that the server makes, including any that's added later.
+    // These cover every change that the server makes, including any that's added later.
     proved require if before.is_safe() { after.is_safe() }
+
+    // A filed flight may be removed, but it's never altered.
+    proved require every id: FlightId {
+      if before.flights.row(id) is some(was) and after.flights.row(id) is some(now) { now == was }
+    }
   }
 }
 
@@ -93,6 +98,15 @@ pub fn State.file(edit self, team: Name, series: Series, now: Int) fails Refusal
     if (old @flights).row(id) is some(flight) { @flights.row(id) == flight }
   }
 
+  // Nothing but the series is added, and the closures are left alone.
+  claim every id: FlightId {
+    if not series.drafts.any(draft => id == (team, draft.name)) {
+      @flights.row(id) == (old @flights).row(id)
+    }
+  }
+
+  claim identical(@closures, old @closures)
+
   // A series is only refused for a conflict if it has one.
   claim if fails :conflict {
     any draft in series.drafts { not (old self).is_clear_for(draft.flight, 0) }
@@ -145,6 +159,15 @@ fn State.add_flight(edit self, id: FlightId, flight: Flight) {
 pub fn State.cancel(edit self, caller: Name, id: FlightId, now: Int) fails Refusal {
   claim if (old self).is_safe() { @is_safe() }
 
+  // It removes the flight that was named, and nothing else.
+  claim if succeeds {
+    @flights.row(id) is none
+      and @flights.differs_only_at(old @flights, id)
+      and identical(@closures, old @closures)
+  } else {
+    identical(self, old self)
+  }
+
   // A team can't cancel another's flight, or one that has departed.
   claim every other: FlightId {
     if caller != "manager"
@@ -167,6 +190,16 @@ pub fn State.close(edit self, caller: Name, name: Name, closure: Closure) fails 
   claim if (old self).is_safe() { @is_safe() }
   claim if caller != "manager" { fails :forbidden }
 
+  // It adds this closure under a new name, and changes nothing else.
+  claim if succeeds {
+    (old @closures).row(name) is none
+      and @closures.row(name) == closure
+      and @closures.differs_only_at(old @closures, name)
+      and identical(@flights, old @flights)
+  } else {
+    identical(self, old self)
+  }
+
   if caller != manager { fail Refusal.forbidden }
   if @closures.has(name) { fail Refusal.exists }
   if @closures.size() >= max_closures { fail Refusal.too_many }
@@ -183,6 +216,15 @@ pub fn State.close(edit self, caller: Name, name: Name, closure: Closure) fails 
 pub fn State.reopen(edit self, caller: Name, name: Name) fails Refusal {
   claim if (old self).is_safe() { @is_safe() }
   claim if caller != "manager" { fails :forbidden }
+
+  // It removes the closure that was named, and nothing else.
+  claim if succeeds {
+    @closures.row(name) is none
+      and @closures.differs_only_at(old @closures, name)
+      and identical(@flights, old @flights)
+  } else {
+    identical(self, old self)
+  }
 
   if caller != manager { fail Refusal.forbidden }
   if not @closures.has(name) { fail Refusal.missing }
