@@ -82,6 +82,12 @@ pub fn State.obstacles(self) -> List<Obstacle> {
   filed + closed
 }
 
+// The series' names are free, and it fits in the team's quota.
+pub spec fn State.has_room_for(self, team: Name, series: Series) -> Bool {
+  @flights.count_in(:under(team)) + series.drafts.size <= 1_000
+    and every draft in series.drafts { @flights.row((team, draft.name)) is none }
+}
+
 // Files all of the series' flights, or none.
 pub fn State.file(edit self, team: Name, series: Series, now: Int) fails Refusal {
   claim if (old self).is_safe() { @is_safe() }
@@ -106,6 +112,14 @@ pub fn State.file(edit self, team: Name, series: Series, now: Int) fails Refusal
   }
 
   claim identical(@closures, old @closures)
+
+  // **Acceptance.** A series is filed just if there's room for it, and it's clear and not late.
+  claim succeeds
+    == ((old self).has_room_for(team, series)
+      and series.is_separated()
+      and every draft in series.drafts {
+        draft.flight.departs >= now and (old self).is_clear_for(draft.flight, 0)
+      })
 
   // A series is only refused for a conflict if it has one.
   claim if fails :conflict {
@@ -177,6 +191,11 @@ pub fn State.cancel(edit self, caller: Name, id: FlightId, now: Int) fails Refus
     }
   }
 
+  // But it can cancel its own until then, and the manager can cancel any.
+  claim succeeds
+    == ((old @flights).row(id) is some(named)
+      and (caller == "manager" or (caller == id.0 and now < named.departs)))
+
   flight = @flights.get(id) else fail Refusal.missing
   if caller != manager {
     if caller != id.0 { fail Refusal.forbidden }
@@ -190,10 +209,22 @@ pub fn State.close(edit self, caller: Name, name: Name, closure: Closure) fails 
   claim if (old self).is_safe() { @is_safe() }
   claim if caller != "manager" { fails :forbidden }
 
-  // It adds this closure under a new name, and changes nothing else.
+  // The manager can close any box that there's room for, unless a filed flight is in the way.
+  claim succeeds
+    == (caller == "manager"
+      and (old @closures).row(name) is none
+      and (old @closures).size() < 1_000
+      and every id: FlightId {
+        if (old @flights).row(id) is some(flight) { closures.stays_out(flight, 0, closure) }
+      })
+
+  claim if fails Occupied { flight: id } {
+    @flights.row(id) is some(flight) and not closures.stays_out(flight, 0, closure)
+  }
+
+  // It adds this closure, and changes nothing else.
   claim if succeeds {
-    (old @closures).row(name) is none
-      and @closures.row(name) == closure
+    @closures.row(name) == closure
       and @closures.differs_only_at(old @closures, name)
       and identical(@flights, old @flights)
   } else {
@@ -216,6 +247,7 @@ pub fn State.close(edit self, caller: Name, name: Name, closure: Closure) fails 
 pub fn State.reopen(edit self, caller: Name, name: Name) fails Refusal {
   claim if (old self).is_safe() { @is_safe() }
   claim if caller != "manager" { fails :forbidden }
+  claim succeeds == (caller == "manager" and (old @closures).row(name) is not none)
 
   // It removes the closure that was named, and nothing else.
   claim if succeeds {
