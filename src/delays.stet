@@ -28,6 +28,10 @@ pub fn earliest(series: Series, window: Delay, obstacles: [Obstacle], now: Int) 
     every delay in 0..=window { not is_clear(series, delay, obstacles, now) }
   }
 
+  // A refusal gives the right reason.
+  claim (fails :bad_time) == not series.can_delay(window)
+  claim (fails :self_conflict) == (series.can_delay(window) and not series.is_separated())
+
   if not series.can_delay(window) { fail Refusal.bad_time }
   if series.has_self_conflict() { fail Refusal.self_conflict }
 
@@ -105,6 +109,6 @@ pub proof fn a_moved_flight_is_as_searched(
   moved: Flight,
   obstacle: Obstacle,
 ) {
-  require moved.plan == flight.plan, moved.departs == flight.departs + delay
+  require moved.is_delayed_from(flight, delay)
   claim avoids(moved, 0, obstacle) == avoids(flight, delay, obstacle)
 }

@@ -29,6 +29,10 @@ pub fn Flight.leg_count(self) -> Size { @plan.waypoints.size - 1 }
 
 pub fn Flight.lands(self) -> Int { @departs + @plan.waypoints[@leg_count()].at }
 
+pub spec fn Flight.is_delayed_from(self, original: Flight, delay: Delay) -> Bool {
+  @plan == original.plan and @departs == original.departs + delay
+}
+
 // The leg that leaves a waypoint, if the flight departs `delay` seconds late.
 pub fn Flight.leg(self, index: Size, delay: Delay = 0) -> Leg {
   require index < @leg_count()

@@ -10,6 +10,10 @@ pub spec fn Instant.is_between(self, first: Int, last: Int) -> Bool {
 // The ticks that have passed since a whole second.
 pub spec fn Instant.ticks_since(self, second: Int) -> Int { @ticks - second * @rate }
 
+pub spec fn Instant.plus(self, seconds: Int) -> Instant {
+  Instant { ticks: @ticks + seconds * @rate, rate: @rate }
+}
+
 pub data Fraction { numerator: i128, denominator: i128 } where denominator > 0
 
 pub fn Fraction.whole(n: Int) -> Fraction { Fraction { numerator: n, denominator: 1 } }

@@ -14,6 +14,10 @@ pub spec fn Leg.is_flown_at(self, instant: Instant) -> Bool {
   instant.is_between(@start, @start + @duration)
 }
 
+pub spec fn Leg.is_delayed_from(self, original: Leg, delay: Int) -> Bool {
+  @start == original.start + delay and self == Leg { ..original, start: @start }
+}
+
 // Where the aircraft is along an axis. To keep it whole, it's multiplied by the leg's duration and
 // the instant's rate.
 pub spec fn Leg.scaled_position(self, axis: Axis, instant: Instant) -> Int {

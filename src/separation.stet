@@ -33,6 +33,27 @@ pub proof fn is_mutual(a: Flight, b: Flight) {
   }
 }
 
+pub proof fn a_shared_delay_changes_nothing(
+  a: Flight,
+  b: Flight,
+  delay: Delay,
+  late_a: Flight,
+  late_b: Flight,
+) {
+  require late_a.is_delayed_from(a, delay), late_b.is_delayed_from(b, delay)
+  claim are_separated(late_a, 0, late_b) == are_separated(a, 0, b)
+
+  limit = required_distance(a, b)
+  prove every i in 0..a.leg_count() {
+    every j in 0..b.leg_count() {
+      approach.stay_apart(late_a.leg(i), late_b.leg(j), limit)
+        == approach.stay_apart(a.leg(i), b.leg(j), limit)
+    }
+  } by {
+    approach.a_shared_delay_changes_nothing(a.leg(i), b.leg(j), late_a.leg(i), late_b.leg(j), limit)
+  }
+}
+
 pub fn required_distance(a: Flight, b: Flight) -> Size {
   max(a.plan.separation, b.plan.separation) + a.plan.drift + b.plan.drift
 }

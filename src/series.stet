@@ -59,8 +59,18 @@ pub fn Series.can_delay(self, delay: Delay) -> Bool {
   @drafts.all(draft => draft.flight.departs + delay <= last_time)
 }
 
+// These are the original's flights, with nothing changed but their departures.
+pub spec fn Series.is_delayed_from(self, original: Series, delay: Delay) -> Bool {
+  @drafts.size == original.drafts.size and every i, was in original.drafts {
+    @drafts[i].name == was.name and @drafts[i].flight.is_delayed_from(was.flight, delay)
+  }
+}
+
 // Puts every departure back by the same number of seconds.
 pub fn Series.delay(edit self, delay: Delay) fails Refusal {
+  claim succeeds == every draft in old @drafts { draft.flight.departs + delay <= last_time }
+  claim if succeeds { @is_delayed_from(old self, delay) } else { identical(self, old self) }
+
   if not @can_delay(delay) { fail Refusal.bad_time }
   for edit draft in @drafts { draft.flight.departs += delay }
 }

@@ -1,4 +1,6 @@
 // A signed-in team's session, which carries out its requests.
+part proofs/suggestion
+
 import server/rules
 import server/saved_state
 import ./conflicts { Cursor }
@@ -23,6 +25,7 @@ pub fn Session.respond(edit self, request: Request) -> Text {
   claim if fails { identical(@series, old @series) }
   claim if fails and request is not :fetch(_) { identical(@cursor, old @cursor) }
 
+  claim if succeeds and request is :delay(delay) { @series.is_delayed_from(old @series, delay) }
   claim @team == old @team
 
   match request {

@@ -72,3 +72,19 @@ proof fn both_are_flown(a: Leg, b: Leg, instant: Instant) {
 pub proof fn is_mutual(a: Leg, b: Leg, limit: Int) {
   claim stay_apart(a, b, limit) == stay_apart(b, a, limit)
 }
+
+pub proof fn a_shared_delay_changes_nothing(a: Leg, b: Leg, late_a: Leg, late_b: Leg, limit: Int) {
+  spec delay = late_a.start - a.start
+
+  require late_a.is_delayed_from(a, delay), late_b.is_delayed_from(b, delay)
+
+  claim stay_apart(late_a, late_b, limit) == stay_apart(a, b, limit)
+
+  prove every instant: Instant {
+    are_within(a, b, limit, instant) == are_within(late_a, late_b, limit, instant.plus(delay))
+  }
+
+  prove every instant: Instant {
+    are_within(late_a, late_b, limit, instant) == are_within(a, b, limit, instant.plus(-delay))
+  }
+}
