@@ -19,6 +19,7 @@ pub spec fn avoids_all(flight: Flight, delay: Delay, obstacles: [Obstacle]) -> B
 
 pub fn Obstacle.blocks(self, flight: Flight, delay: Delay) -> Bool {
   claim result == not avoids(flight, delay, self)
+  claim never panics
 
   @first_blocked_leg(flight, delay) is not none
 }

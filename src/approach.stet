@@ -2,9 +2,9 @@
 part proofs/approach
 
 import ./instants { ExactTime, Instant }
-import ./legs { Leg, Motion }
+import ./legs { Leg, Motion, reach }
 import ./parabola { Minimum, Parabola }
-import ./units { Axis }
+import ./units { Axis, day }
 
 spec fn square(n: Int) -> Int { n * n }
 
@@ -40,6 +40,8 @@ pub data Approach { time: ExactTime, distance: Size }
 
 // Returns none if one leg ends before the other starts.
 pub fn closest(a: Leg, b: Leg) -> Approach? {
+  claim never panics
+
   // **Closest approach.** The aircraft are never nearer than the distance that's reported, and at
   // the reported time they're within any greater one.
   claim every limit: Size {
@@ -55,6 +57,8 @@ pub fn closest(a: Leg, b: Leg) -> Approach? {
   curve = square_distance_from(start, a, b)
   lowest = curve.minimum(span)
   scale = i128(a.duration * b.duration)
+  proof minimum_is_not_negative(a, b, curve, lowest)
+  proof unscaled_square_fits(lowest.value, scale)
   distance = Int(lowest.value / (scale * scale)).isqrt()
   time = ExactTime { base: start, elapsed: lowest.at }
 
@@ -81,14 +85,23 @@ pub fn closest(a: Leg, b: Leg) -> Approach? {
 // The squared distance as a function of the seconds since `start`. Lengths are multiplied by both
 // durations, which makes each speed a whole number.
 fn square_distance_from(start: Int, a: Leg, b: Leg) -> Parabola {
+  proved require a.covers(start) and b.covers(start)
+  claim never panics
   claim every instant: Instant {
     result.scaled_value(instant.ticks_since(start), instant.rate)
       == scaled_square_distance(a, b, instant)
   }
 
+  claim result.c <= 3 * square(2 * reach * (a.duration * b.duration))
+  claim result.has_headroom()
+
   x = gap_from(start, a, b, :x)
   y = gap_from(start, a, b, :y)
   z = gap_from(start, a, b, :z)
+  spec widest = 2 * reach * (a.duration * b.duration)
+  proof products_fit(x, widest)
+  proof products_fit(y, widest)
+  proof products_fit(z, widest)
   Parabola {
     a: i128(x.speed) * x.speed + i128(y.speed) * y.speed + i128(z.speed) * z.speed,
     b: i128(x.speed) * x.offset + i128(y.speed) * y.offset + i128(z.speed) * z.offset,
@@ -97,9 +110,14 @@ fn square_distance_from(start: Int, a: Leg, b: Leg) -> Parabola {
 }
 
 fn gap_from(start: Int, a: Leg, b: Leg, axis: Axis) -> Motion {
+  proved require a.covers(start) and b.covers(start)
+  claim never panics
   claim every instant: Instant {
     result.scaled_value(start, instant) == scaled_gap(a, b, axis, instant)
   }
+
+  claim result.offset.abs() <= 2 * reach * (a.duration * b.duration)
+  claim result.offset.abs() <= 2 * reach * day * day and result.speed.abs() <= 4 * reach * day
 
   (first, second) = (a.motion(axis, start), b.motion(axis, start))
   Motion {

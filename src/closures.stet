@@ -49,6 +49,7 @@ spec fn is_between_faces(
 // Returns when the flight first enters the closure, if it departs `delay` seconds late.
 pub fn entry(flight: Flight, delay: Delay, closure: Closure) -> ExactTime? {
   claim (result is none) == stays_out(flight, delay, closure)
+  claim never panics
 
   if not share_time(flight, delay, closure) { return none }
 
@@ -66,6 +67,7 @@ pub fn share_time(flight: Flight, delay: Delay, closure: Closure) -> Bool {
 }
 
 pub fn leg_entry(leg: Leg, drift: Drift, closure: Closure) -> ExactTime? {
+  claim never panics
   claim (result is none) == leg_stays_out(leg, drift, closure)
 
   var inside = Stretch {

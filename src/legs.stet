@@ -3,12 +3,17 @@
 import ./instants { ExactTime, Fraction, Instant }
 import ./units { Axis, Point, day }
 
+// No coordinate is further from the origin. The proofs that nothing overflows start from this.
+pub const reach = 10_000 * units.meter
+
 pub type LegDuration = Int where 1 <= it <= day
 
 pub data Leg { start: Int, duration: LegDuration, from: Point, to: Point }
   where 0 <= start <= units.last_time + 2 * day
 
 pub fn Leg.end(self) -> Int { @start + @duration }
+
+pub spec fn Leg.covers(self, second: Int) -> Bool { @start <= second <= @end() }
 
 pub spec fn Leg.is_flown_at(self, instant: Instant) -> Bool {
   instant.is_between(@start, @start + @duration)
@@ -39,6 +44,9 @@ pub fn Leg.motion(self, axis: Axis, second: Int) -> Motion {
   claim every instant: Instant {
     result.scaled_value(second, instant) == @scaled_position(axis, instant)
   }
+
+  claim if @covers(second) { result.offset.abs() <= reach * @duration }
+  claim result.speed.abs() <= 2 * reach
 
   speed = @to.along(axis) - @from.along(axis)
   Motion { offset: @from.along(axis) * @duration + speed * (second - @start), speed }

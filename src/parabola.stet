@@ -1,6 +1,7 @@
 // The lowest point of a parabola over an interval, in whole numbers. The squared distance between
 // two aircraft that each fly a straight line is such a parabola in time.
 import ./instants { Fraction }
+import ./units { day }
 
 // a·s² + 2b·s + c
 pub data Parabola { a: i128, b: i128, c: i128 } where a >= 0
@@ -8,6 +9,11 @@ pub data Parabola { a: i128, b: i128, c: i128 } where a >= 0
 // The value at s = n / q, multiplied by q².
 pub spec fn Parabola.scaled_value(self, n: Int, q: Int) -> Int {
   @a * n * n + 2 * @b * n * q + @c * q * q
+}
+
+// The coefficients are small enough to find the minimum over a day without overflow.
+pub spec fn Parabola.has_headroom(self) -> Bool {
+  @a < 1 << 80 and -(1 << 96) < @b < 1 << 96 and 0 <= @c < 1 << 112
 }
 
 // `value` is rounded down.
@@ -24,7 +30,10 @@ pub spec fn Parabola.has_minimum(self, span: Int, minimum: Minimum) -> Bool {
 
 // Finds the lowest value for s from 0 to `span`, and the first s that has it.
 pub fn Parabola.minimum(self, span: Size) -> Minimum {
+  proved require @has_headroom() and span <= day
+  claim never panics
   claim @has_minimum(span, result)
+  claim result.value <= @c
 
   if @b >= 0 { return Minimum { at: Fraction.whole(0), value: @c } }
 
@@ -33,7 +42,11 @@ pub fn Parabola.minimum(self, span: Size) -> Minimum {
     return Minimum { at: Fraction.whole(span), value }
   }
 
-  dip = @b.mul_div(@b, @a, :ceiling) else panic("a is positive, and the dip is under -b * span")
+  // The dip is b² / a, rounded up. The whole seconds of -b / a are taken out first, since `mul_div`
+  // only promises an answer for a fraction of at most 1.
+  (whole, rest) = (-@b / @a, -@b % @a)
+  dip = -@b * whole + ((-@b).mul_div(rest, @a, :ceiling) else never)
+  prove (dip - 1) * @a < @b * @b <= dip * @a
   Minimum { at: Fraction { numerator: -@b, denominator: @a }, value: @c - dip }
 }
 

@@ -61,6 +61,7 @@ pub fn required_distance(a: Flight, b: Flight) -> Size {
 // Returns the closest approach, if it's too close.
 pub fn loss(a: Flight, delay: Delay, b: Flight) -> Approach? {
   claim (result is none) == are_separated(a, delay, b)
+  claim never panics
 
   nearest = try closest(a, delay, b)
   if nearest.distance < required_distance(a, b) { nearest } else { none }

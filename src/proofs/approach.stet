@@ -24,6 +24,19 @@ proof fn rounding_keeps_order(value: Int, scale: Int, root: Int, limit: Int) {
   claim (root < limit) == (value < square(limit * scale))
 }
 
+proof fn products_fit(gap: Motion, widest: Int) {
+  require gap.offset.abs() <= widest < 1 << 54, gap.speed.abs() < 1 << 39
+  claim square(gap.offset) <= square(widest)
+  claim 0 <= gap.offset * gap.offset < 1 << 108
+  claim -(1 << 93) < gap.speed * gap.offset < 1 << 93
+  claim 0 <= gap.speed * gap.speed < 1 << 78
+}
+
+proof fn unscaled_square_fits(value: Int, scale: Int) {
+  require scale > 0, 0 <= value <= 3 * square(2 * reach * scale)
+  claim 0 <= value / (scale * scale) <= 3 * square(2 * reach)
+}
+
 proof fn within_at_minimum(
   a: Leg,
   b: Leg,
