@@ -52,6 +52,11 @@ pub fn closest(a: Leg, b: Leg) -> Approach? {
     }
   }
 
+  claim (result is none) == (a.end() < b.start or b.end() < a.start)
+  claim if result is some(approach) {
+    approach.time.is_from(max(a.start, b.start)) and approach.time.is_by(min(a.end(), b.end()))
+  }
+
   start = max(a.start, b.start)
   span = try Size.of(min(a.end(), b.end()) - start)
   curve = square_distance_from(start, a, b)

@@ -25,7 +25,31 @@ pub spec fn ExactTime.instant(self) -> Instant {
   Instant { ticks: @base * @elapsed.denominator + @elapsed.numerator, rate: @elapsed.denominator }
 }
 
+pub spec fn ExactTime.is_no_later_than(self, other: ExactTime) -> Bool {
+  opaque
+  @instant().ticks * other.instant().rate <= other.instant().ticks * @instant().rate
+}
+
+pub spec fn ExactTime.is_from(self, second: Int) -> Bool { @instant().ticks_since(second) >= 0 }
+pub spec fn ExactTime.is_by(self, second: Int) -> Bool { @instant().ticks_since(second) <= 0 }
+
 // Milliseconds since 1970, rounded down.
 pub fn ExactTime.ms(self) -> Int {
   @base * 1000 + Int((@elapsed.numerator * 1000).floor_div(@elapsed.denominator))
+}
+
+pub proof fn order_is_transitive(a: ExactTime, b: ExactTime, c: ExactTime) {
+  claim if a.is_no_later_than(b) and b.is_no_later_than(c) { a.is_no_later_than(c) }
+}
+
+pub proof fn order_around(second: Int) {
+  claim every a: ExactTime {
+    every b: ExactTime {
+      if a.is_by(second) and b.is_from(second) { a.is_no_later_than(b) }
+    }
+  } by {
+    (p, q) = (a.instant(), b.instant())
+    prove q.ticks * p.rate - p.ticks * q.rate
+      == q.ticks_since(second) * p.rate - p.ticks_since(second) * q.rate
+  }
 }

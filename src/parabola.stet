@@ -35,6 +35,9 @@ pub fn Parabola.minimum(self, span: Size) -> Minimum {
   claim @has_minimum(span, result)
   claim result.value <= @c
 
+  // Only a flat curve is lowest at more than one s.
+  claim if @a == 0 and @b == 0 { result.at.numerator == 0 }
+
   if @b >= 0 { return Minimum { at: Fraction.whole(0), value: @c } }
 
   if @a * span + @b <= 0 {

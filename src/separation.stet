@@ -4,6 +4,7 @@ part proofs/drift
 import ./approach { Approach }
 import ./flights { Delay, Flight }
 import ./legs { Leg }
+import ./instants
 
 // **Separation.** At no instant are the two flights' planned positions nearer than the larger of
 // their separations plus both of their drifts.
@@ -58,9 +59,34 @@ pub fn required_distance(a: Flight, b: Flight) -> Size {
   max(a.plan.separation, b.plan.separation) + a.plan.drift + b.plan.drift
 }
 
+// **Which approach is given.** It's the closest of one pair of legs, and no other pair comes
+// nearer, or as near any earlier.
+pub spec fn is_first_closest(given: Approach, a: Flight, delay: Delay, b: Flight) -> Bool {
+  opaque
+  (any i in 0..a.leg_count() { is_made_on(a.leg(i, delay), b, given) })
+    and every i in 0..a.leg_count() { is_unbeaten_on(a.leg(i, delay), b, given) }
+}
+
+spec fn is_made_on(leg: Leg, flight: Flight, given: Approach) -> Bool {
+  any j in 0..flight.leg_count() { approach.closest(leg, flight.leg(j)) == given }
+}
+
+spec fn is_unbeaten_on(leg: Leg, flight: Flight, given: Approach?) -> Bool {
+  every j in 0..flight.leg_count() { is_preferred(given, approach.closest(leg, flight.leg(j))) }
+}
+
+// The first is nearer, or it's as near to the centimeter and no later.
+spec fn is_preferred(first: Approach?, second: Approach?) -> Bool {
+  other = second else return true
+  first is some(given)
+    and (given.distance < other.distance
+      or (given.distance == other.distance and given.time.is_no_later_than(other.time)))
+}
+
 // Returns the closest approach, if it's too close.
 pub fn loss(a: Flight, delay: Delay, b: Flight) -> Approach? {
   claim (result is none) == are_separated(a, delay, b)
+  claim if result is some(given) { is_first_closest(given, a, delay, b) }
   claim never panics
 
   nearest = try closest(a, delay, b)
@@ -84,11 +110,20 @@ pub fn share_time(a: Flight, delay: Delay, b: Flight) -> Bool {
 // Returns none if the two are never in the air together. The earlier legs win a tie.
 fn closest(a: Flight, delay: Delay, b: Flight) -> Approach? {
   claim every limit: Size { is_at_least(result, limit) == stay_apart(a, delay, b, limit) }
+  claim if result is some(given) { is_first_closest(given, a, delay, b) }
 
   if not share_time(a, delay, b) { return none }
 
   var nearest: Approach? = none
   for i in 0..a.leg_count() {
+    invariant if nearest is some(given) {
+      given.time.is_by(a.departs + delay + a.plan.waypoints[i].at)
+        and any done in 0..i { is_made_on(a.leg(done, delay), b, given) }
+    }
+
+    invariant every done in 0..i { is_unbeaten_on(a.leg(done, delay), b, nearest) }
+
+    proof instants.order_around(a.leg(i, delay).start)
     nearest = nearer(nearest, closest_to_leg(a.leg(i, delay), b))
   }
 
@@ -101,6 +136,11 @@ fn closest_to_leg(leg: Leg, flight: Flight) -> Approach? {
     is_at_least(result, limit) == leg_stays_apart(leg, flight, limit)
   }
 
+  claim is_unbeaten_on(leg, flight, result)
+  claim if result is some(given) {
+    is_made_on(leg, flight, given) and given.time.is_from(leg.start) and given.time.is_by(leg.end())
+  }
+
   proof flights.waypoints_are_in_order(flight.plan.value)
   passed =
     flight.plan.waypoints.partition_point(waypoint => flight.departs + waypoint.at < leg.start)
@@ -111,8 +151,18 @@ fn closest_to_leg(leg: Leg, flight: Flight) -> Approach? {
         == every done in 0..j { approach.stay_apart(leg, flight.leg(done), limit) }
     }
 
+    invariant if nearest is some(given) {
+      is_made_on(leg, flight, given)
+        and given.time.is_by(flight.departs + flight.plan.waypoints[j].at)
+    }
+
+    invariant every done in 0..j {
+      is_preferred(nearest, approach.closest(leg, flight.leg(done)))
+    }
+
     other = flight.leg(j)
     if other.start > leg.end() { break }
+    proof instants.order_around(other.start)
     nearest = nearer(nearest, approach.closest(leg, other))
   }
 
@@ -124,6 +174,19 @@ spec fn is_at_least(nearest: Approach?, limit: Int) -> Bool {
 }
 
 fn nearer(earlier: Approach?, later: Approach?) -> Approach? {
+  proved require if earlier is some(one) and later is some(next) {
+    one.time.is_no_later_than(next.time)
+  }
+
+  claim result == earlier or result == later
+  claim every other: Approach? {
+    if is_preferred(earlier, other) or is_preferred(later, other) { is_preferred(result, other) }
+  } by {
+    if earlier is some(one) and later is some(next) and other is some(third) {
+      instants.order_is_transitive(one.time, next.time, third.time)
+    }
+  }
+
   claim every limit: Size {
     is_at_least(result, limit) == (is_at_least(earlier, limit) and is_at_least(later, limit))
   }

@@ -21,6 +21,14 @@ test "a flight counts at the instants that it departs and lands, and not outside
   expect loss(hover(0, 10, 0), each(49, 121), theirs) is none
 }
 
+test "of two approaches that are as close to the centimeter, the earlier is given" {
+  // It passes x = 0 after 10 s and 30 s.
+  out_and_back = flight(0, [(0, -100, 5, 30), (20, 100, 5, 30), (40, -100, 5, 30)])
+  still = hover(0, 40, 0)
+  (ours, theirs) = each((out_and_back, still), (still, out_and_back))
+  expect loss(ours, 0, theirs) is some(met) and met.distance == 500 and met.time.ms() == 10_000
+}
+
 fn sampled_distance(a: Flight, delay: Delay, b: Flight, seconds: F64) -> F64? {
   p = try samples.sampled_position(a, seconds - F64(delay))
   q = try samples.sampled_position(b, seconds)
