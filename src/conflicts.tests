@@ -17,6 +17,22 @@ test "conflicts come in the order of the drafts, and then of their times" {
     == ["test-0 late", "test-1 early", "test-1 test-0", "test-1 late"]
 }
 
+test "times and distances are rounded down, and places to the nearest centimeter" {
+  // After 2/3 s it's at (2/3, 2/3, 2/3), which is 81.65 cm from the hover.
+  climbing = flight(0, [(0, 0, 0, 0), (1, 1, 1, 1)])
+  still = flight(0, [(0, 1, 1, 0), (1, 1, 1, 0)])
+  expect conflict_with(Draft { name: "up", flight: climbing }, :draft("still", still)) == Conflict {
+    draft: "up",
+    time: Moment.from_ms(666),
+    place: Point { x: 67, y: 67, z: 67 },
+    cause: :draft("still", NearMiss { place: point(1, 1, 0), distance: 81, required: 1000 }),
+  }
+
+  nearer = flight(0, [(0, 1, 0, 0), (1, 1, 0, 0)])
+  expect conflict_with(Draft { name: "up", flight: climbing }, :draft("still", nearer))?.place
+    == Point { x: 33, y: 33, z: 33 }
+}
+
 test "the places on the longest and latest legs don't overflow" {
   rising = flight(last_time - 1, [(0, -10_000, -10_000, 0), (day, 10_000, 10_000, 10_000)])
   falling = flight(last_time, [(0, 10_000, 10_000, 10_000), (day - 2, -10_000, -10_000, 0)])

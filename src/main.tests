@@ -41,6 +41,8 @@ fn send(connection: Str, request: Str) -> Text {
   write_bytes(connection, "{request}\n", 10s).bytes().utf8_lossy().trim_end()
 }
 
+fn is_closed(connection: Str) -> Bool { write_bytes(connection, "", 1s).is_closed() }
+
 // Sends a request that should be refused, and returns the word that says why.
 fn refusal_of(connection: Str, request: Str) -> Text {
   reply = send(connection, request)
@@ -387,7 +389,7 @@ test "a closure is listed, and survives a power failure" {
 
 test "a line that isn't a command closes the connection, and later lines aren't run" {
   with_server(() => {
-    reply = write_bytes("manager", "HELLO\nCLOSE {crane}\n", 1s)
+    reply = write_bytes("manager", "{each("HELLO", "", " ")}\nCLOSE {crane}\n", 1s)
     expect reply.bytes() == "ERR unknown there is no such command\n"
     expect reply.is_closed()
     expect send("red", "CLOSURES") == "OK 0"
@@ -396,7 +398,32 @@ test "a line that isn't a command closes the connection, and later lines aren't 
 
 test "a line that's too long is refused" {
   with_server(() => {
-    expect refusal_of("red", "CLOSURES".pad_end(16_385)) == "too_long"
+    expect send("red", "CLOSURES".pad_end(16_384)) == "OK 0"
+    reply = write_bytes("red", "{"CLOSURES".pad_end(16_385)}\n", 1s)
+    expect reply.bytes() == "ERR too_long a line has at most 16384 bytes\n"
+    expect reply.is_closed()
+  })
+}
+
+test "a session lasts through an hour of silence, and a stranger's connection through a minute" {
+  with_server(() => {
+    (connection, limit) = each(("red", 1h), ("stranger", 1m))
+    expect not is_closed(connection)
+    wait(limit - 10s)
+    expect not is_closed(connection)
+    wait(10s)
+    expect is_closed(connection)
+  })
+}
+
+test "hanging up discards the draft, and a line that was cut off doesn't run" {
+  with_server(() => {
+    draft("red", "one", "10:00:00", eastward)
+    expect write_bytes("red", "COMMIT 1", 1s).bytes().is_empty()
+    scenarios.close("red")
+
+    sign_in("red", "red")
+    expect send("red", "DRAFT\nFLIGHTS") == "OK 0\nOK 0"
   })
 }
 

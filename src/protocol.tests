@@ -1,3 +1,4 @@
+import ./replies
 import ./samples
 
 test "a point is read exactly, and is never rounded or cut to fit" {
@@ -51,6 +52,11 @@ test "a flight is refused for any word that's out of range or left over" {
   expect parse_flight(each("HOVER", "HOVER 1 TO 1,1,1", "HOVER 1 LAND")) fails :syntax
   expect parse_flight("HOVER 1", "SEPARATION 0.99 DRIFT 0") fails :bad_separation
   expect parse_flight("HOVER 1", "SEPARATION 1 DRIFT -0.01") fails :bad_drift
+}
+
+test "a flight and a closure read back as the replies write them" (draft: Draft, closure: Closure) {
+  expect parse("FLIGHT {replies.flight_row(draft.name, draft.flight)}") == :flight(draft)
+  expect parse("CLOSE {replies.closure_row("crane", closure)}") == :close("crane", closure)
 }
 
 expect parse_name("red/one") fails :bad_name
