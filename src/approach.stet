@@ -38,6 +38,8 @@ pub spec fn stay_apart(a: Leg, b: Leg, distance: Int) -> Bool {
 // `distance` is rounded down to a centimeter, so it's under a whole limit just if the true one is.
 pub data Approach { time: ExactTime, distance: Size }
 
+pub spec fn Approach.instant(self) -> Instant { @time.instant() }
+
 // Returns none if one leg ends before the other starts.
 pub fn closest(a: Leg, b: Leg) -> Approach? {
   claim never panics

@@ -46,15 +46,55 @@ spec fn is_between_faces(
   low * scale <= leg.scaled_position(axis, instant) <= high * scale
 }
 
+// **First entry.** The aircraft is in the closure at this time, and at no earlier one.
+pub spec fn is_first_entry(
+  time: ExactTime,
+  flight: Flight,
+  delay: Delay,
+  closure: Closure,
+) -> Bool {
+  opaque
+  drift = flight.plan.drift
+  (any i in 0..flight.leg_count() {
+    is_inside(flight.leg(i, delay), drift, closure, time.instant())
+  })
+    and every i in 0..flight.leg_count() {
+      stays_out_until(time, flight.leg(i, delay), drift, closure)
+    }
+}
+
+spec fn stays_out_until(time: ExactTime, leg: Leg, drift: Int, closure: Closure) -> Bool {
+  every instant: Instant {
+    if is_inside(leg, drift, closure, instant) { time.instant().is_no_later_than(instant) }
+  }
+}
+
 // Returns when the flight first enters the closure, if it departs `delay` seconds late.
 pub fn entry(flight: Flight, delay: Delay, closure: Closure) -> ExactTime? {
   claim (result is none) == stays_out(flight, delay, closure)
+  claim if result is some(time) { is_first_entry(time, flight, delay, closure) }
   claim never panics
 
   if not share_time(flight, delay, closure) { return none }
 
   for i in 0..flight.leg_count() {
-    if leg_entry(flight.leg(i, delay), flight.plan.drift, closure) is some(time) { return time }
+    invariant every done in 0..i {
+      leg_stays_out(flight.leg(done, delay), flight.plan.drift, closure)
+    }
+
+    if leg_entry(flight.leg(i, delay), flight.plan.drift, closure) is some(time) {
+      proof flights.waypoints_are_in_order(flight.plan.value)
+      proof instants.order_around(flight.leg(i, delay).end())
+      prove every later in i + 1..flight.leg_count() {
+        flight.leg(i, delay).end() <= flight.leg(later, delay).start
+      }
+
+      prove every later in i + 1..flight.leg_count() {
+        stays_out_until(time, flight.leg(later, delay), flight.plan.drift, closure)
+      }
+
+      return time
+    }
   }
 
   none
@@ -69,6 +109,9 @@ pub fn share_time(flight: Flight, delay: Delay, closure: Closure) -> Bool {
 pub fn leg_entry(leg: Leg, drift: Drift, closure: Closure) -> ExactTime? {
   claim never panics
   claim (result is none) == leg_stays_out(leg, drift, closure)
+  claim if result is some(time) {
+    is_inside(leg, drift, closure, time.instant()) and stays_out_until(time, leg, drift, closure)
+  }
 
   var inside = Stretch {
     first: Fraction.whole(max(leg.start, closure.from)),

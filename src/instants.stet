@@ -14,6 +14,11 @@ pub spec fn Instant.plus(self, seconds: Int) -> Instant {
   Instant { ticks: @ticks + seconds * @rate, rate: @rate }
 }
 
+pub spec fn Instant.is_no_later_than(self, other: Instant) -> Bool {
+  opaque
+  @ticks * other.rate <= other.ticks * @rate
+}
+
 pub data Fraction { numerator: i128, denominator: i128 } where denominator > 0
 
 pub fn Fraction.whole(n: Int) -> Fraction { Fraction { numerator: n, denominator: 1 } }
@@ -25,11 +30,6 @@ pub spec fn ExactTime.instant(self) -> Instant {
   Instant { ticks: @base * @elapsed.denominator + @elapsed.numerator, rate: @elapsed.denominator }
 }
 
-pub spec fn ExactTime.is_no_later_than(self, other: ExactTime) -> Bool {
-  opaque
-  @instant().ticks * other.instant().rate <= other.instant().ticks * @instant().rate
-}
-
 pub spec fn ExactTime.is_from(self, second: Int) -> Bool { @instant().ticks_since(second) >= 0 }
 pub spec fn ExactTime.is_by(self, second: Int) -> Bool { @instant().ticks_since(second) <= 0 }
 
@@ -38,18 +38,21 @@ pub fn ExactTime.ms(self) -> Int {
   @base * 1000 + Int((@elapsed.numerator * 1000).floor_div(@elapsed.denominator))
 }
 
-pub proof fn order_is_transitive(a: ExactTime, b: ExactTime, c: ExactTime) {
+pub proof fn order_is_transitive(a: Instant, b: Instant, c: Instant) {
+  require a.rate > 0, b.rate > 0, c.rate > 0
   claim if a.is_no_later_than(b) and b.is_no_later_than(c) { a.is_no_later_than(c) }
 }
 
+// Two instants are in order if this second lies between them.
 pub proof fn order_around(second: Int) {
-  claim every a: ExactTime {
-    every b: ExactTime {
-      if a.is_by(second) and b.is_from(second) { a.is_no_later_than(b) }
+  claim every a: Instant {
+    every b: Instant {
+      if a.rate > 0 and b.rate > 0 and a.ticks_since(second) <= 0 <= b.ticks_since(second) {
+        a.is_no_later_than(b)
+      }
     }
   } by {
-    (p, q) = (a.instant(), b.instant())
-    prove q.ticks * p.rate - p.ticks * q.rate
-      == q.ticks_since(second) * p.rate - p.ticks_since(second) * q.rate
+    prove b.ticks * a.rate - a.ticks * b.rate
+      == b.ticks_since(second) * a.rate - a.ticks_since(second) * b.rate
   }
 }

@@ -80,7 +80,7 @@ spec fn is_preferred(first: Approach?, second: Approach?) -> Bool {
   other = second else return true
   first is some(given)
     and (given.distance < other.distance
-      or (given.distance == other.distance and given.time.is_no_later_than(other.time)))
+      or (given.distance == other.distance and given.instant().is_no_later_than(other.instant())))
 }
 
 // Returns the closest approach, if it's too close.
@@ -175,7 +175,7 @@ spec fn is_at_least(nearest: Approach?, limit: Int) -> Bool {
 
 fn nearer(earlier: Approach?, later: Approach?) -> Approach? {
   proved require if earlier is some(one) and later is some(next) {
-    one.time.is_no_later_than(next.time)
+    one.instant().is_no_later_than(next.instant())
   }
 
   claim result == earlier or result == later
@@ -183,7 +183,7 @@ fn nearer(earlier: Approach?, later: Approach?) -> Approach? {
     if is_preferred(earlier, other) or is_preferred(later, other) { is_preferred(result, other) }
   } by {
     if earlier is some(one) and later is some(next) and other is some(third) {
-      instants.order_is_transitive(one.time, next.time, third.time)
+      instants.order_is_transitive(one.instant(), next.instant(), third.instant())
     }
   }
 
