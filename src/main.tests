@@ -4,6 +4,7 @@ import time
 import server/scenarios {
   checkpoint, power_loss, send_sigterm, set_disk_fault, start, wait, write_bytes,
 }
+import ./model { Command, Label, Minute, Model, Spot, Team }
 
 with scenarios
 
@@ -435,4 +436,53 @@ test "a shutdown doesn't wait for an idle client" {
     expect since.exit_codes() == [0]
     expect checkpoint().at - since.at < 1000
   })
+}
+
+// `file` drafts a flight and commits at once, so that short runs fill the field too.
+type Step =
+  | send(Team, Command)
+  | draft(Team, Label, Spot, Minute)
+  | file(Team, Label, Spot, Minute)
+  | lose_power
+
+test "the server agrees with a plain model" (steps: [Step; 20]) {
+  with_server(() => {
+    var expected = Model()
+    for step in steps {
+      match step {
+        :send(team, command) => compare(edit expected, team, command)
+        :draft(team, label, spot, minute) =>
+          compare(edit expected, team, :flight(label, spot, minute))
+        :file(team, label, spot, minute) => {
+          compare(edit expected, team, :flight(label, spot, minute))
+          compare(edit expected, team, :commit)
+        }
+        :lose_power => {
+          power_loss()
+          start([])
+          expected.restart()
+          for team in teams {
+            scenarios.close(team)
+            sign_in(team, team)
+          }
+        }
+      }
+    }
+  })
+}
+
+// Runs the command on both the server and the model, and compares all that the team can then see.
+fn compare(edit expected: Model, team: Team, command: Command) {
+  reply = refusal_of(team.name, expected.request(team, command))
+  expect reply == expected.apply(team, command)
+  expect send(team.name, "DRAFT\nFLIGHTS\nCLOSURES") == expected.listings(team)
+  expect refusal_of(team.name, "SUGGEST 121") == expected.suggestion(team, 121)
+
+  page = send(team.name, "CHECK\nFETCH 99")
+  conflicts = page.lines()[2..].map(line => {
+    [name, _, _, kind, other, ..] = line.words().list() else panic("{line} isn't a conflict")
+    "{name} {kind} {other}"
+  })
+
+  expect conflicts.sorted() == expected.conflicts(team)
 }

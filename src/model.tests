@@ -1,0 +1,165 @@
+// A plain model of the whole server, which shares no code with it. Every flight hovers for a minute
+// over one of two spots, and a closure shuts one of them for a minute. So two things conflict just
+// if they have the same spot and start within a minute of each other.
+
+pub type Team = red | blue | manager
+pub type Label = one | two
+pub type Spot = west | east
+pub type Minute = Int where 0 <= it <= 3
+
+pub type Command =
+  | flight(Label, Spot, Minute)
+  | drop(Label)
+  | delay(Minute)
+  | commit
+  | cancel(Team, Label)
+  | close(Label, Spot, Minute)
+  | reopen(Label)
+
+// A flight or a closure. `start` is in seconds after 10:00, which no test's clock reaches.
+data Slot { team: Team, label: Label, spot: Spot, start: Int }
+
+fn Slot.id(self) -> Text { "{@team.name}/{@label.name}" }
+fn Slot.is_named(self, team: Team, label: Label) -> Bool { @team == team and @label == label }
+fn Slot.times(self) -> Text { "{timestamp(@start)} {timestamp(@start + 60)}" }
+fn Slot.x(self) -> Int { 100 * Int(@spot) }
+
+fn Slot.meets(self, other: Slot, delay: Int = 0) -> Bool {
+  @spot == other.spot and (@start + delay - other.start).abs() <= 60
+}
+
+fn Slot.as_flight(self) -> Text {
+  "{@label.name} DEPART {timestamp(@start)} SEPARATION 5 DRIFT 1 FROM {@x()},0,9 HOVER 60"
+}
+
+fn Slot.as_closure(self) -> Text { "{@label.name} {@times()} {@x() - 1},-1,0 {@x() + 1},1,20" }
+
+fn timestamp(seconds: Int) -> Text {
+  (hour, minute, second) = (10 + seconds / 3600, seconds / 60 % 60, seconds % 60)
+  "2027-03-01T{hour}:{minute.zero_pad(2)}:{second.zero_pad(2)}Z"
+}
+
+pub type Model { drafts: List<Slot> = [], filed: List<Slot> = [], closed: List<Slot> = [] }
+
+pub fn Model.new() -> Model { Model {} }
+
+pub fn Model.restart(edit self) { @drafts.clear() }
+
+fn Model.draft_of(self, team: Team) -> List<Slot> { @drafts.filter(slot => slot.team == team) }
+
+pub fn Model.request(self, team: Team, command: Command) -> Text {
+  match command {
+    :flight(label, spot, minute) => "FLIGHT {new_slot(team, label, spot, minute).as_flight()}"
+    :drop(label) => "DROP {label.name}"
+    :delay(minutes) => "DELAY {60 * minutes}"
+    :commit => "COMMIT {@draft_of(team).size}"
+    :cancel(owner, label) => "CANCEL {owner.name}/{label.name}"
+    :close(label, spot, minute) => "CLOSE {new_slot(team, label, spot, minute).as_closure()}"
+    :reopen(label) => "REOPEN {label.name}"
+  }
+}
+
+fn new_slot(team: Team, label: Label, spot: Spot, minute: Minute) -> Slot {
+  Slot { team, label, spot, start: 60 * minute }
+}
+
+// Returns the reply, or for a refusal the word that says why.
+pub fn Model.apply(edit self, team: Team, command: Command) -> Text {
+  match command {
+    :flight(label, spot, minute) => {
+      if @drafts.any(slot => slot.is_named(team, label)) { return "exists" }
+      @drafts.push(new_slot(team, label, spot, minute))
+    }
+    :drop(label) => {
+      index = @drafts.find_where(slot => slot.is_named(team, label)) else return "missing"
+      _ = @drafts.remove(index)
+    }
+    :delay(minutes) => {
+      for edit slot in @drafts {
+        if slot.team == team { slot.start += 60 * minutes }
+      }
+    }
+    :commit => return @commit(team)
+    :cancel(owner, label) => {
+      index = @filed.find_where(slot => slot.is_named(owner, label)) else return "missing"
+      if team != owner and team != :manager { return "forbidden" }
+      _ = @filed.remove(index)
+    }
+    :close(label, spot, minute) => {
+      closure = new_slot(team, label, spot, minute)
+      if team != :manager { return "forbidden" }
+      if @closed.any(slot => slot.label == label) { return "exists" }
+      if @filed.any(slot => slot.meets(closure)) { return "occupied" }
+      @closed.push(closure)
+    }
+    :reopen(label) => {
+      if team != :manager { return "forbidden" }
+      index = @closed.find_where(slot => slot.label == label) else return "missing"
+      _ = @closed.remove(index)
+    }
+  }
+
+  "OK"
+}
+
+fn Model.commit(edit self, team: Team) -> Text {
+  draft = @draft_of(team)
+  if draft.is_empty() { return "bad_count" }
+  if draft.any(ours => @filed.any(slot => slot.id() == ours.id())) { return "exists" }
+  if has_self_conflict(draft) { return "self_conflict" }
+  if not @is_clear(draft, delay: 0) { return "conflict" }
+
+  @filed.extend(draft)
+  @drafts.retain(slot => slot.team != team)
+  "OK {draft.size}"
+}
+
+fn has_self_conflict(draft: [Slot]) -> Bool { draft is [first, second] and first.meets(second) }
+
+fn Model.is_clear(self, draft: [Slot], delay: Int) -> Bool {
+  not (@filed + @closed).any(theirs => draft.any(ours => ours.meets(theirs, delay)))
+}
+
+pub fn Model.suggestion(self, team: Team, window: Int) -> Text {
+  draft = @draft_of(team)
+  if draft.is_empty() { return "empty" }
+  if has_self_conflict(draft) { return "self_conflict" }
+  for delay in 0..=window {
+    if @is_clear(draft, delay) { return "OK {delay}" }
+  }
+
+  "blocked"
+}
+
+// The cursor's lines without their numbers, sorted.
+pub fn Model.conflicts(self, team: Team) -> List<Text> {
+  draft = @draft_of(team)
+  var lines = List<Text>()
+  for index, ours in draft {
+    name = ours.label.name
+    for slot in @filed {
+      if ours.meets(slot) { lines.push("{name} FLIGHT {slot.id()}") }
+    }
+
+    for slot in @closed {
+      if ours.meets(slot) { lines.push("{name} CLOSURE {slot.label.name}") }
+    }
+
+    for slot in draft[..index] {
+      if ours.meets(slot) { lines.push("{name} DRAFT {slot.label.name}") }
+    }
+  }
+
+  lines.sorted()
+}
+
+// The replies to DRAFT, FLIGHTS and CLOSURES.
+pub fn Model.listings(self, team: Team) -> Text {
+  [
+    @draft_of(team).map(slot => slot.as_flight()),
+    @filed.map(slot => "{slot.id()} {slot.times()}").sorted(),
+    @closed.map(slot => slot.as_closure()).sorted(),
+  ]
+    .flat_map(rows => ["OK {rows.size}"] + rows)
+    .join("\n")
+}
