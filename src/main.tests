@@ -274,6 +274,25 @@ test "of conflicting drafts that are committed at once, exactly one is filed" {
   })
 }
 
+test "of a team's two series that share a name, one is filed whole and the other not at all" {
+  with_server(() => {
+    sessions = ["red", "teammate"]
+    sign_in("teammate", "red")
+    for index, session in sessions {
+      draft(session, "own-{index}", "1{index}:00:00", aside)
+      draft(session, "shared", "1{index}:00:00", eastward)
+    }
+
+    replies =
+      simulate(only: [], () => tasks.map(sessions, session => refusal_of(session, "COMMIT 2")))
+    expect replies.sorted() == ["OK 2", "exists"]
+    winner = replies.find("OK 2") else panic("one reply is OK")
+    expect filed_names("blue") == ["red/own-{winner}", "red/shared"]
+    expect send("blue", "SHOW red/shared")
+      == "OK {flight("red/shared", "1{winner}:00:00", eastward)}"
+  })
+}
+
 test "a closure and a flight through it aren't both accepted" {
   with_server(() => {
     draft("red", "one", "10:00:00", eastward)
@@ -324,6 +343,33 @@ test "a canceled flight's airspace can be used again" {
     expect refusal_of("blue", "CANCEL red/one") == "forbidden"
     expect send(each("red", "manager"), "CANCEL red/one") == "OK"
     file("blue", "one", "10:00:00", northward)
+  })
+}
+
+test "whatever fails, a flight that takes a canceled one's place is never on file beside it" {
+  with_server(() => {
+    file("red", "one", "10:00:00", eastward)
+    draft("blue", "one", "10:00:00", northward)
+    (canceled, committed) =
+      simulate(() => tasks.all(() => send("red", "CANCEL red/one"), () => send("blue", "COMMIT 1")))
+
+    power_loss()
+    start([])
+    sign_in("again", "blue")
+    filed = filed_names("again")
+    expect filed.size <= 1
+    expect canceled != "OK" or not filed.has("red/one")
+    expect committed != "OK 1" or filed == ["blue/one"]
+  })
+}
+
+test "a team can cancel in the second before it departs, and not in the next" {
+  with_server(() => {
+    file("red", "one", "09:05:00", eastward)
+    file("red", "two", "09:05:01", aside)
+    wait_until("09:05:00")
+    expect refusal_of("red", "CANCEL red/one") == "departed"
+    expect send("red", "CANCEL red/two") == "OK"
   })
 }
 
