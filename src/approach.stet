@@ -65,12 +65,10 @@ pub fn closest(a: Leg, b: Leg) -> Approach? {
   lowest = curve.minimum(span)
   scale = i128(a.duration * b.duration)
   proof minimum_is_not_negative(a, b, curve, lowest)
-  proof unscaled_square_fits(lowest.value, scale)
   distance = Int(lowest.value / (scale * scale)).isqrt()
   time = ExactTime { base: start, elapsed: lowest.at }
 
   prove every limit: Size { (distance < limit) == (lowest.value < square(limit * scale)) } by {
-    minimum_is_not_negative(a, b, curve, lowest)
     rounding_keeps_order(lowest.value, scale, distance, limit)
   }
 

@@ -83,7 +83,6 @@ pub fn entry(flight: Flight, delay: Delay, closure: Closure) -> ExactTime? {
     }
 
     if leg_entry(flight.leg(i, delay), flight.plan.drift, closure) is some(time) {
-      proof flights.waypoints_are_in_order(flight.plan.value)
       proof instants.order_around(flight.leg(i, delay).end())
       prove every later in i + 1..flight.leg_count() {
         flight.leg(i, delay).end() <= flight.leg(later, delay).start

@@ -129,14 +129,7 @@ fn queue_all(edit queue: Deque<Conflict>, take conflicts: List<Conflict>) {
     times_queued(pair, queue) == times_queued(pair, old queue) + times_listed(pair, old conflicts)
   }
 
-  for done, conflict in take conflicts {
-    invariant every pair: Pair {
-      times_queued(pair, queue)
-        == times_queued(pair, old queue) + times_listed(pair, (old conflicts)[..done])
-    }
-
-    queue.push_back(conflict)
-  }
+  for conflict in take conflicts { queue.push_back(conflict) }
 }
 
 fn conflicts_of(draft: Draft, obstacles: [Obstacle]) -> List<Conflict> {

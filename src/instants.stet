@@ -38,11 +38,6 @@ pub fn ExactTime.ms(self) -> Int {
   @base * 1000 + Int((@elapsed.numerator * 1000).floor_div(@elapsed.denominator))
 }
 
-pub proof fn order_is_transitive(a: Instant, b: Instant, c: Instant) {
-  require a.rate > 0, b.rate > 0, c.rate > 0
-  claim if a.is_no_later_than(b) and b.is_no_later_than(c) { a.is_no_later_than(c) }
-}
-
 // Two instants are in order if this second lies between them.
 pub proof fn order_around(second: Int) {
   claim every a: Instant {
@@ -51,8 +46,5 @@ pub proof fn order_around(second: Int) {
         a.is_no_later_than(b)
       }
     }
-  } by {
-    prove b.ticks * a.rate - a.ticks * b.rate
-      == b.ticks_since(second) * a.rate - a.ticks_since(second) * b.rate
   }
 }

@@ -146,6 +146,7 @@ fn closest_to_leg(leg: Leg, flight: Flight) -> Approach? {
     flight.plan.waypoints.partition_point(waypoint => flight.departs + waypoint.at < leg.start)
   var nearest: Approach? = none
   for j in max(passed - 1, 0)..flight.leg_count() {
+    // This includes the legs that were skipped, since they end before `leg` starts.
     invariant every limit: Size {
       is_at_least(nearest, limit)
         == every done in 0..j { approach.stay_apart(leg, flight.leg(done), limit) }
@@ -181,10 +182,6 @@ fn nearer(earlier: Approach?, later: Approach?) -> Approach? {
   claim result == earlier or result == later
   claim every other: Approach? {
     if is_preferred(earlier, other) or is_preferred(later, other) { is_preferred(result, other) }
-  } by {
-    if earlier is some(one) and later is some(next) and other is some(third) {
-      instants.order_is_transitive(one.instant(), next.instant(), third.instant())
-    }
   }
 
   claim every limit: Size {

@@ -280,8 +280,6 @@ pub fn State.remove_expired(edit self, now: Int) {
   }
 
   for (id, flight) in @flights.all().to_list() {
-    invariant if (old self).is_safe() { @is_safe() }
-
     if flight.lands() + retention < now { @flights.remove(id) }
   }
 

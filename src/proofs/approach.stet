@@ -32,11 +32,6 @@ proof fn products_fit(gap: Motion, widest: Int) {
   claim 0 <= gap.speed * gap.speed < 1 << 78
 }
 
-proof fn unscaled_square_fits(value: Int, scale: Int) {
-  require scale > 0, 0 <= value <= 3 * square(2 * reach * scale)
-  claim 0 <= value / (scale * scale) <= 3 * square(2 * reach)
-}
-
 proof fn within_at_minimum(
   a: Leg,
   b: Leg,
@@ -50,7 +45,6 @@ proof fn within_at_minimum(
   require instant == ExactTime { base: max(a.start, b.start), elapsed: lowest.at }.instant()
   claim are_within(a, b, limit, instant)
 
-  both_are_flown(a, b, instant)
   mul_monotonic(
     lowest.value + 1,
     square(limit * (a.duration * b.duration)),
@@ -73,13 +67,6 @@ proof fn never_within(a: Leg, b: Leg, curve: Parabola, lowest: Minimum, limit: I
       )
     }
   }
-}
-
-proof fn both_are_flown(a: Leg, b: Leg, instant: Instant) {
-  spec start = max(a.start, b.start)
-  spec span = min(a.end(), b.end()) - start
-  claim (a.is_flown_at(instant) and b.is_flown_at(instant))
-    == (instant.rate > 0 and 0 <= instant.ticks_since(start) <= span * instant.rate)
 }
 
 pub proof fn is_mutual(a: Leg, b: Leg, limit: Int) {
