@@ -1,3 +1,4 @@
+import tasks
 import ./samples { Digit, SmallClosure, SmallFlight, crane, flight, hover, point, series_of }
 import ./units { day, last_time }
 
@@ -15,6 +16,14 @@ test "conflicts come in the order of the drafts, and then of their times" {
   var cursor = Cursor(series_of([hover(20, 40, 50), hover(0, 60, 50)]), obstacles)
   expect cursor.fetch(9).conflicts.map(conflict => conflict.summary())
     == ["test-0 late", "test-1 early", "test-1 test-0", "test-1 late"]
+}
+
+test "a fetch that runs out of time is refused, and the next goes on from the same place" {
+  var cursor = Cursor(series_of(List.filled(4, hover(0, 9, 0))), [])
+  expect cursor.fetch(2).has_more
+  expect tasks.limit_waits(0s, () => cursor.fetch(2)) fails :busy
+  expect cursor.fetch(2).conflicts.map(conflict => conflict.summary())
+    == ["test-2 test-1", "test-3 test-0"]
 }
 
 test "times and distances are rounded down, and places to the nearest centimeter" {
