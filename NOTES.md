@@ -22,7 +22,7 @@
 - A flight or a closure stays on file, with its name and its share of the quota, until a day after it ends. An hourly sweep then removes it.
 - The cursor goes through the flights as they were drafted, and each one's conflicts by time. A conflict within the series is listed under the flight that was drafted later.
 - The cursor rounds times down to a millisecond and distances down to a centimeter, and places to the nearest centimeter. If two approaches are as close to the centimeter, it gives the earlier.
-- Any change to the draft closes the cursor.
+- Any change to the draft closes the cursor. A refused one leaves it open.
 - A search for a delay, or for one flight's conflicts, gives up with `busy` after 30 s.
 - Every team can see every filed flight and closure.
 - A failed login, an unknown command, a blank line or a line over 16,384 bytes closes the connection. So does an hour of silence, or a minute before the login.

@@ -83,22 +83,40 @@ The cursor has one line for each pair that conflicts. It gives the drafted fligh
 
 After `ERR unconfirmed` or no reply, a change may or may not have been saved, so look at `FLIGHTS` or `CLOSURES`. Any other `ERR` changes nothing. src/refusal.stet lists the reasons.
 
-**Limits.** Coordinates reach 10 km from the origin. A separation is 1 to 1,000 m, and a drift 0 to 1,000 m. A flight has up to 200 waypoints, and a flight, a delay or a window lasts up to 86,400 s. There's room for 100 flights in a series, 1,000 on file for each team, and 1,000 closures. A `FETCH` takes up to 1,000 lines. Checking the largest series against 1,000 of the longest flights, all in the air at once, takes 6 to 8 s, and other writes wait while such a commit runs.
+**Limits.** Coordinates reach 10 km from the origin. A separation is 1 to 1,000 m, and a drift 0 to 1,000 m. A flight has up to 200 waypoints, and a flight, a delay or a window lasts up to 86,400 s. There's room for 100 flights in a series, 1,000 on file for each team, and 1,000 closures. A `FETCH` takes up to 1,000 lines. Checking the largest series against 1,000 of the longest flights, all in the air at once, takes about 4 s, and other writes wait while such a commit runs.
 
 ## What's proved
 
-"At every instant" covers any fraction of a second, with no rounding. The proofs take the store's tables on trust, and are about calls that return: an overflow would end that session and save nothing.
+"At every instant" covers any fraction of a second, with no rounding. The proofs take the store's tables on trust, and are about calls that return: a panic would end that session and save nothing.
 
+**Safety**
 - Every two filed flights keep the required distance at every instant, and none enters a closure. An empty field starts that way, and every change that the server makes keeps it so. So two conflicting drafts are never both on file.
 - That distance leaves each aircraft its separation, whichever way both stray within their drifts.
-- Filing a series adds every flight as it was drafted and replaces none, or else changes nothing. It's only refused for a conflict if it has one.
-- The search gives the smallest delay in the window with which no flight conflicts or departs in the past, and finds one whenever there is one, unless the window runs into the year 9999. Handing it the current field and time, and applying the delay, are only tested.
-- The cursor's test of a pair reports a conflict exactly when there is one.
-- `CANCEL`'s rule lets no team but the manager remove another's flight or a departed one, and only the manager can close or reopen airspace. Knowing who is asking is only tested.
+- Checking a flight against another, or against a closure, never overflows.
+
+**Changes.** These start from a parsed request, and take who is asking and the time as given.
+- A series is filed exactly when its names are free, it fits the quota, and no flight conflicts or departs in the past. Filing adds every flight as it was drafted, and changes nothing else. It's only refused for a conflict if it has one.
+- A team can cancel its own flight until it departs, the manager can cancel any, and nobody else can. That removes the named flight and changes nothing else.
+- Only the manager can close or reopen airspace, which adds or removes that one closure and changes nothing else. A closure with a free name, within the quota, is only refused if a filed flight would enter it, and the refusal names such a flight.
+- When one of those is refused, the field stays as it was. No change alters a flight that stays on file.
+- A sweep removes just the flights and closures that ended over a day ago.
+- Any request that fails leaves the draft as it was, and the cursor with the same conflicts left to list.
+
+**Suggestions**
+- The search gives the smallest delay in the window with which no flight conflicts or departs in the past, and finds one whenever there is one, unless the window runs into the year 9999. `SUGGEST` gives it the session's draft, and the field and the clock as it has just read them.
+- `DELAY` moves every departure by just that much, and changes nothing else about the flights.
+- If the field hasn't changed, a series that's given the suggested delay isn't refused for a conflict. Within the same second it's filed, if its names are free and it fits the quota, and with any smaller delay it's refused.
+
+**The cursor**
+- Its pages list each conflicting pair once, and nothing else, among the draft and the flights and closures that it was opened on. Every page but the last is full, and nothing is left after `done`. A `FETCH` that gives up loses nothing.
+- The approach that's found for two flights is the closest of any two of their legs, and the earliest of those that are as close to the centimeter. The time that's found for a closure is the first instant in it.
 
 ## What's only tested
 
-- The times, places and order of the cursor's lines, and that its pages list each pair once. Times and places are compared with a plain model that samples the paths. That also checks how waypoints become legs, which the proofs share with the code.
-- That commits made at the same moment take turns, and that a confirmed series survives a crash, a power failure or a bad disk, whole.
-- That a clear series is accepted, and that the largest numbers don't overflow.
-- Signing in, parsing, replies, quotas and the removal of old flights.
+- That each change is given the right team, draft and time, to the second, and that the sweep runs hourly with the right time. The running server is also compared with a plain model, over generated requests from three teams and power failures.
+- That commits made at the same moment take turns, and that a confirmed series or cancel survives a crash, a power failure or a bad disk, whole.
+- That `CHECK` opens the cursor on each filed flight and closure once, under its own name.
+- The order of the cursor's lines, and turning what was found into their times, places and distances, without overflow. Those are compared with a plain model that samples the paths. That also checks how waypoints become legs, which the proofs share with the code, as they do a flight's landing time.
+- Signing in, parsing, replies, the size of a draft, and when a connection is closed.
+
+A search's limit of 30 s isn't checked, since work takes no time in a simulation. Only what a `FETCH` does once its time has run out is tested.
