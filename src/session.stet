@@ -3,7 +3,7 @@ part proofs/suggestion
 
 import server/rules
 import server/saved_state
-import ./conflicts { Cursor }
+import ./conflicts { Cursor, Pair }
 import ./delays
 import ./flights { Delay }
 import ./names { Name }
@@ -24,6 +24,9 @@ pub fn Session.respond(edit self, request: Request) -> Text {
   // place. A `FETCH` may have looked further ahead before it gave up.
   claim if fails { identical(@series, old @series) }
   claim if fails and request is not :fetch(_) { identical(@cursor, old @cursor) }
+  claim if fails and (old @cursor) is some(was) {
+    @cursor is some(kept) and every pair: Pair { kept.times_left(pair) == was.times_left(pair) }
+  }
 
   claim if succeeds and request is :delay(delay) { @series.is_delayed_from(old @series, delay) }
   claim @team == old @team
