@@ -4,43 +4,7 @@ import net
 import settings
 import tasks
 import server/listener { Connection }
-
-const token = "the-secret-token-of-red"
-
-fn start_server(port: net.Port) -> exec.Child {
-  program = Env.get("PROGRAM") else panic("PROGRAM isn't set")
-  command = exec.any_program(program, ["--listen", "127.0.0.1:{port}", "--data", "data"])
-  how = exec.Start {
-    output: :pipe,
-    error: :inherit,
-    env: [exec.Variable { name: "TOKENS", value: "red:{token}" }],
-  }
-
-  :started(server) = exec.start(command, how) else panic("the server didn't start")
-  if Exec.stream(server, :output)?.next() is none { panic("the server didn't listen") }
-  server
-}
-
-fn with_session<T>(port: net.Port, talk: fn(edit Connection) -> T fails listener.EndReason) -> T {
-  socket = net.connect("127.0.0.1", port)
-  var session = listener.wrap_outgoing(socket.id(), 60s)
-  expect_reply(edit session, "LOGIN {token}", "OK red")
-  talk(edit session)
-}
-
-fn ask(edit session: Connection, request: Str) -> Text {
-  session.send("{request}\n")
-  session.read_line(16_384).utf8_lossy()
-}
-
-fn expect_reply(edit session: Connection, request: Str, expected: Str, rows: Int = 0) {
-  reply = ask(edit session, request)
-  if reply != expected {
-    panic("{request.first_bytes(40)} gave {reply}, not {expected}")
-  }
-
-  for _ in 0..rows { session.skip_line() }
-}
+import ./support/client { ask, expect_reply, start_server, with_session }
 
 // Drafts 100 flights of 200 waypoints, which cross the whole field for 85,570 s, one above another.
 fn draft_largest_series(edit session: Connection, name: Str, day: Int) {
