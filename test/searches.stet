@@ -1,13 +1,16 @@
-// Searches for a delay on a field whose launch pad is in use all day. The server gives up on a
-// search after 30 s, and each of these needs about one.
+// Searches for a delay on a field whose launch pad is in use all day.
 import exec
 import net
+import random
 import settings
 import time
 import server/listener { Connection }
 import ./support/client { expect_reply, start_server, with_session }
 
 const window = 86_400
+
+// Each search takes under a second, so this leaves room for a slow machine.
+const time_allowed = 8s
 
 // A hover over the pad, in seconds after midnight.
 data Visit { start: Int, duration: Int }
@@ -53,7 +56,10 @@ fn file_traffic(edit session: Connection, visits: [Visit]) {
   }
 }
 
-fn expect_suggestion(port: net.Port, folder: Str, day: Day, expected: Str) {
+// On each of these days, the series has to wait until the last visit has ended.
+fn expect_suggestion(port: net.Port, folder: Str, day: Day) {
+  ends = day.visits.map(visit => visit.start + visit.duration)
+  last_end = ends.max() else panic("each day has a visit")
   server = start_server(port, folder)
   with_session(port, session => {
     file_traffic(edit session, day.visits)
@@ -67,7 +73,10 @@ fn expect_suggestion(port: net.Port, folder: Str, day: Day, expected: Str) {
       add_flight(edit session, "ours-{index}", start, path)
     }
 
-    expect_reply(edit session, "SUGGEST {window}", expected)
+    began = Clock.monotonic()
+    expect_reply(edit session, "SUGGEST {window}", "OK {last_end + 1}")
+    taken = Clock.monotonic() - began
+    if taken > time_allowed { panic("the search in {folder} took {taken}") }
   })
 
   if exec.stop(server, :term, 10s) is not :exited(0) { panic("the server didn't stop cleanly") }
@@ -85,7 +94,36 @@ fn day_without_gaps() -> Day {
   }
 }
 
+// `turns` of our flights use the pad one after another, and no gap between the visits on file is
+// long enough for them all. The visits' names come in any order, and so may the draft.
+fn drawn_day(edit rng: random.Rng, turns: Int, is_shuffled: Bool) -> Day {
+  duration = rng.between(100, 199)
+  var ours = List<Visit?>()
+  for i in 0..100 {
+    ours.push(if i < turns { Visit { start: i * (duration + 1), duration } } else { none })
+  }
+
+  needed = turns * (duration + 1) - 1
+  var visits = List<Visit>(), start = 0
+  while start < window - 100 {
+    visit = Visit { start, duration: rng.between(45, 60) }
+    visits.push(visit)
+    start += visit.duration + rng.between(needed / 2, needed)
+  }
+
+  rng.shuffle(edit visits)
+  if is_shuffled { rng.shuffle(edit ours) }
+  Day { visits, ours }
+}
+
 fn main() {
   port = settings.port("PORT") else panic("PORT isn't set")
-  expect_suggestion(port, "no-gaps", day_without_gaps(), "OK {60 * 949 + 51}")
+  expect_suggestion(port, "no-gaps", day_without_gaps())
+
+  var rng = random.new(1)
+  for turns in [1, 2, 10, 100] {
+    for is_shuffled in [false, true] {
+      expect_suggestion(port, "{turns}-{is_shuffled}", drawn_day(edit rng, turns, is_shuffled))
+    }
+  }
 }
