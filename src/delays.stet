@@ -35,47 +35,79 @@ pub fn earliest(series: Series, window: Delay, obstacles: [Obstacle], now: Int) 
   if not series.can_delay(window) { fail Refusal.bad_time }
   if series.has_self_conflict() { fail Refusal.self_conflict }
 
-  // Waiting for one obstacle can run into another, so go round until none of them moves the delay.
-  var delay: Delay = 0
-  loop {
+  // Waiting for one obstacle can run into another, so each wait starts the checks again. A flight
+  // that had to wait is the likeliest to again, so it goes to the front, and the rest of the series
+  // isn't checked until it's clear.
+  var queue = series.drafts.map(draft => draft.flight)
+  var delay: Delay = 0, cleared: Size = 0
+  while cleared < queue.size {
     invariant every sooner in 0..delay { not is_clear(series, sooner, obstacles, now) }
+    invariant every flight: Flight { queue.has(flight) == series.has_flight(flight) }
+    invariant every flight in queue[..cleared] { can_fly(flight, delay, obstacles, now) }
 
-    tried = delay
-    for done, draft in series.drafts {
-      invariant tried <= delay <= window
-      invariant if delay == tried {
-        every i in 0..done { can_fly(series.drafts[i].flight, delay, obstacles, now) }
-      }
-
-      delay = wait_for_each(draft.flight, delay, window, obstacles, now) else fail Refusal.blocked
+    later =
+      wait_for_each(queue[cleared], series, delay, window, obstacles, now) else fail Refusal.blocked
+    if later == delay {
+      cleared += 1
+    } else {
+      queue.insert(0, queue.remove(cleared))
+      delay = later
+      cleared = 0
     }
-
-    if delay == tried { return delay }
   }
+
+  delay
 }
 
-// Raises the delay until the departure isn't past, and then until each obstacle in turn is out of
-// the way. Returns none if that leaves the window.
+// Raises the delay until the flight's departure isn't past, and then until each obstacle in turn is
+// out of its way. Returns none if that leaves the window.
 fn wait_for_each(
   flight: Flight,
+  series: Series,
   from: Delay,
   window: Delay,
   obstacles: [Obstacle],
   now: Int,
 ) -> Delay? {
+  proved require series.has_flight(flight)
   claim if result is some(delay) { from <= delay <= window }
   claim if result == from { can_fly(flight, from, obstacles, now) }
   claim every skipped in from..=window {
-    if can_fly(flight, skipped, obstacles, now) { result is some(delay) and delay <= skipped }
+    if is_clear(series, skipped, obstacles, now) { result is some(delay) and delay <= skipped }
   }
 
   soonest = max(from, now - flight.departs)
   if soonest > window { return none }
   var delay: Delay = soonest
   for obstacle in obstacles {
-    invariant every skipped in soonest..delay { not avoids_all(flight, skipped, obstacles) }
+    invariant every skipped in soonest..delay { not is_clear(series, skipped, obstacles, now) }
 
-    delay = try wait_for(obstacle, flight, delay, window)
+    // What's in one flight's way is likely to be in the next one's, so the whole series waits.
+    if obstacle.blocks(flight, delay) { delay = try wait_together(obstacle, series, delay, window) }
+  }
+
+  delay
+}
+
+spec fn all_avoid(series: Series, delay: Delay, obstacle: Obstacle) -> Bool {
+  every draft in series.drafts { avoids(draft.flight, delay, obstacle) }
+}
+
+fn wait_together(obstacle: Obstacle, series: Series, from: Delay, window: Delay) -> Delay? {
+  require from <= window
+  claim if result is some(delay) {
+    from <= delay <= window and all_avoid(series, delay, obstacle)
+  }
+
+  claim every skipped in from..=window {
+    if all_avoid(series, skipped, obstacle) { result is some(delay) and delay <= skipped }
+  }
+
+  var delay = from
+  while series.drafts.first_where(draft => obstacle.blocks(draft.flight, delay)) is some(draft) {
+    invariant every skipped in from..delay { not all_avoid(series, skipped, obstacle) }
+
+    delay = try wait_for(obstacle, draft.flight, delay, window)
   }
 
   delay

@@ -33,6 +33,10 @@ pub fn Series.remove(edit self, name: Name) fails Refusal {
   _ = @drafts.remove(index)
 }
 
+pub spec fn Series.has_flight(self, flight: Flight) -> Bool {
+  any draft in @drafts { draft.flight == flight }
+}
+
 pub spec fn Series.is_separated(self) -> Bool {
   every later in 0..@drafts.size {
     every earlier in 0..later {
