@@ -37,6 +37,20 @@ fn sign_in(connection: Str, team: Str) {
   expect send(connection, "LOGIN {token_of(team)}") == "OK {team}"
 }
 
+fn restart_after(time_off: Duration) {
+  send_sigterm()
+  wait(time_off)
+  start([])
+  sign_in_again()
+}
+
+fn sign_in_again() {
+  for team in teams {
+    scenarios.close(team)
+    sign_in(team, team)
+  }
+}
+
 // Sends a request on the named connection. The reply is empty if there wasn't one.
 fn send(connection: Str, request: Str) -> Text {
   write_bytes(connection, "{request}\n", 10s).bytes().utf8_lossy().trim_end()
@@ -411,6 +425,16 @@ test "each hour's sweep removes what ended over a day ago, and keeps the rest" {
   })
 }
 
+test "a name is free again after its day, though the server was off until then" {
+  with_server(() => {
+    file("red", "daily", "09:30:00", eastward)
+    restart_after(25h)
+
+    again = "FLIGHT daily DEPART 2027-03-02T10:30:00Z SEPARATION 1 DRIFT 0 FROM {eastward}"
+    expect send("red", "{again}\nCOMMIT 1") == "OK\nOK 1"
+  })
+}
+
 test "only the manager closes and reopens airspace" {
   with_server(() => {
     expect refusal_of("red", "CLOSE {crane}") == "forbidden"
@@ -507,10 +531,7 @@ test "the server agrees with a plain model" (steps: [Step; 20]) {
           power_loss()
           start([])
           expected.restart()
-          for team in teams {
-            scenarios.close(team)
-            sign_in(team, team)
-          }
+          sign_in_again()
         }
       }
     }
