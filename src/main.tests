@@ -11,10 +11,13 @@ with scenarios
 // The clock starts just after 09:00 on this day.
 fn at(time_of_day: Str) -> Text { "2027-03-01T{time_of_day}Z" }
 
-fn wait_until(time_of_day: Str) {
-  moment = time.parse(at(time_of_day)) else panic("that isn't a time of day")
-  wait(moment - Moment.from_ms(checkpoint().at))
+fn moment_at(time_of_day: Str) -> Moment {
+  time.parse(at(time_of_day)) else panic("that isn't a time of day")
 }
+
+fn clock() -> Moment { Moment.from_ms(checkpoint().at) }
+
+fn wait_until(time_of_day: Str) { wait(moment_at(time_of_day) - clock()) }
 
 const teams: List<Text> = ["red", "blue", "manager"]
 
@@ -432,6 +435,39 @@ test "a name is free again after its day, though the server was off until then" 
 
     again = "FLIGHT daily DEPART 2027-03-02T10:30:00Z SEPARATION 1 DRIFT 0 FROM {eastward}"
     expect send("red", "{again}\nCOMMIT 1") == "OK\nOK 1"
+  })
+}
+
+type Minutes = Int where 0 <= it <= 90
+type Spell = running(Minutes) | stopped(Minutes)
+
+test "through any restarts, what has ended stays for a day and goes within the next hour" (
+  spells: [Spell; 6],
+) {
+  with_server(() => {
+    endings = ["09:30", "10:00", "10:30", "11:00"]
+    for index, ending in endings {
+      file("red", "{index}", "{ending}:00", "500,500,0 HOVER 1")
+      closure = "{index} {at("{ending}:00")} {at("{ending}:01")} 0,0,0 1,1,1"
+      expect send("manager", "CLOSE {closure}") == "OK"
+    }
+
+    restart_after(24h)
+    for spell in spells {
+      match spell {
+        :running(minutes) => wait(1m * minutes, jumps: 10)
+        :stopped(minutes) => restart_after(1m * minutes)
+      }
+
+      sign_in_again()
+      (flights, closures) = (filed_names("red"), listed_names("red", "CLOSURES"))
+      for index, ending in endings {
+        age = clock() - moment_at("{ending}:01")
+        is_kept = (flights.has("red/{index}"), closures.has("{index}"))
+        if age <= 24h { expect is_kept == (true, true) }
+        if age > 25h { expect is_kept == (false, false) }
+      }
+    }
   })
 }
 
