@@ -19,7 +19,7 @@
 - A suggestion is refused with `self_conflict` if the series' own flights conflict, since no delay would part them.
 - A team can't have two flights of one name on file, so repeating a commit that was saved gets `exists`.
 - A refused series stays in the draft, and a committed one leaves it.
-- A flight or a closure stays on file, with its name and its share of the quota, until a day after it ends. An hourly sweep then removes it.
+- A flight or a closure stays on file, with its name and its share of the quota, until a day after it ends. A sweep then removes it, which runs at startup and each hour.
 - The cursor goes through the flights as they were drafted, and each one's conflicts by time. A conflict within the series is listed under the flight that was drafted later.
 - The cursor rounds times down to a millisecond and distances down to a centimeter, and places to the nearest centimeter. If two approaches are as close to the centimeter, it gives the earlier.
 - Any change to the draft closes the cursor. A refused one leaves it open.

@@ -27,14 +27,17 @@ fn read_tokens() -> config.Tokens {
   tokens
 }
 
+// The first sweep is at startup, since the server may not stay up for an hour.
 fn remove_expired_hourly() {
-  while tasks.sleep(1h) is :woke {
+  loop {
     database.change(
       rules.no_caller(),
       (state, tx) => state.remove_expired(tx.now.seconds()),
     ) catch e {
       Log.line("can't remove what has expired: {e}")
     }
+
+    if tasks.sleep(1h) is not :woke { return }
   }
 }
 
