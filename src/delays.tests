@@ -29,14 +29,18 @@ test "a delay that clears one flight mustn't push another into a conflict" {
   expect earliest(series, 999, obstacles, now: 0) == 96
 }
 
-test "no delay helps flights that conflict with each other, or that it would take out of range" {
-  expect earliest(
-    series_of([hover(0, 10, 0), hover(5, 10, 0)]),
-    99,
-    [],
-    now: 0,
-  ) fails :self_conflict
-  expect earliest(series_of([hover(units.last_time, 10, 0)]), 1, [], now: 0) fails :bad_time
+test "no delay helps flights that conflict with each other" {
+  series = series_of([hover(0, 10, 0), hover(5, 10, 0)])
+  expect earliest(series, 99, [], now: 0) fails :self_conflict
+}
+
+test "a window that runs past the last possible departure is searched up to it" {
+  last = units.last_time
+  expect earliest(series_of([hover(last, 10, 0)]), 1, [], now: 0) == 0
+
+  series = series_of([hover(last - 5, 10, 50)])
+  expect earliest(series, 99, [closed(0, last - 1)], now: 0) == 5
+  expect earliest(series, 99, [closed(0, last)], now: 0) fails :blocked
 }
 
 test "the suggestion is the first delay with which a commit succeeds" (
