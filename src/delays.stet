@@ -18,19 +18,21 @@ pub fn earliest(series: Series, window: Delay, obstacles: [Obstacle], now: Int) 
   // **Suggestion.** It's the smallest clear whole number of seconds in the window.
   claim if succeeds {
     result <= window
+      and series.can_delay(result)
       and series.is_separated()
       and is_clear(series, result, obstacles, now)
       and every sooner in 0..result { not is_clear(series, sooner, obstacles, now) }
   }
 
   // There's always a suggestion if one would do.
-  claim if fails and series.is_separated() and series.can_delay(window) {
-    every delay in 0..=window { not is_clear(series, delay, obstacles, now) }
+  claim if fails and series.is_separated() {
+    every delay in 0..=window {
+      if series.can_delay(delay) { not is_clear(series, delay, obstacles, now) }
+    }
   }
 
   // A refusal gives the right reason.
-  claim (fails :bad_time) == not series.can_delay(window)
-  claim (fails :self_conflict) == (series.can_delay(window) and not series.is_separated())
+  claim if series.is_separated() { succeeds or fails :blocked } else { fails :self_conflict }
 
   if not series.can_delay(window) { fail Refusal.bad_time }
   if series.has_self_conflict() { fail Refusal.self_conflict }

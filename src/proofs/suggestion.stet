@@ -39,11 +39,7 @@ pub fn take_less_than_suggested(
   claim not result
 
   obstacles = field.obstacles()
-  suggested: Int = delays.earliest(series, window, obstacles, now) catch reason {
-    if reason is :bad_time { return false }
-    window + 1
-  }
-
+  suggested: Int = delays.earliest(series, window, obstacles, now) catch _ { window + 1 }
   if tried >= suggested { return false }
   series.delay(tried) catch _ { return false }
   proof a_moved_series_is_as_searched(field, obstacles, old series, tried, series)
