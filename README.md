@@ -103,7 +103,7 @@ After `ERR unconfirmed` or no reply, a change may or may not have been saved, so
 - Any request that fails leaves the draft as it was, and the cursor with the same conflicts left to list.
 
 **Suggestions**
-- The search gives the smallest delay in the window with which no flight conflicts or departs in the past, and finds one whenever there is one, unless the window runs into the year 9999. `SUGGEST` gives it the session's draft, and the field and the clock as it has just read them.
+- The search gives the smallest delay in the window with which no flight conflicts or departs in the past, and finds one whenever there is one. `SUGGEST` gives it the session's draft, and the field and the clock as it has just read them.
 - `DELAY` moves every departure by just that much, and changes nothing else about the flights.
 - If the field hasn't changed, a series that's given the suggested delay isn't refused for a conflict. Within the same second it's filed, if its names are free and it fits the quota, and with any smaller delay it's refused.
 

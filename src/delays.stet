@@ -34,7 +34,6 @@ pub fn earliest(series: Series, window: Delay, obstacles: [Obstacle], now: Int) 
   // A refusal gives the right reason.
   claim if series.is_separated() { succeeds or fails :blocked } else { fails :self_conflict }
 
-  if not series.can_delay(window) { fail Refusal.bad_time }
   if series.has_self_conflict() { fail Refusal.self_conflict }
 
   // Waiting for one obstacle can run into another, so each wait starts the checks again. A flight
@@ -58,6 +57,7 @@ pub fn earliest(series: Series, window: Delay, obstacles: [Obstacle], now: Int) 
     }
   }
 
+  if not series.can_delay(delay) { fail Refusal.blocked }
   delay
 }
 
