@@ -354,6 +354,15 @@ test "a series that couldn't be saved can be committed again" {
   })
 }
 
+test "a reply doesn't wait for the requests that were sent after it" {
+  with_server(() => {
+    draft("red", "one", "10:00:00", eastward)
+    set_disk_fault(:slow(2s))
+    expect write_bytes("red", "COMMIT 1\nCANCEL red/one\n", 3s).bytes() == "OK 1\n"
+    expect write_bytes("red", "", 3s).bytes() == "OK\n"
+  })
+}
+
 test "a canceled flight's airspace can be used again" {
   with_server(() => {
     file("red", "one", "10:00:00", eastward)
