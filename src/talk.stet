@@ -28,7 +28,7 @@ pub fn handle_connection(edit connection: listener.Connection, tokens: config.To
     return connection.send("{replies.refused(reason)}\n")
   }
 
-  connection.send("OK {team}\n")
+  send_now(edit connection, "OK {team}")
   connection.idle_timeout = session_idle_timeout
   run_session(edit connection, Session(team))
 }
@@ -58,8 +58,14 @@ fn run_session(edit connection: listener.Connection, take session: Session) {
       }
     }
 
-    connection.send("{reply}\n")
+    send_now(edit connection, reply)
   }
+}
+
+// `send` alone holds a reply back while more requests are waiting, and those may take many seconds.
+fn send_now(edit connection: listener.Connection, reply: Str) {
+  connection.send("{reply}\n")
+  connection.flush()
 }
 
 fn next_line(edit connection: listener.Connection) -> List<u8> {
