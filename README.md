@@ -8,7 +8,7 @@ A TCP server with which several teams share one test field. A team drafts a seri
     TOKENS=red:red-example-token,blue:blue-example-token,manager:manager-example-token \
       tmp/main --listen 127.0.0.1:7400 --data data
 
-`TOKENS` names each team and its token, which in real use should be 16 random bytes in hex. The team named `manager` runs the field. There's no TLS, so keep the server on a network that you trust.
+`TOKENS` names each team and its token, which in real use should be 16 random bytes in hex. The team named `manager` runs the field. There's no TLS, so keep the server on a network that you trust. Start it only once the machine's clock is right, since it begins by removing what ended over a day ago.
 
 ## An example
 
@@ -83,7 +83,7 @@ The cursor has one line for each pair that conflicts. It gives the drafted fligh
 
 After `ERR unconfirmed` or no reply, a change may or may not have been saved, so look at `FLIGHTS` or `CLOSURES`. Any other `ERR` changes nothing. src/refusal.stet lists the reasons.
 
-**Limits.** Coordinates reach 10 km from the origin. A separation is 1 to 1,000 m, and a drift 0 to 1,000 m. A flight has up to 200 waypoints, and a flight, a delay or a window lasts up to 86,400 s. There's room for 100 flights in a series, 1,000 on file for each team, and 1,000 closures. A `FETCH` takes up to 1,000 lines. Checking the largest series against 1,000 of the longest flights, all in the air at once, takes about 4 s, and other writes wait while such a commit runs.
+**Limits.** Coordinates reach 10 km from the origin. A separation is 1 to 1,000 m, and a drift 0 to 1,000 m. A flight has up to 200 waypoints, and a flight, a delay or a window lasts up to 86,400 s. There's room for 100 flights in a series, 1,000 on file for each team, and 1,000 closures. A `FETCH` takes up to 1,000 lines. Checking the largest series takes 2 to 4 s for each 1,000 of the longest flights that are in the air with it, and other writes wait while such a commit runs. A `SUGGEST` or a `FETCH` gives up with `ERR busy` if a search takes over 30 s.
 
 ## What's proved
 
@@ -94,8 +94,8 @@ After `ERR unconfirmed` or no reply, a change may or may not have been saved, so
 - That distance leaves each aircraft its separation, whichever way both stray within their drifts.
 - Checking a flight against another, or against a closure, never overflows.
 
-**Changes.** These start from a parsed request, and take who is asking and the time as given.
-- A series is filed exactly when its names are free, it fits the quota, and no flight conflicts or departs in the past. Filing adds every flight as it was drafted, and changes nothing else. It's only refused for a conflict if it has one.
+**Changes.** These start from a parsed request, and take who is asking and the time as given. A change that they allow can still fail to be saved.
+- Once `COMMIT`'s count is right, a series is filed exactly when its names are free, it fits the quota, and no flight conflicts or departs in the past. Filing adds every flight as it was drafted, and changes nothing else. It's only refused for a conflict if it has one.
 - A team can cancel its own flight until it departs, the manager can cancel any, and nobody else can. That removes the named flight and changes nothing else.
 - Only the manager can close or reopen airspace, which adds or removes that one closure and changes nothing else. A closure with a free name, within the quota, is only refused if a filed flight would enter it, and the refusal names such a flight.
 - When one of those is refused, the field stays as it was. No change alters a flight that stays on file.
@@ -103,7 +103,7 @@ After `ERR unconfirmed` or no reply, a change may or may not have been saved, so
 - Any request that fails leaves the draft as it was, and the cursor with the same conflicts left to list.
 
 **Suggestions**
-- The search gives the smallest delay in the window with which no flight conflicts or departs in the past, and finds one whenever there is one. `SUGGEST` gives it the session's draft, and the field and the clock as it has just read them.
+- The search gives the smallest delay in the window with which no flight conflicts or departs in the past, and says `blocked` only if there is none. That it finishes within its 30 s isn't proved. `SUGGEST` gives it the session's draft, and the field and the clock as it has just read them.
 - `DELAY` moves every departure by just that much, and changes nothing else about the flights.
 - If the field hasn't changed, a series that's given the suggested delay isn't refused for a conflict. Within the same second it's filed, if its names are free and it fits the quota, and with any smaller delay it's refused.
 
@@ -113,10 +113,11 @@ After `ERR unconfirmed` or no reply, a change may or may not have been saved, so
 
 ## What's only tested
 
-- That each change is given the right team, draft and time, to the second, and that the sweep runs hourly with the right time. The running server is also compared with a plain model, over generated requests from three teams and power failures.
+- That each change is given the right team, draft and time, to the second, and that the sweep runs at startup and hourly, with the right time. The running server is also compared with a plain model, over generated requests from three teams and power failures.
 - That commits made at the same moment take turns, and that a confirmed series or cancel survives a crash, a power failure or a bad disk, whole.
 - That `CHECK` opens the cursor on each filed flight and closure once, under its own name.
 - The order of the cursor's lines, and turning what was found into their times, places and distances, without overflow. Those are compared with a plain model that samples the paths. That also checks how waypoints become legs, which the proofs share with the code, as they do a flight's landing time.
-- Signing in, parsing, replies, the size of a draft, and when a connection is closed.
+- That a search is quick on a day when the series has to wait hundreds of times.
+- Signing in, parsing, replies, `COMMIT`'s count, the size of a draft, and when a connection is closed.
 
 A search's limit of 30 s isn't checked, since work takes no time in a simulation. Only what a `FETCH` does once its time has run out is tested.
