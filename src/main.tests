@@ -2,7 +2,7 @@
 import tasks
 import time
 import server/scenarios {
-  checkpoint, power_loss, send_sigterm, set_disk_fault, start, wait, write_bytes,
+  checkpoint, move_clock, power_loss, send_sigterm, set_disk_fault, start, wait, write_bytes,
 }
 import ./model { Command, Label, Minute, Model, Spot, Team }
 
@@ -399,6 +399,77 @@ test "a team can cancel in the second before it departs, and not in the next" {
   })
 }
 
+// These two hover over one spot, the second during the first, on the day that `set_clock` goes to.
+const long_hover =
+  "FLIGHT a DEPART 2040-05-01T10:00:00Z SEPARATION 10 DRIFT 2 FROM 0,0,30 HOVER 600"
+
+const short_hover =
+  "FLIGHT b DEPART 2040-05-01T10:05:00Z SEPARATION 10 DRIFT 2 FROM 0,0,30 HOVER 60"
+
+fn set_clock(time_of_day: Str) {
+  target = time.parse("2040-05-01T{time_of_day}Z") else panic("that isn't a time of day")
+  move_clock(target - clock())
+}
+
+fn file_long_hover(connection: Str) {
+  set_clock("09:00:00")
+  expect send(connection, "{long_hover}\nCOMMIT 1") == "OK\nOK 1"
+}
+
+test "a flight in the air keeps its airspace until the manager says that it's grounded" {
+  with_server(() => {
+    file_long_hover("red")
+    set_clock("10:00:00")
+    expect send("manager", "CANCEL red/a")
+      == "ERR airborne the flight is in the air, so send CANCEL team/name GROUNDED once it's down"
+    expect refusal_of("red", "CANCEL red/a") == "departed"
+    expect refusal_of("red", "CANCEL red/a GROUNDED") == "forbidden"
+    expect send("blue", short_hover) == "OK"
+    expect refusal_of("blue", "COMMIT 1") == "conflict"
+
+    expect send("manager", "CANCEL red/a GROUNDED") == "OK"
+    expect send("blue", "COMMIT 1") == "OK 1"
+  })
+}
+
+test "a flight is in the air through the second of its landing, even the manager's own" {
+  with_server(() => {
+    owner = each("red", "manager")
+    file_long_hover(owner)
+    (time_of_day, reply) = each(
+      ("09:59:59", "OK"),
+      ("10:00:00", "airborne"),
+      ("10:10:00", "airborne"),
+      ("10:10:00.900", "airborne"),
+      ("10:10:01", "OK"),
+    )
+    set_clock(time_of_day)
+    expect refusal_of("manager", "CANCEL {owner}/a") == reply
+    expect filed_names("blue").is_empty() == (reply == "OK")
+  })
+}
+
+test "only the manager can say that a flight never left" {
+  with_server(() => {
+    file_long_hover("red")
+    expect refusal_of("red", "CANCEL red/a GROUNDED") == "forbidden"
+    expect refusal_of("red", "CANCEL red/zz GROUNDED") == "missing"
+    expect refusal_of("manager", "CANCEL red/a NOW") == "syntax"
+    expect send("manager", "CANCEL red/a GROUNDED") == "OK"
+    expect filed_names("blue").is_empty()
+  })
+}
+
+test "a cancel that's sent before the departure is refused if its turn comes after" {
+  with_server(() => {
+    file_long_hover("red")
+    set_clock("09:59:59")
+    set_disk_fault(:slow(2s))
+    expect send("manager", "CLOSE {crane}\nCANCEL red/a").starts_with("OK\nERR airborne ")
+    expect filed_names("blue") == ["red/a"]
+  })
+}
+
 test "a flight that has departed stays on file until the day after" {
   with_server(() => {
     file("red", "one", "09:01:00", eastward)
@@ -583,8 +654,29 @@ test "the server agrees with a plain model" (steps: [Step; 20]) {
   })
 }
 
+type Cancel = (Team, Team, Bool)  // who asks, whose flight it is, and whether it's grounded
+
+test "the server agrees with the model on cancels, as flights depart and land" (
+  cancels: [Cancel; 9],
+) {
+  with_server(() => {
+    var expected = Model()
+    for minute, team in Team.all {
+      compare(edit expected, team, :flight(:one, Spot.all[minute % 2], minute))
+      compare(edit expected, team, :commit)
+    }
+
+    for index, (team, owner, is_grounded) in cancels {
+      expected.now = 30 * (index - 1)
+      command: Command = if is_grounded { :ground(owner, :one) } else { :cancel(owner, :one) }
+      compare(edit expected, team, command)
+    }
+  })
+}
+
 // Runs the command on both the server and the model, and compares all that the team can then see.
 fn compare(edit expected: Model, team: Team, command: Command) {
+  move_clock(moment_at("10:00:00") + 1s * expected.now - clock())
   reply = refusal_of(team.name, expected.request(team, command))
   expect reply == expected.apply(team, command)
   expect send(team.name, "DRAFT\nFLIGHTS\nCLOSURES") == expected.listings(team)

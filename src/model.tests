@@ -13,10 +13,11 @@ pub type Command =
   | delay(Minute)
   | commit
   | cancel(Team, Label)
+  | ground(Team, Label)
   | close(Label, Spot, Minute)
   | reopen(Label)
 
-// A flight or a closure. `start` is in seconds after 10:00, which no test's clock reaches.
+// A flight or a closure. `start` is in seconds after 10:00.
 data Slot { team: Team, label: Label, spot: Spot, start: Int }
 
 fn Slot.id(self) -> Text { "{@team.name}/{@label.name}" }
@@ -39,7 +40,12 @@ fn timestamp(seconds: Int) -> Text {
   "2027-03-01T{hour}:{minute.zero_pad(2)}:{second.zero_pad(2)}Z"
 }
 
-pub type Model { drafts: List<Slot> = [], filed: List<Slot> = [], closed: List<Slot> = [] }
+pub type Model {
+  pub now: Int = -3600,  // in seconds after 10:00
+  drafts: List<Slot> = [],
+  filed: List<Slot> = [],
+  closed: List<Slot> = [],
+}
 
 pub fn Model.new() -> Model { Model {} }
 
@@ -54,6 +60,7 @@ pub fn Model.request(self, team: Team, command: Command) -> Text {
     :delay(minutes) => "DELAY {60 * minutes}"
     :commit => "COMMIT {@draft_of(team).size}"
     :cancel(owner, label) => "CANCEL {owner.name}/{label.name}"
+    :ground(owner, label) => "CANCEL {owner.name}/{label.name} GROUNDED"
     :close(label, spot, minute) => "CLOSE {new_slot(team, label, spot, minute).as_closure()}"
     :reopen(label) => "REOPEN {label.name}"
   }
@@ -83,6 +90,14 @@ pub fn Model.apply(edit self, team: Team, command: Command) -> Text {
     :cancel(owner, label) => {
       index = @filed.find_where(slot => slot.is_named(owner, label)) else return "missing"
       if team != owner and team != :manager { return "forbidden" }
+      flown = @now - @filed[index].start
+      if team != :manager and flown >= 0 { return "departed" }
+      if 0 <= flown <= 60 { return "airborne" }
+      _ = @filed.remove(index)
+    }
+    :ground(owner, label) => {
+      index = @filed.find_where(slot => slot.is_named(owner, label)) else return "missing"
+      if team != :manager { return "forbidden" }
       _ = @filed.remove(index)
     }
     :close(label, spot, minute) => {
@@ -106,6 +121,7 @@ fn Model.commit(edit self, team: Team) -> Text {
   draft = @draft_of(team)
   if draft.is_empty() { return "bad_count" }
   if draft.any(ours => @filed.any(slot => slot.id() == ours.id())) { return "exists" }
+  if draft.any(slot => slot.start < @now) { return "past" }
   if has_self_conflict(draft) { return "self_conflict" }
   if not @is_clear(draft, delay: 0) { return "conflict" }
 
@@ -125,7 +141,9 @@ pub fn Model.suggestion(self, team: Team, window: Int) -> Text {
   if draft.is_empty() { return "empty" }
   if has_self_conflict(draft) { return "self_conflict" }
   for delay in 0..=window {
-    if @is_clear(draft, delay) { return "OK {delay}" }
+    if draft.all(slot => slot.start + delay >= @now) and @is_clear(draft, delay) {
+      return "OK {delay}"
+    }
   }
 
   "blocked"

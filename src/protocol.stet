@@ -21,7 +21,7 @@ pub type Request =
   | commit(count: Count)
   | flights
   | show(FlightId)
-  | cancel(FlightId)
+  | cancel(id: FlightId, is_grounded: Bool)
   | close(name: Name, closure: Closure)
   | reopen(Name)
   | closures
@@ -49,7 +49,10 @@ pub fn parse(line: [u8]) -> Request fails Refusal {
     "COMMIT" => :commit(parse_count(only_argument(arguments)))
     "FLIGHTS" => without_arguments(arguments, :flights)
     "SHOW" => :show(parse_flight_id(only_argument(arguments)))
-    "CANCEL" => :cancel(parse_flight_id(only_argument(arguments)))
+    "CANCEL" => {
+      (id, is_grounded) = argument_and_flag(arguments, "GROUNDED")
+      :cancel(parse_flight_id(id), is_grounded)
+    }
     "CLOSE" => {
       [name, from, until, low, high] = arguments else fail Refusal.syntax
       :close(parse_name(name), parse_closure(from, until, low, high))
@@ -68,6 +71,15 @@ fn without_arguments(arguments: [Str], take request: Request) -> Request {
 fn only_argument(arguments: [Str]) -> Str {
   [argument] = arguments else fail Refusal.syntax
   argument
+}
+
+// Returns the only argument, and whether `flag` follows it.
+fn argument_and_flag(arguments: [Str], flag: Str) -> (Str, Bool) {
+  match arguments {
+    [argument] => (argument, false)
+    [argument, word] if word == flag => (argument, true)
+    else => fail Refusal.syntax
+  }
 }
 
 fn parse_draft(words: [Str]) -> Draft {

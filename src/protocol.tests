@@ -59,6 +59,13 @@ test "a flight and a closure read back as the replies write them" (draft: Draft,
   expect parse("CLOSE {replies.closure_row("crane", closure)}") == :close("crane", closure)
 }
 
+test "only GROUNDED may follow the flight that's canceled" {
+  expect parse("CANCEL red/a") == :cancel(("red", "a"), is_grounded: false)
+  expect parse("CANCEL red/a GROUNDED") == :cancel(("red", "a"), is_grounded: true)
+  extra = each("NOW", "grounded", "ANYWAY", "NOT GROUNDED", "GROUNDED GROUNDED")
+  expect parse("CANCEL red/a {extra}") fails :syntax
+}
+
 expect parse_name("red/one") fails :bad_name
 expect parse("") fails :unknown
 expect parse("CLOSURES now") fails :syntax

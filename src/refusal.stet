@@ -24,6 +24,7 @@ pub table Refusal | explanation: Str {
   count           | "the draft has a different number of flights"
   past            | "a departure is in the past"
   departed        | "only the manager may cancel a flight that has departed"
+  airborne        | "the flight is in the air, so send CANCEL team/name GROUNDED once it's down"
   self_conflict   | "two of the draft's flights conflict with each other"
   conflict        | "the draft conflicts with a filed flight or a closure"
   blocked         | "no delay in the window is clear"

@@ -55,8 +55,11 @@ pub fn Session.respond(edit self, request: Request) -> Text {
       flight = database.state().flights.get(id) else fail Refusal.missing
       "OK {replies.flight_row(replies.flight_name(id), flight)}"
     }
-    :cancel(id) => {
-      database.change(rules.no_caller(), (state, tx) => state.cancel(@team, id, tx.now.seconds()))
+    :cancel(id, is_grounded) => {
+      database.change(
+        rules.no_caller(),
+        (state, tx) => state.cancel(@team, id, tx.now.seconds(), is_grounded),
+      )
       "OK"
     }
     :close(name, closure) => {

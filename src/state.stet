@@ -170,7 +170,8 @@ fn State.add_flight(edit self, id: FlightId, flight: Flight) {
   @flights.insert(id, flight)
 }
 
-pub fn State.cancel(edit self, caller: Name, id: FlightId, now: Int) fails Refusal {
+pub fn State.cancel(edit self, caller: Name, id: FlightId, now: Int, is_grounded: Bool = false)
+    fails Refusal {
   claim if (old self).is_safe() { @is_safe() }
 
   // It removes the flight that was named, and nothing else.
@@ -191,17 +192,23 @@ pub fn State.cancel(edit self, caller: Name, id: FlightId, now: Int) fails Refus
     }
   }
 
-  // But it can cancel its own until then, and the manager can cancel any.
+  // But it can cancel its own until then. The manager can cancel any that isn't in the air, and is
+  // the only one who can say that a flight is grounded.
   claim succeeds
     == ((old @flights).row(id) is some(named)
-      and (caller == "manager" or (caller == id.0 and now < named.departs)))
+      and if caller == "manager" {
+        is_grounded or now < named.departs or now > named.lands()
+      } else {
+        not is_grounded and caller == id.0 and now < named.departs
+      })
 
   flight = @flights.get(id) else fail Refusal.missing
   if caller != manager {
-    if caller != id.0 { fail Refusal.forbidden }
+    if caller != id.0 or is_grounded { fail Refusal.forbidden }
     if flight.departs <= now { fail Refusal.departed }
   }
 
+  if flight.departs <= now <= flight.lands() and not is_grounded { fail Refusal.airborne }
   @flights.remove(id)
 }
 
