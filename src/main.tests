@@ -62,8 +62,14 @@ fn send(connection: Str, request: Str) -> Text {
 fn is_closed(connection: Str) -> Bool { write_bytes(connection, "", 1s).is_closed() }
 
 // Sends a request that should be refused, and returns the word that says why.
-fn refusal_of(connection: Str, request: Str) -> Text {
-  reply = send(connection, request)
+fn refusal_of(connection: Str, request: Str) -> Text { reason_in(send(connection, request)) }
+
+// Sends the requests without waiting, and returns the replies' lines, with a word for each refusal.
+fn send_together(connection: Str, requests: [Str]) -> List<Text> {
+  send(connection, requests.join("\n")).lines().map(reason_in)
+}
+
+fn reason_in(reply: Str) -> Text {
   ["ERR", reason, ..] = reply.words().list() else return reply
   reason
 }
@@ -470,6 +476,75 @@ test "a cancel that's sent before the departure is refused if its turn comes aft
   })
 }
 
+test "a refused delay stops the commits that were sent behind it, until a rollback" {
+  with_server(() => {
+    set_clock("09:00:00")
+    requests = [long_hover, "DELAY 90s", "COMMIT 1", "COMMIT 1", "COMMIT 2", "FLIGHTS"]
+    expect send_together("red", requests)
+      == ["OK", "bad_seconds", "unsure", "unsure", "count", "OK 0"]
+    expect send_together("red", ["ROLLBACK", long_hover, "DELAY 90", "COMMIT 1"])
+      == ["OK", "OK", "OK", "OK 1"]
+    expect send("red", "FLIGHTS") == "OK 1\nred/a 2040-05-01T10:01:30Z 2040-05-01T10:11:30Z"
+  })
+}
+
+test "a draft in doubt is filed by ANYWAY, which ends the doubt" {
+  with_server(() => {
+    set_clock("09:00:00")
+    expect send_together("red", [long_hover, "DROP aa", long_hover.replace("T10", "T11")])
+      == ["OK", "missing", "exists"]
+    expect send("red", "COMMIT 1").contains("COMMIT count ANYWAY, or ROLLBACK")
+    expect send_together("red", ["COMMIT 1", "COMMIT 1 PLEASE", "COMMIT 1 ANYWAY"])
+      == ["unsure", "syntax", "OK 1"]
+    expect send_together("red", [short_hover, "DELAY 301", "COMMIT 1"]) == ["OK", "OK", "OK 1"]
+  })
+}
+
+test "any refused edit puts even an empty draft in doubt, and later edits don't end that" {
+  with_server(() => {
+    (request, reason) = each(
+      ("FLIGHT", "syntax"),
+      ("DROP a", "missing"),
+      ("DROP A", "bad_name"),
+      (" DELAY\t-1", "bad_seconds"),
+      ("ROLLBACK all", "syntax"),
+    )
+    expect refusal_of("red", request) == reason
+    expect send_together("red", [
+      long_hover,
+      "DROP a",
+      long_hover,
+      "DELAY 1",
+      "COMMIT 1",
+      "FLIGHTS",
+    ]) == ["OK", "OK", "OK", "OK", "unsure", "OK 0"]
+  })
+}
+
+test "unsure comes after the count and before other reasons, and ANYWAY skips no other check" {
+  with_server(() => {
+    file("red", "taken", "10:30:00", northward)
+    (name, departs, path, reason) = each(
+      ("crossing", "10:30:00", eastward, "conflict"),
+      ("twin", "12:00:00", aside, "self_conflict"),
+      ("taken", "11:00:00", aside, "exists"),
+      ("late", "08:59:59", aside, "past"),
+      ("unsaved", "11:00:00", aside, "not_saved"),
+    )
+    draft("red", "fine", "12:00:00", aside)
+    draft("red", name, departs, path)
+    expect send_together("red", ["CHECK", "DELAY"]) == ["OK", "syntax"]
+    if reason == "not_saved" { set_disk_fault(:full) }
+
+    expect send_together("red", ["COMMIT x", "COMMIT 1", "COMMIT 1 ANYWAY", "COMMIT 2"])
+      == ["bad_count", "count", "count", "unsure"]
+    expect refusal_of("red", "COMMIT 2 ANYWAY") == reason
+    expect refusal_of("red", "COMMIT 2") == "unsure"
+    expect send("red", "FETCH 1").starts_with("OK ")
+    expect filed_names("blue") == ["red/taken"]
+  })
+}
+
 test "a flight that has departed stays on file until the day after" {
   with_server(() => {
     file("red", "one", "09:01:00", eastward)
@@ -642,6 +717,7 @@ test "the server agrees with a plain model" (steps: [Step; 20]) {
         :file(team, label, spot, minute) => {
           compare(edit expected, team, :flight(label, spot, minute))
           compare(edit expected, team, :commit)
+          if expected.is_in_doubt(team) { compare(edit expected, team, :commit_anyway) }
         }
         :lose_power => {
           power_loss()
@@ -651,6 +727,17 @@ test "the server agrees with a plain model" (steps: [Step; 20]) {
         }
       }
     }
+  })
+}
+
+// With one team, a refusal and a commit often meet in the same draft.
+test "the server agrees with the model on when a draft is in doubt" (commands: [Command; 12]) {
+  with_server(() => {
+    var expected = Model()
+    compare(edit expected, :red, :flight(:one, :west, 0))
+    for command in commands { compare(edit expected, :red, command) }
+    compare(edit expected, :red, :flight(:two, :east, 3))
+    compare(edit expected, :red, :commit)
   })
 }
 

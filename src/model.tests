@@ -11,7 +11,10 @@ pub type Command =
   | flight(Label, Spot, Minute)
   | drop(Label)
   | delay(Minute)
+  | malformed_delay
+  | rollback
   | commit
+  | commit_anyway
   | cancel(Team, Label)
   | ground(Team, Label)
   | close(Label, Spot, Minute)
@@ -43,13 +46,28 @@ fn timestamp(seconds: Int) -> Text {
 pub type Model {
   pub now: Int = -3600,  // in seconds after 10:00
   drafts: List<Slot> = [],
+  in_doubt: Set<Team> = Set(),
   filed: List<Slot> = [],
   closed: List<Slot> = [],
 }
 
 pub fn Model.new() -> Model { Model {} }
 
-pub fn Model.restart(edit self) { @drafts.clear() }
+pub fn Model.restart(edit self) {
+  for team in Team.all { @start_afresh(team) }
+}
+
+fn Model.start_afresh(edit self, team: Team) {
+  @drafts.retain(slot => slot.team != team)
+  @in_doubt.swap_remove(team)
+}
+
+pub fn Model.is_in_doubt(self, team: Team) -> Bool { @in_doubt.has(team) }
+
+fn Model.refuse_and_doubt(edit self, team: Team, reason: Str) -> Text {
+  @in_doubt.add(team)
+  reason
+}
 
 fn Model.draft_of(self, team: Team) -> List<Slot> { @drafts.filter(slot => slot.team == team) }
 
@@ -58,7 +76,10 @@ pub fn Model.request(self, team: Team, command: Command) -> Text {
     :flight(label, spot, minute) => "FLIGHT {new_slot(team, label, spot, minute).as_flight()}"
     :drop(label) => "DROP {label.name}"
     :delay(minutes) => "DELAY {60 * minutes}"
+    :malformed_delay => "DELAY 90s"
+    :rollback => "ROLLBACK"
     :commit => "COMMIT {@draft_of(team).size}"
+    :commit_anyway => "COMMIT {@draft_of(team).size} ANYWAY"
     :cancel(owner, label) => "CANCEL {owner.name}/{label.name}"
     :ground(owner, label) => "CANCEL {owner.name}/{label.name} GROUNDED"
     :close(label, spot, minute) => "CLOSE {new_slot(team, label, spot, minute).as_closure()}"
@@ -74,11 +95,15 @@ fn new_slot(team: Team, label: Label, spot: Spot, minute: Minute) -> Slot {
 pub fn Model.apply(edit self, team: Team, command: Command) -> Text {
   match command {
     :flight(label, spot, minute) => {
-      if @drafts.any(slot => slot.is_named(team, label)) { return "exists" }
+      if @drafts.any(slot => slot.is_named(team, label)) {
+        return @refuse_and_doubt(team, "exists")
+      }
+
       @drafts.push(new_slot(team, label, spot, minute))
     }
     :drop(label) => {
-      index = @drafts.find_where(slot => slot.is_named(team, label)) else return "missing"
+      found = @drafts.find_where(slot => slot.is_named(team, label))
+      index = found else return @refuse_and_doubt(team, "missing")
       _ = @drafts.remove(index)
     }
     :delay(minutes) => {
@@ -86,7 +111,10 @@ pub fn Model.apply(edit self, team: Team, command: Command) -> Text {
         if slot.team == team { slot.start += 60 * minutes }
       }
     }
-    :commit => return @commit(team)
+    :malformed_delay => return @refuse_and_doubt(team, "bad_seconds")
+    :rollback => @start_afresh(team)
+    :commit => return @commit(team, is_sure: not @is_in_doubt(team))
+    :commit_anyway => return @commit(team, is_sure: true)
     :cancel(owner, label) => {
       index = @filed.find_where(slot => slot.is_named(owner, label)) else return "missing"
       if team != owner and team != :manager { return "forbidden" }
@@ -117,16 +145,17 @@ pub fn Model.apply(edit self, team: Team, command: Command) -> Text {
   "OK"
 }
 
-fn Model.commit(edit self, team: Team) -> Text {
+fn Model.commit(edit self, team: Team, is_sure: Bool) -> Text {
   draft = @draft_of(team)
   if draft.is_empty() { return "bad_count" }
+  if not is_sure { return "unsure" }
   if draft.any(ours => @filed.any(slot => slot.id() == ours.id())) { return "exists" }
   if draft.any(slot => slot.start < @now) { return "past" }
   if has_self_conflict(draft) { return "self_conflict" }
   if not @is_clear(draft, delay: 0) { return "conflict" }
 
   @filed.extend(draft)
-  @drafts.retain(slot => slot.team != team)
+  @start_afresh(team)
   "OK {draft.size}"
 }
 

@@ -18,7 +18,7 @@ pub type Request =
   | check
   | fetch(Count)
   | suggest(window: Delay)
-  | commit(count: Count)
+  | commit(count: Count, ignores_doubt: Bool)
   | flights
   | show(FlightId)
   | cancel(id: FlightId, is_grounded: Bool)
@@ -46,7 +46,10 @@ pub fn parse(line: [u8]) -> Request fails Refusal {
     "CHECK" => without_arguments(arguments, :check)
     "FETCH" => :fetch(parse_count(only_argument(arguments)))
     "SUGGEST" => :suggest(parse_seconds(only_argument(arguments)))
-    "COMMIT" => :commit(parse_count(only_argument(arguments)))
+    "COMMIT" => {
+      (count, ignores_doubt) = argument_and_flag(arguments, "ANYWAY")
+      :commit(parse_count(count), ignores_doubt)
+    }
     "FLIGHTS" => without_arguments(arguments, :flights)
     "SHOW" => :show(parse_flight_id(only_argument(arguments)))
     "CANCEL" => {
@@ -61,6 +64,12 @@ pub fn parse(line: [u8]) -> Request fails Refusal {
     "CLOSURES" => without_arguments(arguments, :closures)
     else => fail Refusal.unknown
   }
+}
+
+// Whether the line's command is one that edits the draft, even if the rest doesn't parse.
+pub fn is_edit(line: [u8]) -> Bool {
+  text = line.utf8() else return false
+  text.words().list() is ["FLIGHT" | "DROP" | "DELAY" | "ROLLBACK", ..]
 }
 
 fn without_arguments(arguments: [Str], take request: Request) -> Request {

@@ -66,6 +66,19 @@ test "only GROUNDED may follow the flight that's canceled" {
   expect parse("CANCEL red/a {extra}") fails :syntax
 }
 
+test "only ANYWAY may follow a commit's count" {
+  expect parse("COMMIT 2") == :commit(2, ignores_doubt: false)
+  expect parse("COMMIT 2 ANYWAY") == :commit(2, ignores_doubt: true)
+  expect parse("COMMIT 2 {each("PLEASE", "anyway", "GROUNDED", "ANYWAY ANYWAY")}") fails :syntax
+  expect parse("COMMIT {each("", "0", "x")} ANYWAY") fails :bad_count
+}
+
+test "a line is an edit by its first word alone" {
+  command = each("FLIGHT", "DROP", "DELAY", "ROLLBACK")
+  expect is_edit("{each("", " \t")}{command}{each("", " 1", "\tno such thing")}")
+  expect not is_edit(each("FLIGHTS", "DRAFT", "SHOW DROP"))
+}
+
 expect parse_name("red/one") fails :bad_name
 expect parse("") fails :unknown
 expect parse("CLOSURES now") fails :syntax

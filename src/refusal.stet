@@ -22,6 +22,7 @@ pub table Refusal | explanation: Str {
   no_cursor       | "send CHECK first, and again after each change to the draft"
   empty           | "the draft has no flights"
   count           | "the draft has a different number of flights"
+  unsure          | "an earlier line was refused, so check DRAFT and send COMMIT count ANYWAY, or ROLLBACK"
   past            | "a departure is in the past"
   departed        | "only the manager may cancel a flight that has departed"
   airborne        | "the flight is in the air, so send CANCEL team/name GROUNDED once it's down"

@@ -14,12 +14,24 @@ import ./searches
 import ./series { Series }
 import ./state { State, database }
 
-pub type Session { team: Name, series: Series = Series(), cursor: Cursor? = none }
+pub type Session {
+  team: Name,
+  series: Series = Series(),
+  cursor: Cursor? = none,
+  is_in_doubt: Bool = false,  // A line was refused, so the draft may not be what the team meant.
+}
 
 pub fn Session.new(team: Name) -> Session { Session { team } }
 
 // Returns the reply. A change to what's on file is on disk by then.
-pub fn Session.respond(edit self, request: Request) -> Text {
+pub fn Session.answer_line(edit self, line: [u8]) -> Text {
+  @respond(protocol.parse(line)) catch e {
+    if protocol.is_edit(line) { @is_in_doubt = true }
+    fail e
+  }
+}
+
+fn Session.respond(edit self, request: Request) -> Text {
   // **Refusal.** A request that fails leaves the draft as it was, and the cursor open at the same
   // place. A `FETCH` may have looked further ahead before it gave up.
   claim if fails { identical(@series, old @series) }
@@ -35,7 +47,10 @@ pub fn Session.respond(edit self, request: Request) -> Text {
     :flight(draft) => @edit_series(series => series.add(draft))
     :drop(name) => @edit_series(series => series.remove(name))
     :delay(delay) => @edit_series(series => series.delay(delay))
-    :rollback => @edit_series(series => { series = Series() })
+    :rollback => {
+      self = Session(@team)
+      "OK"
+    }
     :draft =>
       replies.listing(@series.drafts.map(draft => replies.flight_row(draft.name, draft.flight)))
     :check => {
@@ -47,7 +62,7 @@ pub fn Session.respond(edit self, request: Request) -> Text {
       replies.page(cursor.fetch(count))
     }
     :suggest(window) => "OK {@suggest(window)}"
-    :commit(count) => @commit(count)
+    :commit(count, ignores_doubt) => @commit(count, ignores_doubt)
     :flights => replies.listing(
       database.state().flights.all().map(row => replies.schedule_row(row.key(), row.value()))
     )
@@ -103,8 +118,9 @@ fn Session.suggest(self, window: Delay) -> Delay {
 
 // The client says how many flights it means to file, so that one which sends its lines without
 // waiting doesn't file the rest of a series after one of its flights was refused.
-fn Session.commit(edit self, count: Count) -> Text {
+fn Session.commit(edit self, count: Count, ignores_doubt: Bool) -> Text {
   if count != @series.drafts.size { fail Refusal.count }
+  if @is_in_doubt and not ignores_doubt { fail Refusal.unsure }
   database.change(rules.no_caller(), (state, tx) => state.file(@team, @series, tx.now.seconds()))
   self = Session(@team)
   "OK {count}"

@@ -45,7 +45,7 @@ fn sign_in(socket: net.Conn, line: [u8], tokens: config.Tokens) -> Name {
 fn run_session(edit connection: listener.Connection, take session: Session) {
   loop {
     line = next_line(edit connection)
-    reply = session.respond(protocol.parse(line)) catch e {
+    reply = session.answer_line(line) catch e {
       match e {
         // The client may be speaking another protocol, so its later lines mustn't run.
         Refusal(:unknown) => return connection.send("{replies.refused(:unknown)}\n")
