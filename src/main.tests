@@ -108,7 +108,8 @@ fn listed_names(connection: Str, request: Str) -> List<Text> {
 test "nothing runs before a valid login, and a token is never logged" {
   with_server(() => {
     since = checkpoint()
-    first = each("LOGIN not-the-token-of-anyone", "LOGIN", "CLOSURES")
+    first =
+      each("LOGIN not-the-token-of-anyone", "LOGIN", "CLOSURES", "FLIGHTS", "HELLO", "", "   ")
     reply = write_bytes("stranger", "{first}\nLOGIN {token_of("manager")}\nCLOSE {crane}\n", 1s)
     expect reply.bytes() == "ERR login begin with LOGIN and a valid token\n"
     expect reply.is_closed()
@@ -233,6 +234,7 @@ test "a refused request leaves the draft alone, and the cursor where it was" {
       ("COMMIT 3", "count"),
       ("COMMIT 4", "self_conflict"),
       ("CANCEL red/one", "missing"),
+      ("DELYA 90", "unknown"),
     )
     expect refusal_of("red", request) == reason
     expect send("red", "DRAFT") == drafted
@@ -649,12 +651,54 @@ test "a closure is listed, and survives a power failure" {
   })
 }
 
-test "a line that isn't a command closes the connection, and later lines aren't run" {
+test "a line that isn't a command keeps the session, and puts its draft in doubt" {
   with_server(() => {
-    reply = write_bytes("manager", "{each("HELLO", "", " ")}\nCLOSE {crane}\n", 1s)
-    expect reply.bytes() == "ERR unknown there is no such command\n"
-    expect reply.is_closed()
-    expect send("red", "CLOSURES") == "OK 0"
+    expect send_together("red", [long_hover, "CHECK"]) == ["OK", "OK"]
+    not_utf8: [u8] = [0xff]
+    line: List<u8> = each(
+      concat([each("HELLO", "commit 1", "GET / HTTP/1.1", "LOGIN {token_of("manager")}")]),
+      concat([each("", " ", "DRAFT ", "DROP a"), not_utf8]),
+    )
+    expect write_bytes("red", concat([line, "\n"]), 1s).bytes()
+      == "ERR unknown there is no such command\n"
+    expect send_together("red", ["FETCH 1", "COMMIT 1", "FLIGHTS", "COMMIT 1 ANYWAY"])
+      == ["OK 0 done", "unsure", "OK 0", "OK 1"]
+  })
+}
+
+test "a blank line gets no reply, and leaves the draft, the cursor and the hour to think" {
+  with_server(() => {
+    expect send_together("red", [long_hover, "CHECK"]) == ["OK", "OK"]
+    expect send("red", each("", "   ", "\r", " \t ", "\u{b}", "\u{a0}")) == ""
+    wait(59m)
+    expect send_together("red", ["FETCH 1", "COMMIT 1"]) == ["OK 0 done", "OK 1"]
+  })
+}
+
+test "after a typo, a team goes on to fetch, search, delay and commit" {
+  with_server(() => {
+    file_long_hover("red")
+    expect send_together("blue", [short_hover, "CHECK", "SUGEST 600", "", "   "])
+      == ["OK", "OK", "unknown"]
+    expect send("blue", "FETCH 5") == """
+      OK 1 done
+      b 2040-05-01T10:05:00.000Z 0,0,30 FLIGHT red/a 0,0,30 DISTANCE 0 REQUIRED 14
+      """
+    expect send_together("blue", ["COMMIT 1", "COMMIT 1 ANYWAY"]) == ["unsure", "conflict"]
+    expect send_together("blue", ["SUGGEST 600", "DELAY 301"]) == ["OK 301", "OK"]
+    expect send_together("blue", ["COMMIT 1", "COMMIT 1 ANYWAY"]) == ["unsure", "OK 1"]
+  })
+}
+
+test "neither another connection's typo nor any other refusal puts a draft in doubt" {
+  with_server(() => {
+    set_clock("09:00:00")
+    sign_in("teammate", "red")
+    expect refusal_of("teammate", "DELYA 90") == "unknown"
+    expect send_together("red", [long_hover, "SUGGEST x", "FETCH 1", "SHOW red/zz", "COMMIT 2"])
+      == ["OK", "bad_seconds", "no_cursor", "missing", "count"]
+    expect send_together("red", ["FLIGHTS x", "COMMIT 1 PLEASE", "COMMIT 1"])
+      == ["syntax", "syntax", "OK 1"]
   })
 }
 

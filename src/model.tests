@@ -12,6 +12,7 @@ pub type Command =
   | drop(Label)
   | delay(Minute)
   | malformed_delay
+  | typo
   | rollback
   | commit
   | commit_anyway
@@ -77,6 +78,7 @@ pub fn Model.request(self, team: Team, command: Command) -> Text {
     :drop(label) => "DROP {label.name}"
     :delay(minutes) => "DELAY {60 * minutes}"
     :malformed_delay => "DELAY 90s"
+    :typo => "DELYA 90"
     :rollback => "ROLLBACK"
     :commit => "COMMIT {@draft_of(team).size}"
     :commit_anyway => "COMMIT {@draft_of(team).size} ANYWAY"
@@ -112,6 +114,7 @@ pub fn Model.apply(edit self, team: Team, command: Command) -> Text {
       }
     }
     :malformed_delay => return @refuse_and_doubt(team, "bad_seconds")
+    :typo => return @refuse_and_doubt(team, "unknown")
     :rollback => @start_afresh(team)
     :commit => return @commit(team, is_sure: not @is_in_doubt(team))
     :commit_anyway => return @commit(team, is_sure: true)

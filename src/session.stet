@@ -26,7 +26,7 @@ pub fn Session.new(team: Name) -> Session { Session { team } }
 // Returns the reply. A change to what's on file is on disk by then.
 pub fn Session.answer_line(edit self, line: [u8]) -> Text {
   @respond(protocol.parse(line)) catch e {
-    if protocol.is_edit(line) { @is_in_doubt = true }
+    if e is Refusal(:unknown) or protocol.is_edit(line) { @is_in_doubt = true }
     fail e
   }
 }

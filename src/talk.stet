@@ -45,10 +45,9 @@ fn sign_in(socket: net.Conn, line: [u8], tokens: config.Tokens) -> Name {
 fn run_session(edit connection: listener.Connection, take session: Session) {
   loop {
     line = next_line(edit connection)
+    if line.utf8() is some(text) and text.is_blank() { continue }
     reply = session.answer_line(line) catch e {
       match e {
-        // The client may be speaking another protocol, so its later lines mustn't run.
-        Refusal(:unknown) => return connection.send("{replies.refused(:unknown)}\n")
         Refusal(reason) => replies.refused(reason)
         Occupied(refusal) => replies.occupied(refusal)
         error.Error(failure) => {
