@@ -25,6 +25,35 @@ pub fn Session.new(team: Name) -> Session { Session { team } }
 
 // Returns the reply. A change to what's on file is on disk by then.
 pub fn Session.answer_line(edit self, line: [u8]) -> Text {
+  // A refused line never costs the draft, or the cursor's place.
+  claim if fails { identical(@series, old @series) }
+  claim if fails and (old @cursor) is some(was) {
+    @cursor is some(kept) and every pair: Pair { kept.times_left(pair) == was.times_left(pair) }
+  }
+
+  // **Doubt.** Only an unknown command or a refused edit starts it, and only a commit or a rollback
+  // that succeeds ends it.
+  claim if fails {
+    @is_in_doubt == ((old @is_in_doubt) or protocol.is_edit(line) or fails Refusal(:unknown))
+  } else {
+    any protocol.parse(_) returned request {
+      @is_in_doubt == ((old @is_in_doubt) and request is not :rollback | :commit(_, _))
+    }
+  }
+
+  // A draft in doubt is only filed with `ANYWAY`, and none of its flights outlives the doubt.
+  claim before State.file(_, _, _, _) {
+    not (old @is_in_doubt) or protocol.parse(line) returned :commit(_, true)
+  }
+
+  claim if old @is_in_doubt { @is_in_doubt or @series.drafts.is_empty() }
+
+  // A flight is only taken to be grounded if this team's line said so.
+  claim before State.cancel(_, caller, id, _, is_grounded) {
+    caller == (old @team)
+      and any protocol.parse(_) returned request { request == :cancel(id, is_grounded) }
+  }
+
   @respond(protocol.parse(line)) catch e {
     if e is Refusal(:unknown) or protocol.is_edit(line) { @is_in_doubt = true }
     fail e
@@ -119,6 +148,15 @@ fn Session.suggest(self, window: Delay) -> Delay {
 // The client says how many flights it means to file, so that one which sends its lines without
 // waiting doesn't file the rest of a series after one of its flights was refused.
 fn Session.commit(edit self, count: Count, ignores_doubt: Bool) -> Text {
+  // The count is judged first, then the doubt, and only then does the series go to be filed.
+  claim if count != (old @series).drafts.size {
+    fails Refusal(:count) and saved_state.Database.change never called
+  } else if (old @is_in_doubt) and not ignores_doubt {
+    fails Refusal(:unsure) and saved_state.Database.change never called
+  } else {
+    saved_state.Database.change called
+  }
+
   if count != @series.drafts.size { fail Refusal.count }
   if @is_in_doubt and not ignores_doubt { fail Refusal.unsure }
   database.change(rules.no_caller(), (state, tx) => state.file(@team, @series, tx.now.seconds()))

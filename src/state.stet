@@ -202,7 +202,18 @@ pub fn State.cancel(edit self, caller: Name, id: FlightId, now: Int, is_grounded
         not is_grounded and caller == id.0 and now < named.departs
       })
 
+  // **In the air.** A flight that has left and isn't past its last waypoint stays on file, unless
+  // the manager has said that this very flight is grounded.
+  claim every other: FlightId {
+    if (old @flights).row(other) is some(flown)
+        and flown.departs <= now
+        and (any waypoint in flown.plan.waypoints { now <= flown.departs + waypoint.at }) {
+      @flights.row(other) == flown or (caller == "manager" and is_grounded and other == id)
+    }
+  }
+
   flight = @flights.get(id) else fail Refusal.missing
+  proof flights.waypoints_are_in_order(flight.plan)
   if caller != manager {
     if caller != id.0 or is_grounded { fail Refusal.forbidden }
     if flight.departs <= now { fail Refusal.departed }
