@@ -384,8 +384,9 @@ test "whatever fails, a flight that takes a canceled one's place is never on fil
   with_server(() => {
     file("red", "one", "10:00:00", eastward)
     draft("blue", "one", "10:00:00", northward)
+    (caller, cancel) = each(("red", "CANCEL red/one"), ("manager", "CANCEL red/one GROUNDED"))
     (canceled, committed) =
-      simulate(() => tasks.all(() => send("red", "CANCEL red/one"), () => send("blue", "COMMIT 1")))
+      simulate(() => tasks.all(() => send(caller, cancel), () => send("blue", "COMMIT 1")))
 
     power_loss()
     start([])

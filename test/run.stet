@@ -37,10 +37,23 @@ fn race_for_one_spot(port: net.Port) {
 }
 
 fn fill_quota(edit session: Connection) {
-  for day in 1..=10 {
+  for day in 1..=9 {
     draft_largest_series(edit session, "day-{day}", day)
     expect_reply(edit session, "COMMIT 100", "OK 100")
   }
+
+  draft_largest_series(edit session, "day-10", 10)
+  commit_after_typo(edit session)
+}
+
+fn commit_after_typo(edit session: Connection) {
+  session.send("\n".repeat(100_000) + " ".repeat(16_384) + "\n")
+  expect_reply(edit session, "X ".repeat(8_192), "ERR unknown there is no such command")
+  if not ask(edit session, "COMMIT 100").starts_with("ERR unsure ") {
+    panic("the typo didn't stop the commit")
+  }
+
+  expect_reply(edit session, "COMMIT 100 ANYWAY", "OK 100")
 }
 
 fn search_full_field(edit session: Connection) {
