@@ -69,9 +69,11 @@ A request is one line of words. The reply is `OK …` or `ERR reason explanation
 | `FETCH count` | Lists up to that many more conflicts, under `OK n more` or `OK n done`. |
 | `SUGGEST window` | Gives the smallest delay from 0 to `window` seconds that makes the whole draft clear, or `ERR blocked`. It changes and reserves nothing. |
 | `DELAY seconds` | Puts back every departure in the draft. |
-| `COMMIT count` | Files all of the draft's flights, or none. `count` has to be how many there are, so that a refused `FLIGHT` can't go unnoticed. |
+| `COMMIT count` | Files all of the draft's flights, or none. `count` has to be how many there are, so that a refused `FLIGHT` can't go unnoticed. If the draft is in doubt, it gets `ERR unsure`. |
+| `COMMIT count ANYWAY` | The same, with every other check, whether or not the draft is in doubt. |
 | `FLIGHTS`, `SHOW team/name` | Lists the filed flights with their departures and landings, or shows one in full. |
-| `CANCEL team/name` | Removes a filed flight. Its team may until it departs, and the manager at any time. |
+| `CANCEL team/name` | Removes a filed flight. Its team may until it departs, and the manager unless it's in the air. |
+| `CANCEL team/name GROUNDED` | Removes a filed flight at any time, on the manager's word that the aircraft is down or never left. Only the manager may. |
 | `CLOSE name from until low-corner high-corner`, `REOPEN name` | Closes a box of airspace between two times, or removes the closure. Only the manager may. If a filed flight is in the way, `ERR occupied` names it. |
 | `CLOSURES` | Lists the closures. |
 
@@ -81,7 +83,11 @@ The cursor has one line for each pair that conflicts. It gives the drafted fligh
     name time point DRAFT name their-point DISTANCE meters REQUIRED meters
     name time point CLOSURE name
 
-After `ERR unconfirmed` or no reply, a change may or may not have been saved, so look at `FLIGHTS` or `CLOSURES`. Any other `ERR` changes nothing. src/refusal.stet lists the reasons.
+After `ERR unconfirmed` or no reply, a change may or may not have been saved, so look at `FLIGHTS` or `CLOSURES`. Any other `ERR` changes nothing, though it may put the draft in doubt. src/refusal.stet lists the reasons.
+
+**Typos and refused edits.** After the login, an unknown command gets `ERR unknown`, a blank line gets no reply, and the session goes on. After `ERR unknown`, or any `ERR` for a `FLIGHT`, `DROP`, `DELAY` or `ROLLBACK`, the draft is *in doubt*, since it may not be what you meant to fly. Check it with `DRAFT`, mend it and send `COMMIT count ANYWAY`, or start again with `ROLLBACK`. Only a successful commit or `ROLLBACK` ends the doubt.
+
+**Flights in the air.** From the second of a flight's departure to the second of its landing, both included, the manager's plain `CANCEL` gets `ERR airborne`. The server can't know whether an aircraft is down, so it takes `GROUNDED` on trust, and frees the airspace at once. Nobody is notified of any cancel, so the manager has to tell the team.
 
 **Limits.** Coordinates reach 10 km from the origin. A separation is 1 to 1,000 m, and a drift 0 to 1,000 m. A flight has up to 200 waypoints, and a flight, a delay or a window lasts up to 86,400 s. There's room for 100 flights in a series, 1,000 on file for each team, and 1,000 closures. A `FETCH` takes up to 1,000 lines. Checking the largest series takes 2 to 4 s for each 1,000 of the longest flights that are in the air with it, and other writes wait while such a commit runs. A `SUGGEST` or a `FETCH` gives up with `ERR busy` if a search takes over 30 s.
 
@@ -95,12 +101,17 @@ After `ERR unconfirmed` or no reply, a change may or may not have been saved, so
 - Checking a flight against another, or against a closure, never overflows.
 
 **Changes.** These start from a parsed request, and take who is asking and the time as given. A change that they allow can still fail to be saved.
-- Once `COMMIT`'s count is right, a series is filed exactly when its names are free, it fits the quota, and no flight conflicts or departs in the past. Filing adds every flight as it was drafted, and changes nothing else. It's only refused for a conflict if it has one.
-- A team can cancel its own flight until it departs, the manager can cancel any, and nobody else can. That removes the named flight and changes nothing else.
+- A `COMMIT` is refused for a wrong count first, and then for a doubt, unless it says `ANYWAY`. Past those, a series is filed exactly when its names are free, it fits the quota, and no flight conflicts or departs in the past. Filing adds every flight as it was drafted, and changes nothing else. It's only refused for a conflict if it has one.
+- A team can cancel its own flight until it departs, the manager can cancel any that isn't in the air, and nobody else can. With `GROUNDED`, only the manager can, at any time. That removes the named flight and changes nothing else.
+- No cancel removes a flight that's in the air, unless the manager said `GROUNDED` of that flight.
 - Only the manager can close or reopen airspace, which adds or removes that one closure and changes nothing else. A closure with a free name, within the quota, is only refused if a filed flight would enter it, and the refusal names such a flight.
 - When one of those is refused, the field stays as it was. No change alters a flight that stays on file.
 - A sweep removes just the flights and closures that ended over a day ago.
-- Any request that fails leaves the draft as it was, and the cursor with the same conflicts left to list.
+
+**Refused lines.** How a line's words are read, including whether it's an edit, is only tested. So is that the connection stays open.
+- Any line that's refused leaves the draft's flights as they were, and the cursor with the same conflicts left to list.
+- An unknown command or a refused edit puts the draft in doubt, and nothing else does. Only a successful commit or `ROLLBACK` ends the doubt, and the draft is then empty.
+- A draft that's in doubt is only filed by a `COMMIT` that says `ANYWAY`.
 
 **Suggestions**
 - The search gives the smallest delay in the window with which no flight conflicts or departs in the past, and says `blocked` only if there is none. That it finishes within its 30 s isn't proved. `SUGGEST` gives it the session's draft, and the field and the clock as it has just read them.
@@ -113,11 +124,11 @@ After `ERR unconfirmed` or no reply, a change may or may not have been saved, so
 
 ## What's only tested
 
-- That each change is given the right team, draft and time, to the second, and that the sweep runs at startup and hourly, with the right time. The running server is also compared with a plain model, over generated requests from three teams and power failures.
+- That each change is given the right team, draft and time, to the second, and that the sweep runs at startup and hourly, with the right time. The running server is also compared with a plain model, over generated requests from three teams, typos, power failures, and cancels as flights depart and land.
 - That commits made at the same moment take turns, and that a confirmed series or cancel survives a crash, a power failure or a bad disk, whole.
 - That `CHECK` opens the cursor on each filed flight and closure once, under its own name.
 - The order of the cursor's lines, and turning what was found into their times, places and distances, without overflow. Those are compared with a plain model that samples the paths. That also checks how waypoints become legs, which the proofs share with the code, as they do a flight's landing time.
 - That a search is quick on a day when the series has to wait hundreds of times.
-- Signing in, parsing, replies, `COMMIT`'s count, the size of a draft, and when a connection is closed.
+- Signing in, parsing, skipping blank lines, replies, the size of a draft, and when a connection is closed.
 
 A search's limit of 30 s isn't checked, since work takes no time in a simulation. Only what a `FETCH` does once its time has run out is tested.

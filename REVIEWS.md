@@ -17,7 +17,7 @@ No run filed two conflicting flights, or part of a series.
 4. **`SUGGEST` refused a window that ran into the year 9999.** For a clear flight at 9998-12-31T12:00:00Z, `SUGGEST 86400` should give 0. It said `ERR bad_time`.
 
 ### For the owner to decide
-Each of these was seen, and the spec doesn't settle it.
+Each of these was seen, and the spec doesn't settle it. The owner has since had 2, 5 and 6 changed and kept the rest, and NOTES.md has the rules.
 1. **A wrong clock loses filings.** Started with its clock two days ahead, the server removed a flight that was still to come. It could refuse to sweep after a large jump, but then it would also refuse after a long stop.
 2. **The manager can cancel a flight that's in the air.** Its team isn't told, and another team then filed a flight through the same spot. The airspace could be held until the landing instead.
 3. **One team can hold up every write.** Against 4,500 of the largest flights, eight of the largest commits held a `CLOSE` for 80 s, and a `CANCEL` sent 20 s before its departure got `departed`. That's far beyond a real day's traffic. A limit for each team would stop someone doing it on purpose.
