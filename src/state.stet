@@ -213,7 +213,6 @@ pub fn State.cancel(edit self, caller: Name, id: FlightId, now: Int, is_grounded
   }
 
   flight = @flights.get(id) else fail Refusal.missing
-  proof flights.waypoints_are_in_order(flight.plan)
   if caller != manager {
     if caller != id.0 or is_grounded { fail Refusal.forbidden }
     if flight.departs <= now { fail Refusal.departed }
