@@ -116,7 +116,7 @@ After `ERR unconfirmed` or no reply, a change may or may not have been saved, so
 **Suggestions**
 - The search gives the smallest delay in the window with which no flight conflicts or departs in the past, and says `blocked` only if there is none. That it finishes within its 30 s isn't proved. `SUGGEST` gives it the session's draft, and the field and the clock as it has just read them.
 - `DELAY` moves every departure by just that much, and changes nothing else about the flights.
-- If the field hasn't changed, a series that's given the suggested delay isn't refused for a conflict. Within the same second it's filed, if its names are free and it fits the quota, and with any smaller delay it's refused.
+- If the field hasn't changed, a series that's given the suggested delay isn't refused for a conflict. Within the same second it's filed, if its names are free, it fits the quota and no doubt stops it, and with any smaller delay it's refused.
 
 **The cursor**
 - Its pages list each conflicting pair once, and nothing else, among the draft and the flights and closures that it was opened on. Every page but the last is full, and nothing is left after `done`. A `FETCH` that gives up loses nothing.

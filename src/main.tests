@@ -667,9 +667,10 @@ test "a line that isn't a command keeps the session, and puts its draft in doubt
   })
 }
 
-test "a blank line gets no reply, and leaves the draft, the cursor and the hour to think" {
+test "a blank line gets no reply, leaves the draft and the cursor alone, and ends a silence" {
   with_server(() => {
     expect send_together("red", [long_hover, "CHECK"]) == ["OK", "OK"]
+    wait(59m)
     expect send("red", each("", "   ", "\r", " \t ", "\u{b}", "\u{a0}")) == ""
     wait(59m)
     expect send_together("red", ["FETCH 1", "COMMIT 1"]) == ["OK 0 done", "OK 1"]

@@ -70,6 +70,7 @@ fn Session.respond(edit self, request: Request) -> Text {
   }
 
   claim if succeeds and request is :delay(delay) { @series.is_delayed_from(old @series, delay) }
+  claim before Session.commit(_, count, ignores_doubt) { request == :commit(count, ignores_doubt) }
   claim @team == old @team
 
   match request {
