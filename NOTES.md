@@ -11,6 +11,9 @@
 8. While my flight is in the air, it stays on file unless the manager has said that it's grounded.
 9. After one of my edits was refused, that draft is never filed unless I say `ANYWAY`.
 10. Once I've logged in, a mistyped command never costs me my draft.
+11. Amending never leaves me with neither plan: whatever is refused or crashes, either all of my originals are replaced, or none is touched.
+12. My amendment never brings back a canceled flight, or overwrites a version that I didn't copy.
+13. Only my team can alter my flight, only by committing an amendment, and nobody can once it has departed.
 
 ## Other rules
 - Each flight states its own separation, of at least 1 m, and two flights keep the larger of theirs.
@@ -21,11 +24,17 @@
 - Writes take turns, with no limit for each team, and each is judged when its turn comes.
 - A flight can't be committed if it departs before the current second, and a suggestion skips such delays. So a suggestion to leave at once goes stale in a second. For time to prepare, `DELAY` first.
 - A suggestion is refused with `self_conflict` if the series' own flights conflict, since no delay would part them.
-- A team can't have two flights of one name on file, so repeating a commit that was saved gets `exists`.
+- A team can't have two flights of one name on file, so repeating a commit that was saved gets `exists`, or `stale` if it altered a flight. One that only has unchanged amendments can be repeated.
 - Lines that are sent together each run, even if an earlier one was refused.
-- A draft is in doubt after `unknown`, or after any refusal of a line whose command is `FLIGHT`, `DROP`, `DELAY` or `ROLLBACK`, even if the draft was empty. Only a successful commit or `ROLLBACK` ends the doubt, which belongs to one connection.
+- A draft is in doubt after `unknown`, or after any refusal of a line whose command is `FLIGHT`, `AMEND`, `REPLAN`, `DROP`, `DELAY` or `ROLLBACK`, even if the draft was empty. Only a successful commit or `ROLLBACK` ends the doubt, which belongs to one connection.
 - The doubt only affects a `COMMIT` without `ANYWAY`, which gets `unsure`. That comes after a malformed or wrong count, and before every other reason.
 - A refused series stays in the draft, and a committed one leaves it.
+- `AMEND` takes all of its names or none. A malformed name is refused first. Then the first name that fails decides, with the first of `missing`, `forbidden` (even for the manager), `departed`, `exists` and `too_many`.
+- `REPLAN` keeps a flight's place in the draft, and its original if it has one. So it doesn't mend a stale amendment.
+- An amendment locks nothing, and abandoning it never cancels its original. Only the draft that now holds it leaves that original out of `CHECK`, `SUGGEST` and `COMMIT`.
+- An amendment takes over its original's name and share of the quota, and may be committed unchanged.
+- An amendment is stale if what's filed under its name is gone or differs from what was copied. An identical flight that was filed again isn't stale.
+- `CHECK`, `SUGGEST` and `COMMIT` get `stale` for the draft's first stale amendment, or else `departed` if the second of any original's departure has come. Those follow malformed arguments, `count` and `unsure`, and come before every other reason, even with `ANYWAY`.
 - A flight or a closure stays on file, with its name and its share of the quota, until a day after it ends. A sweep then removes it, which runs at startup and each hour, and trusts the machine's clock.
 - The cursor goes through the flights as they were drafted, and each one's conflicts by time. A conflict within the series is listed under the flight that was drafted later.
 - The cursor rounds times down to a millisecond and distances down to a centimeter, and places to the nearest centimeter. If two approaches are as close to the centimeter, it gives the earlier.
