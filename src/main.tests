@@ -143,6 +143,18 @@ test "a session edits a draft that no other session sees" {
   })
 }
 
+test "a flight that's replanned keeps its place in the draft, and may leave earlier or later" {
+  with_server(() => {
+    draft("red", "one", "10:00:00", eastward)
+    draft("red", "two", "10:01:00", aside)
+    replanned = flight("one", each("09:30:00", "11:00:00"), northward)
+    expect send_together("red", ["REPLAN {replanned}", "DRAFT", "COMMIT 2"])
+      == ["OK", "OK 2", replanned, flight("two", "10:01:00", aside), "OK 2"]
+    expect refusal_of("red", "REPLAN {flight("one", "12:00:00", aside)}") == "missing"
+    expect send("red", "SHOW red/one") == "OK red/{replanned}"
+  })
+}
+
 test "a committed series leaves the draft, and every team sees it" {
   with_server(() => {
     draft("red", "one", "10:00:00", eastward)
@@ -208,6 +220,7 @@ test "a change to the draft closes the cursor" {
       "ROLLBACK",
       "COMMIT 1",
       "FLIGHT {flight("two", "10:00:00", aside)}",
+      "REPLAN {flight("one", "10:00:00", eastward)}",
     )
     expect send("red", change).starts_with("OK")
     expect refusal_of("red", "FETCH 1") == "no_cursor"
@@ -225,6 +238,8 @@ test "a refused request leaves the draft alone, and the cursor where it was" {
     (request, reason): (Text, Str) = each(
       ("FLIGHT {flight("one", "11:00:00", aside)}", "exists"),
       ("FLIGHT {flight("four", "11:00:00", "0,0,0")}", "bad_path"),
+      ("REPLAN {flight("four", "11:00:00", aside)}", "missing"),
+      ("REPLAN {flight("one", "11:00:00", "0,0,0")}", "bad_path"),
       ("DROP four", "missing"),
       ("DELAY 1", "bad_time"),
       ("DELAY 86401", "bad_seconds"),
@@ -507,6 +522,7 @@ test "any refused edit puts even an empty draft in doubt, and later edits don't 
   with_server(() => {
     (request, reason) = each(
       ("FLIGHT", "syntax"),
+      ("REPLAN a", "syntax"),
       ("DROP a", "missing"),
       ("DROP A", "bad_name"),
       (" DELAY\t-1", "bad_seconds"),

@@ -11,6 +11,7 @@ pub type Count = Int where 1 <= it <= 1_000
 
 pub type Request =
   | flight(Draft)
+  | replan(Draft)
   | drop(Name)
   | delay(Delay)
   | draft
@@ -39,6 +40,7 @@ pub fn parse(line: [u8]) -> Request fails Refusal {
   arguments = words[1..]
   match command {
     "FLIGHT" => :flight(parse_draft(arguments))
+    "REPLAN" => :replan(parse_draft(arguments))
     "DROP" => :drop(parse_name(only_argument(arguments)))
     "DELAY" => :delay(parse_seconds(only_argument(arguments)))
     "DRAFT" => without_arguments(arguments, :draft)
@@ -69,7 +71,7 @@ pub fn parse(line: [u8]) -> Request fails Refusal {
 // Whether the line's command is one that edits the draft, even if the rest doesn't parse.
 pub fn is_edit(line: [u8]) -> Bool {
   text = line.utf8() else return false
-  text.words().list() is ["FLIGHT" | "DROP" | "DELAY" | "ROLLBACK", ..]
+  text.words().list() is ["FLIGHT" | "REPLAN" | "DROP" | "DELAY" | "ROLLBACK", ..]
 }
 
 fn without_arguments(arguments: [Str], take request: Request) -> Request {

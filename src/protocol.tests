@@ -59,6 +59,18 @@ test "a flight and a closure read back as the replies write them" (draft: Draft,
   expect parse("CLOSE {replies.closure_row("crane", closure)}") == :close("crane", closure)
 }
 
+test "REPLAN reads its arguments as FLIGHT does, whichever of them is wrong" {
+  var words = "a DEPART 2040-05-01T10:00:00Z SEPARATION 9 DRIFT 2 FROM 0,0,3 HOVER 6".words().list()
+  words[each(0..words.size)] = each("", "?", "0")
+  arguments = words.join(" ")
+  request = parse("FLIGHT {arguments}") catch reason {
+    expect parse("REPLAN {arguments}") fails reason
+    return
+  }
+
+  expect request is :flight(draft) and parse("REPLAN {arguments}") == :replan(draft)
+}
+
 test "only GROUNDED may follow the flight that's canceled" {
   expect parse("CANCEL red/a") == :cancel(("red", "a"), is_grounded: false)
   expect parse("CANCEL red/a GROUNDED") == :cancel(("red", "a"), is_grounded: true)
@@ -74,7 +86,7 @@ test "only ANYWAY may follow a commit's count" {
 }
 
 test "a line is an edit by its first word alone" {
-  command = each("FLIGHT", "DROP", "DELAY", "ROLLBACK")
+  command = each("FLIGHT", "REPLAN", "DROP", "DELAY", "ROLLBACK")
   expect is_edit("{each("", " \t")}{command}{each("", " 1", "\tno such thing")}")
   expect not is_edit(each("FLIGHTS", "DRAFT", "SHOW DROP"))
 }

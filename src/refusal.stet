@@ -17,7 +17,7 @@ pub table Refusal | explanation: Str {
   bad_path        | "a path has 2 to 200 waypoints, each later than the last, within 86400 seconds"
   forbidden       | "only the manager may do that"
   exists          | "that name is in use"
-  missing         | "nothing has that name"
+  missing         | "that name isn't in the draft (for DROP and REPLAN) or on file (for the rest)"
   too_many        | "that would be over a limit"
   no_cursor       | "send CHECK first, and again after each change to the draft"
   empty           | "the draft has no flights"

@@ -25,6 +25,11 @@ pub fn Series.add(edit self, take draft: Draft) fails Refusal {
   @drafts.push(draft)
 }
 
+pub fn Series.replan(edit self, name: Name, flight: Flight) fails Refusal {
+  index = @drafts.find_where(draft => draft.name == name) else fail Refusal.missing
+  @drafts[index].flight = flight
+}
+
 pub fn Series.remove(edit self, name: Name) fails Refusal {
   claim succeeds == (old @drafts).any(draft => draft.name == name)
   claim @drafts == (old @drafts).filter(draft => draft.name != name)

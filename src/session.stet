@@ -75,6 +75,7 @@ fn Session.respond(edit self, request: Request) -> Text {
 
   match request {
     :flight(draft) => @edit_series(series => series.add(draft))
+    :replan(draft) => @edit_series(series => series.replan(draft.name, draft.flight))
     :drop(name) => @edit_series(series => series.remove(name))
     :delay(delay) => @edit_series(series => series.delay(delay))
     :rollback => {
