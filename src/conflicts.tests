@@ -61,7 +61,7 @@ test "pages of any size list each conflicting pair once" (
   for index, small in theirs { obstacles.push(:flight(("blue", "{index}"), small.flight())) }
 
   var expected = List<Text>()
-  for position, Draft { name, flight: drafted } in series.drafts {
+  for position, Draft { name, flight: drafted, original: _ } in series.drafts {
     if closures.entry(drafted, 0, box.closure()) is not none { expected.push("{name} box") }
     for index, small in theirs {
       if separation.loss(drafted, 0, small.flight()) is not none { expected.push("{name} {index}") }

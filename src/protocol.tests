@@ -54,8 +54,12 @@ test "a flight is refused for any word that's out of range or left over" {
   expect parse_flight("HOVER 1", "SEPARATION 1 DRIFT -0.01") fails :bad_drift
 }
 
-test "a flight and a closure read back as the replies write them" (draft: Draft, closure: Closure) {
-  expect parse("FLIGHT {replies.flight_row(draft.name, draft.flight)}") == :flight(draft)
+test "a flight and a closure read back as the replies write them" (
+  name: Name,
+  flight: Flight,
+  closure: Closure,
+) {
+  expect parse("FLIGHT {replies.flight_row(name, flight)}") == :flight(Draft { name, flight })
   expect parse("CLOSE {replies.closure_row("crane", closure)}") == :close("crane", closure)
 }
 

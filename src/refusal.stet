@@ -37,3 +37,6 @@ pub table Refusal | explanation: Str {
 
 // A closure was refused because this filed flight would enter it.
 pub data Occupied { flight: FlightId }
+
+// This flight is no longer on file as it was when an amendment copied it.
+pub data Stale { flight: FlightId }

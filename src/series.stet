@@ -7,7 +7,8 @@ import ./units { last_time }
 
 const max_drafts = 100
 
-pub data Draft { name: Name, flight: Flight }
+// An amendment has an `original`, which is the filed flight of its name as it was when copied.
+pub data Draft { name: Name, flight: Flight, original: Flight? = none }
 
 pub type Series { pub readonly drafts: List<Draft> = [] }
   // No two flights have the same name.

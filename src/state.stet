@@ -5,7 +5,7 @@ import ./airspace { Obstacle }
 import ./closures { Closure }
 import ./flights { Delay, Flight }
 import ./names { FlightId, Name }
-import ./refusal { Occupied, Refusal }
+import ./refusal { Occupied, Refusal, Stale }
 import ./separation { are_separated }
 import ./series { Series }
 import ./units
@@ -80,6 +80,36 @@ pub fn State.obstacles(self) -> List<Obstacle> {
   filed = @flights.all().to_list().map(((id, flight)) => Obstacle.flight(id, flight))
   closed = @closures.all().to_list().map(((name, closure)) => Obstacle.closure(name, closure))
   filed + closed
+}
+
+fn State.check_originals(self, team: Name, series: Series, now: Int) fails Refusal | Stale {
+  for draft in series.drafts {
+    original = draft.original else continue
+    id = (team, draft.name)
+    if @flights.get(id) != original { fail Stale { flight: id } }
+  }
+
+  if series.drafts.any(draft => draft.original is some(original) and original.departs <= now) {
+    fail Refusal.departed
+  }
+}
+
+// The field that a series has to fit into. The copy shares its rows with this one.
+fn State.without_originals(self, team: Name, series: Series) -> State {
+  var rest = copy self
+  for draft in series.drafts {
+    if draft.original is not none { rest.flights.remove((team, draft.name)) }
+  }
+
+  rest
+}
+
+// Replaces each of the series' originals and files each of its new flights, or changes nothing.
+pub fn State.commit(edit self, team: Name, series: Series, now: Int) fails Refusal | Stale {
+  @check_originals(team, series, now)
+  var field = @without_originals(team, series)
+  field.file(team, series, now)
+  self = field
 }
 
 // The series' names are free, and it fits in the team's quota.

@@ -1,4 +1,5 @@
 import ./samples { crane, hover, series_of }
+import ./series { Draft }
 
 const red_flight: FlightId = ("red", "test-0")
 
@@ -26,6 +27,47 @@ test "only the manager says that a flight is grounded, which removes it at any t
   expect field.cancel(team, red_flight, now, is_grounded: true) fails :forbidden
   field.cancel("manager", red_flight, now, is_grounded: true)
   expect field.cancel(each(team, "manager"), red_flight, now, is_grounded: true) fails :missing
+}
+
+fn amended_to(flight: Flight) -> Series {
+  var amended = Series()
+  amended.add(Draft { name: "test-0", flight, original: hover(100, 60, 0) })
+  amended
+}
+
+test "an amendment replaces its original until that departs, though the two overlap" {
+  var field = field_with_flight()
+  amended = amended_to(hover(105, 60, 0))
+  expect field.commit("red", amended, now: each(100, 130, 161)) fails Refusal(:departed)
+  field.commit("red", amended, now: 99)
+  expect field.flights.all().to_list() == [(red_flight, hover(105, 60, 0))]
+}
+
+test "an amendment is stale if any part of what's filed differs from its original" {
+  var field = State()
+  filed = each(
+    hover(101, 60, 0),
+    hover(100, 59, 0),
+    hover(100, 60, 1),
+    hover(100, 60, 0, separation: 11),
+    hover(100, 60, 0, drift: 1),
+    samples.flight(100, [(0, 0, 0, 30), (30, 0, 0, 30), (60, 0, 0, 30)]),
+  )
+  field.file("red", series_of([filed]), now: 0)
+  amended = amended_to(hover(500, 60, 0))
+  expect field.commit("red", amended, now: each(0, 200)) fails Stale { flight: ("red", "test-0") }
+  expect field.flights.get(red_flight) == filed
+}
+
+test "an amendment that's refused leaves its original on file" {
+  var field = field_with_flight()
+  field.file("blue", series_of([hover(200, 60, 0)]), now: 0)
+  field.close("manager", "crane", crane(0, 999))
+  filed = field.flights.all().to_list()
+  in_the_way = each(hover(200, 60, 0), hover(100, 60, 50))
+  expect field.commit("red", amended_to(in_the_way), now: 0) fails Refusal(:conflict)
+  expect field.commit("red", amended_to(hover(49, 60, 0)), now: 50) fails Refusal(:past)
+  expect field.flights.all().to_list() == filed
 }
 
 test "a flight and a closure are kept until a day after they end" {
