@@ -430,9 +430,10 @@ const long_hover =
 const short_hover =
   "FLIGHT b DEPART 2040-05-01T10:05:00Z SEPARATION 10 DRIFT 2 FROM 0,0,30 HOVER 60"
 
-fn set_clock(time_of_day: Str) {
-  target = time.parse("2040-05-01T{time_of_day}Z") else panic("that isn't a time of day")
-  move_clock(target - clock())
+fn set_clock(time_of_day: Str) { move_clock(hover_day_at(time_of_day) - clock()) }
+
+fn hover_day_at(time_of_day: Str) -> Moment {
+  time.parse("2040-05-01T{time_of_day}Z") else panic("that isn't a time of day")
 }
 
 fn file_long_hover(connection: Str) {
@@ -522,6 +523,8 @@ test "any refused edit puts even an empty draft in doubt, and later edits don't 
   with_server(() => {
     (request, reason) = each(
       ("FLIGHT", "syntax"),
+      ("AMEND", "syntax"),
+      ("AMEND red/a", "missing"),
       ("REPLAN a", "syntax"),
       ("DROP a", "missing"),
       ("DROP A", "bad_name"),
@@ -717,6 +720,248 @@ test "neither another connection's typo nor any other refusal puts a draft in do
       == ["OK", "bad_seconds", "no_cursor", "missing", "count"]
     expect send_together("red", ["FLIGHTS x", "COMMIT 1 PLEASE", "COMMIT 1"])
       == ["syntax", "syntax", "OK 1"]
+  })
+}
+
+// A hover over the same spot as `long_hover`, on the same day.
+fn hover(name: Str, departs: Str, seconds: Int) -> Text {
+  "{name} DEPART 2040-05-01T{departs}Z SEPARATION 10 DRIFT 2 FROM 0,0,30 HOVER {seconds}"
+}
+
+fn hover_row(name: Str, departs: Str, lands: Str) -> Text {
+  "{name} 2040-05-01T{departs}Z 2040-05-01T{lands}Z"
+}
+
+fn file_hover(connection: Str, name: Str, departs: Str, seconds: Int) {
+  expect send(connection, "FLIGHT {hover(name, departs, seconds)}\nCOMMIT 1") == "OK\nOK 1"
+}
+
+test "a team slips a filed flight, which doesn't conflict with its own original" {
+  with_server(() => {
+    file_long_hover("red")
+    file_hover("blue", "b", "10:15:00", 60)
+    expect send_together("red", ["AMEND red/a", "DRAFT", "SUGGEST 0"])
+      == ["OK", "OK 1", hover("a", "10:00:00", 600), "OK 0"]
+    expect send_together("red", ["DELAY 5", "CHECK", "FETCH 5"]) == ["OK", "OK", "OK 0 done"]
+    expect send_together("red", ["DELAY 295", "CHECK"]) == ["OK", "OK"]
+    expect send("red", "FETCH 5") == """
+      OK 1 done
+      a 2040-05-01T10:15:00.000Z 0,0,30 FLIGHT blue/b 0,0,30 DISTANCE 0 REQUIRED 14
+      """
+    expect send_together("red", ["COMMIT 1", "SHOW red/a"])
+      == ["conflict", "OK {hover("red/a", "10:00:00", 600)}"]
+    expect send_together("red", ["SUGGEST 660", "SUGGEST 3600", "DELAY 661", "COMMIT 1"])
+      == ["blocked", "OK 661", "OK", "OK 1"]
+
+    power_loss()
+    start([])
+    sign_in_again()
+    expect send_together("red", ["FLIGHTS"]) == [
+      "OK 2",
+      hover_row("blue/b", "10:15:00", "10:16:00"),
+      hover_row("red/a", "10:16:01", "10:26:01"),
+    ]
+  })
+}
+
+test "an original keeps its slot against everyone else, until its amendment is committed" {
+  with_server(() => {
+    file_long_hover("red")
+    expect send_together("red", ["AMEND red/a", "DELAY 3600"]) == ["OK", "OK"]
+    sign_in("teammate", "red")
+    for other in ["blue", "teammate"] {
+      expect send_together(other, ["FLIGHT {hover("c", "10:05:00", 60)}", "COMMIT 1"])
+        == ["OK", "conflict"]
+    }
+
+    closure = "crane 2040-05-01T10:00:00Z 2040-05-01T10:05:00Z -5,-5,0 5,5,50"
+    expect send("manager", "CLOSE {closure}").starts_with("ERR occupied red/a ")
+
+    scenarios.close("red")
+    sign_in("red", "red")
+    expect send("red", "SHOW red/a") == "OK {hover("red/a", "10:00:00", 600)}"
+    expect send_together("red", ["AMEND red/a", "DELAY 3600", "COMMIT 1"]) == ["OK", "OK", "OK 1"]
+    expect send("blue", "COMMIT 1") == "OK 1"
+  })
+}
+
+test "two flights swap slots, and a new one takes the time that's vacated" {
+  with_server(() => {
+    file_long_hover("red")
+    file_hover("red", "b", "10:15:00", 60)
+    (a, b, c) =
+      (hover("a", "10:15:00", 300), hover("b", "10:00:00", 60), hover("c", "10:05:00", 60))
+    expect send_together("red", ["AMEND red/a red/b", "REPLAN {b}", "CHECK"]) == ["OK", "OK", "OK"]
+    expect send("red", "FETCH 5") == """
+      OK 1 done
+      b 2040-05-01T10:00:00.000Z 0,0,30 DRAFT a 0,0,30 DISTANCE 0 REQUIRED 14
+      """
+    expect send_together("red", ["COMMIT 2", "FLIGHT {c}", "REPLAN {a}", "DRAFT"])
+      == ["self_conflict", "OK", "OK", "OK 3", a, b, c]
+    expect send_together("red", ["COMMIT 1", "COMMIT 3"]) == ["count", "OK 3"]
+    expect send_together("red", ["FLIGHTS"]) == [
+      "OK 3",
+      hover_row("red/a", "10:15:00", "10:20:00"),
+      hover_row("red/b", "10:00:00", "10:01:00"),
+      hover_row("red/c", "10:05:00", "10:06:00"),
+    ]
+  })
+}
+
+test "once an amendment is dropped, its original is in the way again and keeps its name" {
+  with_server(() => {
+    file_long_hover("red")
+    expect send_together("red", ["AMEND red/a", "DELAY 3600"]) == ["OK", "OK"]
+    expect send_together("red", ["FLIGHT {hover("c", "10:05:00", 60)}", "CHECK", "FETCH 5"])
+      == ["OK", "OK", "OK 0 done"]
+    expect send_together("red", ["DROP a", "FETCH 5", "COMMIT 1", "SUGGEST 600"])
+      == ["OK", "no_cursor", "conflict", "OK 301"]
+    expect send("red", "FLIGHT {hover("a", "11:00:00", 600)}") == "OK"
+    expect send_together("red", ["REPLAN {hover("a", "12:00:00", 600)}", "COMMIT 2", "SHOW red/a"])
+      == ["OK", "exists", "OK {hover("red/a", "10:00:00", 600)}"]
+  })
+}
+
+fn expect_stale(connection: Str, request: Str, name: Str = "red/a") {
+  expect send(connection, request).starts_with("ERR stale {name} ")
+}
+
+test "an amendment is stale for just as long as what's filed isn't what it copied" {
+  with_server(() => {
+    file_long_hover("red")
+    sign_in("teammate", "red")
+    for session in ["red", "teammate"] { expect send(session, "AMEND red/a") == "OK" }
+    expect send_together("teammate", ["DELAY 120", "CHECK"]) == ["OK", "OK"]
+    expect send_together("red", ["DELAY 60", "COMMIT 1"]) == ["OK", "OK 1"]
+    for request in ["CHECK", "SUGGEST 60", "COMMIT 1", "COMMIT 1 ANYWAY"] {
+      expect_stale("teammate", request)
+    }
+
+    expect send("teammate", "CHECK").contains("send DROP a, and then AMEND it again")
+    expect send_together("teammate", ["FETCH 5", "DROP a", "AMEND red/a", "DELAY 60"])
+      == ["OK 0 done", "OK", "OK", "OK"]
+    expect send("manager", "CANCEL red/a") == "OK"
+    expect_stale("teammate", "COMMIT 1")
+    expect send("teammate", "FLIGHTS") == "OK 0"
+
+    file_hover("red", "a", "10:01:00", 599)
+    expect_stale("teammate", "COMMIT 1")
+    expect send("red", "CANCEL red/a") == "OK"
+    file_hover("red", "a", "10:01:00", 600)
+    expect send_together("teammate", ["COMMIT 1", "SHOW red/a"])
+      == ["OK 1", "OK {hover("red/a", "10:02:00", 600)}"]
+  })
+}
+
+test "the draft's first stale amendment comes after unsure, and before every other reason" {
+  with_server(() => {
+    file_long_hover("red")
+    for hour, name in ["b", "c", "taken"] { file_hover("red", name, "1{hour + 1}:00:00", 60) }
+    expect send("red", "FLIGHT {hover("taken", "09:30:00", 3600)}") == "OK"
+    expect send_together("red", ["AMEND red/a red/c red/b", "CANCEL red/b", "CANCEL red/c"])
+      == ["OK", "OK", "OK"]
+    expect send("red", "REPLAN {hover("c", "15:00:00", 60)}") == "OK"
+    set_clock("10:00:00")
+    expect send_together("red", ["CHECK x", "SUGGEST x", "DELAY", "COMMIT 3", "COMMIT 4"])
+      == ["syntax", "bad_seconds", "syntax", "count", "unsure"]
+    for request in ["CHECK", "SUGGEST 60", "COMMIT 4 ANYWAY"] {
+      expect_stale("red", request, "red/c")
+    }
+
+    expect send_together("red", ["DROP b", "DROP c", "CHECK", "SUGGEST 60", "COMMIT 2 ANYWAY"])
+      == ["OK", "OK", "departed", "departed", "departed"]
+  })
+}
+
+test "nobody amends a flight once the second of its departure has come, not even the manager" {
+  with_server(() => {
+    owner = each("red", "manager")
+    file_long_hover(owner)
+    expect send(owner, "AMEND {owner}/a") == "OK"
+    expect send_together(owner, ["REPLAN {hover("a", "08:59:59", 600)}", "COMMIT 1"])
+      == ["OK", "past"]
+    expect send_together(owner, ["REPLAN {hover("a", "11:00:00", 600)}", "CHECK"]) == ["OK", "OK"]
+    is_in_time = each(true, false)
+    if is_in_time {
+      set_clock("09:59:59")
+      expect send(owner, "COMMIT 1") == "OK 1"
+      return
+    }
+
+    sign_in("teammate", owner)
+    for time_of_day in ["10:00:00", "10:10:01"] {
+      set_clock(time_of_day)
+      expect send_together(owner, ["CHECK", "SUGGEST 60", "COMMIT 1 ANYWAY", "FETCH 5"])
+        == ["departed", "departed", "departed", "OK 0 done"]
+      expect send("teammate", "AMEND {owner}/a")
+        .starts_with("ERR departed a filed flight has departed, so nobody may amend it ")
+    }
+
+    expect send("manager", "CANCEL {owner}/a") == "OK"
+    expect_stale(owner, "COMMIT 1", "{owner}/a")
+  })
+}
+
+test "a refused AMEND copies none of its flights, and puts the draft in doubt" {
+  with_server(() => {
+    file_long_hover("red")
+    file_hover("blue", "b", "10:15:00", 60)
+    expect send("manager", "AMEND red/a").starts_with("ERR forbidden only its own team may amend ")
+    for (names, reason) in [
+      ("", "syntax"),
+      ("a", "syntax"),
+      ("red/zz red/A", "bad_name"),
+      ("red/a blue/zz blue/b", "missing"),
+      ("red/a blue/b red/zz", "forbidden"),
+      ("red/a red/a", "exists"),
+      ("red/a red/a red/zz", "exists"),
+    ] {
+      expect refusal_of("red", "AMEND {names}") == reason
+    }
+
+    expect send_together("red", ["DRAFT", "AMEND red/a", "COMMIT 1", "COMMIT 1 ANYWAY"])
+      == ["OK 0", "OK", "unsure", "OK 1"]
+    expect send("red", "SHOW red/a") == "OK {hover("red/a", "10:00:00", 600)}"
+    later = hover("a", "11:00:00", 600)
+    expect send_together("red", ["REPLAN {later}", "AMEND red/a", "COMMIT 1", "FLIGHT {later}"])
+      == ["missing", "OK", "unsure", "exists"]
+  })
+}
+
+test "AMEND closes the cursor unless it's refused, and a rollback leaves the original on file" {
+  with_server(() => {
+    file_long_hover("red")
+    expect send_together("red", [
+      "CHECK", "AMEND red/a red/zz", "FETCH 1", "AMEND red/a", "FETCH 1",
+    ]) == ["OK", "missing", "OK 0 done", "OK", "no_cursor"]
+    expect send_together("red", ["ROLLBACK", short_hover, "COMMIT 1"]) == ["OK", "OK", "conflict"]
+  })
+}
+
+test "a draft holds a hundred amendments, which take no more of a full quota" {
+  with_server(() => {
+    set_clock("09:00:00")
+    lines = List.filled_by(1000, i => {
+      departs = time.format(hover_day_at("10:00:00") + 1m * i)
+      "FLIGHT f{i} DEPART {departs} SEPARATION 10 DRIFT 2 FROM 0,0,30 HOVER 10"
+    })
+
+    for series in lines.chunks(100) {
+      expect send("red", "{series.join("\n")}\nCOMMIT 100").ends_with("\nOK 100")
+    }
+
+    hundred = List.filled_by(100, i => "red/f{i}").join(" ")
+    expect send_together("red", ["AMEND {hundred} red/f100", "AMEND {hundred} red/f0", "DRAFT"])
+      == ["too_many", "exists", "OK 0"]
+    expect send_together("red", ["ROLLBACK", "AMEND {hundred}", "DELAY 50"]) == ["OK", "OK", "OK"]
+    expect send_together("red", ["SUGGEST 60", "DELAY 21", "COMMIT 100"])
+      == ["OK 21", "OK", "OK 100"]
+    expect filed_names("red").size == 1000
+    expect send_together("red", [
+      "AMEND red/f0",
+      "FLIGHT {hover("extra", "09:30:00", 10)}",
+      "COMMIT 2",
+    ]) == ["OK", "OK", "too_many"]
   })
 }
 

@@ -11,6 +11,7 @@ pub type Count = Int where 1 <= it <= 1_000
 
 pub type Request =
   | flight(Draft)
+  | amend(List<FlightId>)
   | replan(Draft)
   | drop(Name)
   | delay(Delay)
@@ -40,6 +41,10 @@ pub fn parse(line: [u8]) -> Request fails Refusal {
   arguments = words[1..]
   match command {
     "FLIGHT" => :flight(parse_draft(arguments))
+    "AMEND" => {
+      if arguments.is_empty() { fail Refusal.syntax }
+      :amend(arguments.map(parse_flight_id))
+    }
     "REPLAN" => :replan(parse_draft(arguments))
     "DROP" => :drop(parse_name(only_argument(arguments)))
     "DELAY" => :delay(parse_seconds(only_argument(arguments)))
@@ -71,7 +76,7 @@ pub fn parse(line: [u8]) -> Request fails Refusal {
 // Whether the line's command is one that edits the draft, even if the rest doesn't parse.
 pub fn is_edit(line: [u8]) -> Bool {
   text = line.utf8() else return false
-  text.words().list() is ["FLIGHT" | "REPLAN" | "DROP" | "DELAY" | "ROLLBACK", ..]
+  text.words().list() is ["FLIGHT" | "AMEND" | "REPLAN" | "DROP" | "DELAY" | "ROLLBACK", ..]
 }
 
 fn without_arguments(arguments: [Str], take request: Request) -> Request {

@@ -90,7 +90,7 @@ test "only ANYWAY may follow a commit's count" {
 }
 
 test "a line is an edit by its first word alone" {
-  command = each("FLIGHT", "REPLAN", "DROP", "DELAY", "ROLLBACK")
+  command = each("FLIGHT", "AMEND", "REPLAN", "DROP", "DELAY", "ROLLBACK")
   expect is_edit("{each("", " \t")}{command}{each("", " 1", "\tno such thing")}")
   expect not is_edit(each("FLIGHTS", "DRAFT", "SHOW DROP"))
 }

@@ -4,13 +4,18 @@ import ./closures { Closure }
 import ./conflicts { Conflict, NearMiss, Page }
 import ./flights { Flight }
 import ./names { FlightId, Name }
-import ./refusal { Occupied, Refusal }
+import ./refusal { Occupied, Refusal, Stale }
 import ./units { Meters, Point }
 
 pub fn refused(reason: Refusal) -> Text { "ERR {reason.name} {reason.explanation}" }
 
 pub fn occupied(refusal: Occupied) -> Text {
   "ERR occupied {flight_name(refusal.flight)} is filed through that box"
+}
+
+pub fn stale(refusal: Stale) -> Text {
+  way_forward = "send DROP {refusal.flight.1}, and then AMEND it again, or use FLIGHT if it's gone"
+  "ERR stale {flight_name(refusal.flight)} is no longer on file as it was copied, so {way_forward}"
 }
 
 pub fn listing(rows: [Text]) -> Text { with_rows("OK {rows.size}", rows) }

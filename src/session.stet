@@ -75,6 +75,10 @@ fn Session.respond(edit self, request: Request) -> Text {
 
   match request {
     :flight(draft) => @edit_series(series => series.add(draft))
+    :amend(ids) => {
+      extended = database.state().with_amendments(@team, @series, ids, Clock.now().seconds())
+      @edit_series(series => series = extended)
+    }
     :replan(draft) => @edit_series(series => series.replan(draft.name, draft.flight))
     :drop(name) => @edit_series(series => series.remove(name))
     :delay(delay) => @edit_series(series => series.delay(delay))
@@ -85,7 +89,8 @@ fn Session.respond(edit self, request: Request) -> Text {
     :draft =>
       replies.listing(@series.drafts.map(draft => replies.flight_row(draft.name, draft.flight)))
     :check => {
-      @cursor = Cursor(@series, database.state().obstacles())
+      obstacles = database.state().obstacles_for(@team, @series, Clock.now().seconds())
+      @cursor = Cursor(@series, obstacles)
       "OK"
     }
     :fetch(count) => {
@@ -134,7 +139,7 @@ fn Session.suggest(self, window: Delay) -> Delay {
     searched == @series
       and limit == window
       and (last saved_state.Database<State>.state returned field
-        and in_the_way == field.obstacles())
+        and in_the_way == field.without_originals(@team, @series).obstacles())
       and (last Clock.now returned time and from == time.seconds())
   }
 
@@ -143,7 +148,8 @@ fn Session.suggest(self, window: Delay) -> Delay {
   }
 
   if @series.drafts.is_empty() { fail Refusal.empty }
-  (obstacles, now) = (database.state().obstacles(), Clock.now().seconds())
+  now = Clock.now().seconds()
+  obstacles = database.state().obstacles_for(@team, @series, now)
   searches.run(() => delays.earliest(@series, window, obstacles, now))
 }
 
@@ -161,7 +167,7 @@ fn Session.commit(edit self, count: Count, ignores_doubt: Bool) -> Text {
 
   if count != @series.drafts.size { fail Refusal.count }
   if @is_in_doubt and not ignores_doubt { fail Refusal.unsure }
-  database.change(rules.no_caller(), (state, tx) => state.file(@team, @series, tx.now.seconds()))
+  database.change(rules.no_caller(), (state, tx) => state.commit(@team, @series, tx.now.seconds()))
   self = Session(@team)
   "OK {count}"
 }

@@ -7,7 +7,7 @@ import ./flights { Delay, Flight }
 import ./names { FlightId, Name }
 import ./refusal { Occupied, Refusal, Stale }
 import ./separation { are_separated }
-import ./series { Series }
+import ./series { Draft, Series }
 import ./units
 
 // Whoever signs in under this name runs the field.
@@ -31,13 +31,15 @@ pub const database = saved_state.Database<State>.new()
 pub fn State.new() -> State { State {} }
 
 pub State is saved_state.Stored {
-  fn rules(before: State, after: State, edit _tx: saved_state.Tx) {
+  fn rules(before: State, after: State, edit tx: saved_state.Tx) {
     // These cover every change that the server makes, including any that's added later.
     proved require if before.is_safe() { after.is_safe() }
 
-    // A filed flight may be removed, but it's never altered.
+    // A flight that has departed may be removed, but it's never altered.
     proved require every id: FlightId {
-      if before.flights.row(id) is some(was) and after.flights.row(id) is some(now) { now == was }
+      if before.flights.row(id) is some(was) and after.flights.row(id) is some(now) {
+        now == was or tx.now.seconds() < was.departs
+      }
     }
   }
 }
@@ -82,6 +84,24 @@ pub fn State.obstacles(self) -> List<Obstacle> {
   filed + closed
 }
 
+// Returns the series with an amendment of each of these filed flights at its end.
+pub fn State.with_amendments(
+  self,
+  team: Name,
+  take series: Series,
+  ids: [FlightId],
+  now: Int,
+) -> Series fails Refusal {
+  for id in ids {
+    flight = @flights.get(id) else fail Refusal.missing
+    if id.0 != team { fail Refusal.forbidden }
+    if flight.departs <= now { fail Refusal.departed }
+    series.add(Draft { name: id.1, flight, original: flight })
+  }
+
+  series
+}
+
 fn State.check_originals(self, team: Name, series: Series, now: Int) fails Refusal | Stale {
   for draft in series.drafts {
     original = draft.original else continue
@@ -95,13 +115,19 @@ fn State.check_originals(self, team: Name, series: Series, now: Int) fails Refus
 }
 
 // The field that a series has to fit into. The copy shares its rows with this one.
-fn State.without_originals(self, team: Name, series: Series) -> State {
+pub fn State.without_originals(self, team: Name, series: Series) -> State {
   var rest = copy self
   for draft in series.drafts {
     if draft.original is not none { rest.flights.remove((team, draft.name)) }
   }
 
   rest
+}
+
+pub fn State.obstacles_for(self, team: Name, series: Series, now: Int) -> List<Obstacle>
+    fails Refusal | Stale {
+  @check_originals(team, series, now)
+  @without_originals(team, series).obstacles()
 }
 
 // Replaces each of the series' originals and files each of its new flights, or changes nothing.

@@ -1,5 +1,4 @@
 import ./samples { crane, hover, series_of }
-import ./series { Draft }
 
 const red_flight: FlightId = ("red", "test-0")
 

@@ -6,7 +6,7 @@ import server/config
 import server/listener
 import ./names { Name }
 import ./protocol
-import ./refusal { Occupied, Refusal }
+import ./refusal { Occupied, Refusal, Stale }
 import ./replies
 import ./session { Session }
 
@@ -50,6 +50,7 @@ fn run_session(edit connection: listener.Connection, take session: Session) {
       match e {
         Refusal(reason) => replies.refused(reason)
         Occupied(refusal) => replies.occupied(refusal)
+        Stale(refusal) => replies.stale(refusal)
         error.Error(failure) => {
           Log.line("can't save a change: {failure}")
           replies.refused(if failure.had_no_effect() { :not_saved } else { :unconfirmed })
