@@ -1048,6 +1048,49 @@ test "the server agrees with the model on when a draft is in doubt" (commands: [
   })
 }
 
+// What Red does with its filed flights, and what may happen to them meanwhile.
+type Amending =
+  | move(Label, Spot, Minute)
+  | amend_both
+  | add(Label, Spot, Minute)
+  | drop(Label)
+  | delay(Minute)
+  | commit
+  | ground(Label)
+  | wait
+
+test "the server agrees with the model on amendments, as originals are canceled and depart" (
+  steps: [Amending; 10],
+) {
+  with_server(() => {
+    var expected = Model()
+    expected.now = 0
+    compare(edit expected, :red, :flight(:one, :west, 1))
+    compare(edit expected, :red, :flight(:two, :west, 3))
+    compare(edit expected, :blue, :flight(:one, :east, 3))
+    for team in Team.all { compare(edit expected, team, :commit) }
+
+    for step in steps {
+      match step {
+        :move(label, spot, minute) => {
+          compare(edit expected, :red, :amend(:red, label))
+          compare(edit expected, :red, :replan(label, spot, minute))
+        }
+        :amend_both => compare(edit expected, :red, :amend_both(:two, :one))
+        :add(label, spot, minute) => compare(edit expected, :red, :flight(label, spot, minute))
+        :drop(label) => compare(edit expected, :red, :drop(label))
+        :delay(minutes) => compare(edit expected, :red, :delay(minutes))
+        :commit => compare(edit expected, :red, :commit_anyway)
+        :ground(label) => compare(edit expected, :manager, :ground(:red, label))
+        :wait => expected.now += 60
+      }
+    }
+
+    compare(edit expected, :red, :commit)
+    compare(edit expected, :red, :commit_anyway)
+  })
+}
+
 type Cancel = (Team, Team, Bool)  // who asks, whose flight it is, and whether it's grounded
 
 test "the server agrees with the model on cancels, as flights depart and land" (
@@ -1075,6 +1118,11 @@ fn compare(edit expected: Model, team: Team, command: Command) {
   expect reply == expected.apply(team, command)
   expect send(team.name, "DRAFT\nFLIGHTS\nCLOSURES") == expected.listings(team)
   expect refusal_of(team.name, "SUGGEST 121") == expected.suggestion(team, 121)
+
+  if expected.hindrance(team) is some(reason) {
+    expect refusal_of(team.name, "CHECK") == reason
+    return
+  }
 
   page = send(team.name, "CHECK\nFETCH 99")
   conflicts = page.lines()[2..].map(line => {

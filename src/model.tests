@@ -9,6 +9,9 @@ pub type Minute = Int where 0 <= it <= 3
 
 pub type Command =
   | flight(Label, Spot, Minute)
+  | amend(Team, Label)
+  | amend_both(Label, Label)
+  | replan(Label, Spot, Minute)
   | drop(Label)
   | delay(Minute)
   | malformed_delay
@@ -21,8 +24,9 @@ pub type Command =
   | close(Label, Spot, Minute)
   | reopen(Label)
 
-// A flight or a closure. `start` is in seconds after 10:00.
-data Slot { team: Team, label: Label, spot: Spot, start: Int }
+// A flight or a closure. `start` is in seconds after 10:00. An amendment remembers the spot and the
+// start that it copied.
+data Slot { team: Team, label: Label, spot: Spot, start: Int, copied: (Spot, Int)? = none }
 
 fn Slot.id(self) -> Text { "{@team.name}/{@label.name}" }
 fn Slot.is_named(self, team: Team, label: Label) -> Bool { @team == team and @label == label }
@@ -75,6 +79,9 @@ fn Model.draft_of(self, team: Team) -> List<Slot> { @drafts.filter(slot => slot.
 pub fn Model.request(self, team: Team, command: Command) -> Text {
   match command {
     :flight(label, spot, minute) => "FLIGHT {new_slot(team, label, spot, minute).as_flight()}"
+    :amend(owner, label) => "AMEND {owner.name}/{label.name}"
+    :amend_both(first, second) => "AMEND {team.name}/{first.name} {team.name}/{second.name}"
+    :replan(label, spot, minute) => "REPLAN {new_slot(team, label, spot, minute).as_flight()}"
     :drop(label) => "DROP {label.name}"
     :delay(minutes) => "DELAY {60 * minutes}"
     :malformed_delay => "DELAY 90s"
@@ -102,6 +109,14 @@ pub fn Model.apply(edit self, team: Team, command: Command) -> Text {
       }
 
       @drafts.push(new_slot(team, label, spot, minute))
+    }
+    :amend(owner, label) => return @amend(team, owner, [label])
+    :amend_both(first, second) => return @amend(team, team, [first, second])
+    :replan(label, spot, minute) => {
+      found = @drafts.find_where(slot => slot.is_named(team, label))
+      index = found else return @refuse_and_doubt(team, "missing")
+      @drafts[index].spot = spot
+      @drafts[index].start = 60 * minute
     }
     :drop(label) => {
       found = @drafts.find_where(slot => slot.is_named(team, label))
@@ -148,16 +163,57 @@ pub fn Model.apply(edit self, team: Team, command: Command) -> Text {
   "OK"
 }
 
+fn Model.amend(edit self, team: Team, owner: Team, labels: [Label]) -> Text {
+  var copies = List<Slot>()
+  for label in labels {
+    found = @filed.find_where(slot => slot.is_named(owner, label))
+    original = @filed[found else return @refuse_and_doubt(team, "missing")]
+    if owner != team { return @refuse_and_doubt(team, "forbidden") }
+    if @now >= original.start { return @refuse_and_doubt(team, "departed") }
+    if (@drafts + copies).any(slot => slot.is_named(team, label)) {
+      return @refuse_and_doubt(team, "exists")
+    }
+
+    copies.push(Slot { ..original, copied: (original.spot, original.start) })
+  }
+
+  @drafts.extend(copies)
+  "OK"
+}
+
+// Why the team's amendments stop a CHECK, a SUGGEST or a COMMIT, if they do.
+pub fn Model.hindrance(self, team: Team) -> Text? {
+  var has_departed = false
+  for ours in @draft_of(team) {
+    (spot, start) = ours.copied else continue
+    if not @filed.any(
+      slot => slot.id() == ours.id() and slot.spot == spot and slot.start == start
+    ) {
+      return "stale"
+    }
+
+    if @now >= start { has_departed = true }
+  }
+
+  if has_departed { "departed" } else { none }
+}
+
+// The filed flights that this draft doesn't amend.
+fn Model.staying(self, draft: [Slot]) -> List<Slot> {
+  @filed.filter(slot => not draft.any(ours => ours.copied is not none and ours.id() == slot.id()))
+}
+
 fn Model.commit(edit self, team: Team, is_sure: Bool) -> Text {
   draft = @draft_of(team)
   if draft.is_empty() { return "bad_count" }
   if not is_sure { return "unsure" }
-  if draft.any(ours => @filed.any(slot => slot.id() == ours.id())) { return "exists" }
+  if @hindrance(team) is some(reason) { return reason }
+  if draft.any(ours => @staying(draft).any(slot => slot.id() == ours.id())) { return "exists" }
   if draft.any(slot => slot.start < @now) { return "past" }
   if has_self_conflict(draft) { return "self_conflict" }
   if not @is_clear(draft, delay: 0) { return "conflict" }
 
-  @filed.extend(draft)
+  @filed = @staying(draft) + draft
   @start_afresh(team)
   "OK {draft.size}"
 }
@@ -165,11 +221,12 @@ fn Model.commit(edit self, team: Team, is_sure: Bool) -> Text {
 fn has_self_conflict(draft: [Slot]) -> Bool { draft is [first, second] and first.meets(second) }
 
 fn Model.is_clear(self, draft: [Slot], delay: Int) -> Bool {
-  not (@filed + @closed).any(theirs => draft.any(ours => ours.meets(theirs, delay)))
+  not (@staying(draft) + @closed).any(theirs => draft.any(ours => ours.meets(theirs, delay)))
 }
 
 pub fn Model.suggestion(self, team: Team, window: Int) -> Text {
   draft = @draft_of(team)
+  if @hindrance(team) is some(reason) { return reason }
   if draft.is_empty() { return "empty" }
   if has_self_conflict(draft) { return "self_conflict" }
   for delay in 0..=window {
@@ -187,7 +244,7 @@ pub fn Model.conflicts(self, team: Team) -> List<Text> {
   var lines = List<Text>()
   for index, ours in draft {
     name = ours.label.name
-    for slot in @filed {
+    for slot in @staying(draft) {
       if ours.meets(slot) { lines.push("{name} FLIGHT {slot.id()}") }
     }
 
