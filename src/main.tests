@@ -965,6 +965,107 @@ test "a draft holds a hundred amendments, which take no more of a full quota" {
   })
 }
 
+test "whatever fails, all of the originals are replaced or none is, and a confirmed swap is kept" {
+  with_server(() => {
+    file_long_hover("red")
+    file_hover("red", "b", "10:15:00", 60)
+    original = send_together("red", ["FLIGHTS"])
+    expect send_together("red", [
+      "AMEND red/a red/b",
+      "REPLAN {hover("a", "10:15:00", 600)}",
+      "REPLAN {hover("b", "10:00:00", 60)}",
+      "FLIGHT {hover("c", "10:05:00", 60)}",
+    ]) == ["OK", "OK", "OK", "OK"]
+    reply = simulate(() => refusal_of("red", "COMMIT 3"))
+
+    power_loss()
+    start([])
+    sign_in("again", "blue")
+    filed = send_together("again", ["FLIGHTS"])
+    is_swapped = filed == [
+      "OK 3",
+      hover_row("red/a", "10:15:00", "10:25:00"),
+      hover_row("red/b", "10:00:00", "10:01:00"),
+      hover_row("red/c", "10:05:00", "10:06:00"),
+    ]
+    match reply {
+      "OK 3" => expect is_swapped
+      "not_saved" => expect filed == original
+      else => {
+        expect reply is "" | "unconfirmed"
+        expect is_swapped or filed == original
+      }
+    }
+  })
+}
+
+test "an amendment that couldn't be saved leaves its original, and can be committed again" {
+  with_server(() => {
+    file_long_hover("red")
+    set_disk_fault(:full)
+    expect send_together("red", ["AMEND red/a", "DELAY 60", "COMMIT 1", "SHOW red/a"])
+      == ["OK", "OK", "not_saved", "OK {hover("red/a", "10:00:00", 600)}"]
+    set_disk_fault(:ok)
+    expect send_together("red", ["COMMIT 1", "SHOW red/a"])
+      == ["OK 1", "OK {hover("red/a", "10:01:00", 600)}"]
+  })
+}
+
+test "of amendments of one flight that are committed at once, one is filed and the rest are stale" {
+  with_server(() => {
+    file_long_hover("red")
+    sessions = ["first", "second", "third"]
+    for index, session in sessions {
+      sign_in(session, "red")
+      expect send(session, "AMEND red/a\nDELAY {3600 * (index + 1)}") == "OK\nOK"
+    }
+
+    replies =
+      simulate(only: [], () => tasks.map(sessions, session => refusal_of(session, "COMMIT 1")))
+    expect replies.sorted() == ["OK 1", "stale", "stale"]
+    winner = replies.find("OK 1") else panic("one reply is OK")
+    expect send("blue", "SHOW red/a") == "OK {hover("red/a", "1{winner + 1}:00:00", 600)}"
+  })
+}
+
+test "an amendment that races with a cancel never brings the flight back" {
+  with_server(() => {
+    file_long_hover("red")
+    expect send("red", "AMEND red/a\nDELAY 60") == "OK\nOK"
+    replies = simulate(
+      only: [],
+      () => tasks.all(() => refusal_of("red", "COMMIT 1"), () => send("manager", "CANCEL red/a")),
+    )
+    expect replies is ("OK 1" | "stale", "OK")
+    expect filed_names("blue").is_empty()
+  })
+}
+
+test "a team that races another for a new slot either gets it or keeps its old one" {
+  with_server(() => {
+    file_long_hover("red")
+    expect send("red", "AMEND red/a\nDELAY 3600") == "OK\nOK"
+    expect send("blue", "FLIGHT {hover("b", "11:00:00", 60)}") == "OK"
+    replies =
+      simulate(only: [], () => tasks.map(["red", "blue"], team => refusal_of(team, "COMMIT 1")))
+    expect replies.sorted() == ["OK 1", "conflict"]
+    departs = if replies[0] == "OK 1" { "11:00:00" } else { "10:00:00" }
+    expect send("blue", "SHOW red/a") == "OK {hover("red/a", departs, 600)}"
+  })
+}
+
+test "an amendment that's sent before the departure is refused if its turn comes after" {
+  with_server(() => {
+    file_long_hover("red")
+    file_hover("red", "b", "12:00:00", 60)
+    expect send("red", "AMEND red/a\nDELAY 3600") == "OK\nOK"
+    set_clock("09:59:59")
+    set_disk_fault(:slow(2s))
+    expect send_together("red", ["CANCEL red/b", "COMMIT 1"]) == ["OK", "departed"]
+    expect send("blue", "SHOW red/a") == "OK {hover("red/a", "10:00:00", 600)}"
+  })
+}
+
 test "a line that's too long is refused" {
   with_server(() => {
     expect send("red", "CLOSURES".pad_end(16_384)) == "OK 0"

@@ -7,10 +7,10 @@ import server/listener { Connection }
 import ./support/client { ask, expect_reply, start_server, with_session }
 
 // Drafts 100 flights of 200 waypoints, which cross the whole field for 85,570 s, one above another.
-fn draft_largest_series(edit session: Connection, name: Str, day: Int) {
+fn draft_largest_series(edit session: Connection, name: Str, day: Int, command: Str = "FLIGHT") {
   for layer in 0..100 {
     var line =
-      "FLIGHT {name}-{layer} DEPART 2999-01-{day.zero_pad(2)}T00:00:00Z SEPARATION 1 DRIFT 0.25"
+      "{command} {name}-{layer} DEPART 2999-01-{day.zero_pad(2)}T00:00:00Z SEPARATION 1 DRIFT 0.25"
     line.add(" FROM -9999.99,-9999.99,{2 * layer}")
     for i in 1..200 {
       corner = if i % 2 == 0 { "-9999.99" } else { "9999.99" }
@@ -56,6 +56,26 @@ fn commit_after_typo(edit session: Connection) {
   expect_reply(edit session, "COMMIT 100 ANYWAY", "OK 100")
 }
 
+// Moves the first day's series to the twelfth, by way of the second, which is taken.
+fn amend_largest_series(edit session: Connection) {
+  names = List.filled_by(100, layer => "red/day-1-{layer}")
+  expect_reply(edit session, "AMEND {names.join(" ")}", "OK")
+  expect_reply(edit session, "SUGGEST 86400", "OK 0")
+  draft_largest_series(edit session, "day-1", 2, command: "REPLAN")
+  expect_reply(edit session, "CHECK", "OK")
+  expect_reply(edit session, "FETCH 1000", "OK 100 done", rows: 100)
+  draft_largest_series(edit session, "day-1", 12, command: "REPLAN")
+  expect_reply(edit session, "COMMIT 100", "OK 100")
+}
+
+fn expect_amended_series(edit session: Connection) {
+  for layer in 0..100 {
+    if not ask(edit session, "SHOW red/day-1-{layer}").contains(" DEPART 2999-01-12T") {
+      panic("the amendment of day-1-{layer} was lost")
+    }
+  }
+}
+
 fn search_full_field(edit session: Connection) {
   expect_reply(edit session, "FLIGHTS", "OK 1000", rows: 1000)
   draft_largest_series(edit session, "again", 10)
@@ -73,9 +93,11 @@ fn main() {
   first = start_server(port)
   race_for_one_spot(port)
   with_session(port, session => fill_quota(edit session))
+  with_session(port, session => amend_largest_series(edit session))
   _ = exec.stop(first, :kill, 10s)
 
   second = start_server(port)
+  with_session(port, session => expect_amended_series(edit session))
   with_session(port, session => search_full_field(edit session))
   if exec.stop(second, :term, 10s) is not :exited(0) { panic("the server didn't stop cleanly") }
 }
