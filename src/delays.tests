@@ -52,7 +52,7 @@ test "the suggestion is the first delay with which a commit succeeds" (
   var field = State.new()
   field.close("manager", "box", box.closure())
   for index, small in theirs {
-    field.file("team-{index}", series_of([small.flight()]), now: 0) catch :conflict {}
+    field.commit("team-{index}", series_of([small.flight()]), now: 0) catch Refusal(:conflict) {}
   }
 
   series = series_of(ours.map(small => small.flight()))
@@ -60,7 +60,7 @@ test "the suggestion is the first delay with which a commit succeeds" (
   for delay in 0..=20 {
     var moved = copy series
     moved.delay(delay)
-    field.file("red", moved, now) catch _ { continue }
+    field.commit("red", moved, now) catch _ { continue }
     expect suggested == delay
     return
   }

@@ -27,6 +27,13 @@ pub fn Series.add(edit self, take draft: Draft) fails Refusal {
 }
 
 pub fn Series.replan(edit self, name: Name, flight: Flight) fails Refusal {
+  claim succeeds == (old @drafts).any(draft => draft.name == name)
+
+  // Only that flight changes. It keeps its place, and its original if it has one.
+  claim @drafts.size == (old @drafts).size and every i, was in old @drafts {
+    @drafts[i] == if was.name == name { Draft { ..was, flight } } else { was }
+  }
+
   index = @drafts.find_where(draft => draft.name == name) else fail Refusal.missing
   @drafts[index].flight = flight
 }
@@ -41,6 +48,14 @@ pub fn Series.remove(edit self, name: Name) fails Refusal {
 
 pub spec fn Series.has_flight(self, flight: Flight) -> Bool {
   any draft in @drafts { draft.flight == flight }
+}
+
+pub spec fn Series.amends(self, name: Name) -> Bool {
+  any draft in @drafts { draft.name == name and draft.original is not none }
+}
+
+pub spec fn Series.has_departed_original(self, now: Int) -> Bool {
+  any draft in @drafts { draft.original is some(original) and original.departs <= now }
 }
 
 pub spec fn Series.is_separated(self) -> Bool {
@@ -69,10 +84,12 @@ pub fn Series.can_delay(self, delay: Delay) -> Bool {
   @drafts.all(draft => draft.flight.departs + delay <= last_time)
 }
 
-// These are the original's flights, with nothing changed but their departures.
-pub spec fn Series.is_delayed_from(self, original: Series, delay: Delay) -> Bool {
-  @drafts.size == original.drafts.size and every i, was in original.drafts {
-    @drafts[i].name == was.name and @drafts[i].flight.is_delayed_from(was.flight, delay)
+// These are the earlier series' flights, with nothing changed but their departures.
+pub spec fn Series.is_delayed_from(self, earlier: Series, delay: Delay) -> Bool {
+  @drafts.size == earlier.drafts.size and every i, was in earlier.drafts {
+    @drafts[i].name == was.name
+      and @drafts[i].original == was.original
+      and @drafts[i].flight.is_delayed_from(was.flight, delay)
   }
 }
 

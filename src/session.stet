@@ -42,11 +42,16 @@ pub fn Session.answer_line(edit self, line: [u8]) -> Text {
   }
 
   // A draft in doubt is only filed with `ANYWAY`, and none of its flights outlives the doubt.
-  claim before State.file(_, _, _, _) {
+  claim before State.commit(_, _, _, _) {
     not (old @is_in_doubt) or protocol.parse(line) returned :commit(_, true)
   }
 
   claim if old @is_in_doubt { @is_in_doubt or @series.drafts.is_empty() }
+
+  // What's committed is this session's draft, under its own team's name.
+  claim before State.commit(_, team, committed, _) {
+    team == (old @team) and committed == (old @series)
+  }
 
   // A flight is only taken to be grounded if this team's line said so.
   claim before State.cancel(_, caller, id, _, is_grounded) {

@@ -84,6 +84,28 @@ pub fn State.obstacles(self) -> List<Obstacle> {
   filed + closed
 }
 
+spec fn State.is_copy_of(self, id: FlightId, draft: Draft) -> Bool {
+  draft.name == id.1 and draft.original == @flights.row(id) and draft.original == draft.flight
+}
+
+// The flight at `ids[index]` may join the draft, once those before it have.
+spec fn State.can_amend(
+  self,
+  team: Name,
+  drafted: [Draft],
+  ids: [FlightId],
+  index: Int,
+  now: Int,
+) -> Bool {
+  id = ids.get(index) else return false
+  flight = @flights.row(id) else return false
+  id.0 == team
+    and now < flight.departs
+    and (every draft in drafted { draft.name != id.1 })
+    and (every earlier in 0..index { ids[earlier].1 != id.1 })
+    and drafted.size + index < 100
+}
+
 // Returns the series with an amendment of each of these filed flights at its end.
 pub fn State.with_amendments(
   self,
@@ -92,7 +114,24 @@ pub fn State.with_amendments(
   ids: [FlightId],
   now: Int,
 ) -> Series fails Refusal {
-  for id in ids {
+  spec drafted = (old series).drafts
+
+  // Each is copied as it's filed, in the order given.
+  claim if succeeds {
+    result.drafts.size == drafted.size + ids.size
+      and (every i, was in drafted { result.drafts[i] == was })
+      and every i, id in ids { @is_copy_of(id, result.drafts[drafted.size + i]) }
+  }
+
+  // That's allowed for just the team's own flights that haven't departed, if they fit in the draft.
+  claim succeeds == every i in 0..ids.size { @can_amend(team, drafted, ids, i, now) }
+
+  for done, id in ids {
+    invariant series.drafts.size == drafted.size + done
+    invariant every i, was in drafted { series.drafts[i] == was }
+    invariant every i in 0..done { @is_copy_of(ids[i], series.drafts[drafted.size + i]) }
+    invariant every i in 0..done { @can_amend(team, drafted, ids, i, now) }
+
     flight = @flights.get(id) else fail Refusal.missing
     if id.0 != team { fail Refusal.forbidden }
     if flight.departs <= now { fail Refusal.departed }
@@ -102,7 +141,32 @@ pub fn State.with_amendments(
   series
 }
 
+spec fn State.is_stale(self, team: Name, draft: Draft) -> Bool {
+  draft.original is not none and @flights.row((team, draft.name)) != draft.original
+}
+
+pub spec fn State.has_stale(self, team: Name, series: Series) -> Bool {
+  any draft in series.drafts { @is_stale(team, draft) }
+}
+
 fn State.check_originals(self, team: Name, series: Series, now: Int) fails Refusal | Stale {
+  claim if @has_stale(team, series) {
+    fails Stale { .. }
+  } else if series.has_departed_original(now) {
+    fails Refusal(:departed)
+  } else {
+    succeeds
+  }
+
+  // The one that's named is the first in the draft.
+  claim if fails Stale { flight: named } {
+    any i, first in series.drafts {
+      named == (team, first.name)
+        and @is_stale(team, first)
+        and every earlier in 0..i { not @is_stale(team, series.drafts[earlier]) }
+    }
+  }
+
   for draft in series.drafts {
     original = draft.original else continue
     id = (team, draft.name)
@@ -116,6 +180,21 @@ fn State.check_originals(self, team: Name, series: Series, now: Int) fails Refus
 
 // The field that a series has to fit into. The copy shares its rows with this one.
 pub fn State.without_originals(self, team: Name, series: Series) -> State {
+  // It leaves out the originals of the series' amendments, and nothing else.
+  claim every id: FlightId {
+    result.flights.row(id)
+      == if id.0 == team and series.amends(id.1) { none } else { @flights.row(id) }
+  }
+
+  claim identical(result.closures, @closures)
+  claim if @is_safe() { result.is_safe() }
+
+  // Each of them gives up its share of the quota.
+  claim if not @has_stale(team, series) {
+    result.flights.count_in(:under(team))
+      == @flights.count_in(:under(team)) - series.drafts.count(draft => draft.original is not none)
+  }
+
   var rest = copy self
   for draft in series.drafts {
     if draft.original is not none { rest.flights.remove((team, draft.name)) }
@@ -126,12 +205,74 @@ pub fn State.without_originals(self, team: Name, series: Series) -> State {
 
 pub fn State.obstacles_for(self, team: Name, series: Series, now: Int) -> List<Obstacle>
     fails Refusal | Stale {
+  claim succeeds == not (@has_stale(team, series) or series.has_departed_original(now))
+  claim if succeeds { result == @without_originals(team, series).obstacles() }
+
   @check_originals(team, series, now)
   @without_originals(team, series).obstacles()
 }
 
 // Replaces each of the series' originals and files each of its new flights, or changes nothing.
 pub fn State.commit(edit self, team: Name, series: Series, now: Int) fails Refusal | Stale {
+  claim if (old self).is_safe() { @is_safe() }
+
+  // **One plan or the other.** A refusal changes nothing. Otherwise each flight is filed as it was
+  // drafted, and nothing else changes.
+  claim if fails { identical(self, old self) }
+  claim if succeeds {
+    every draft in series.drafts { @flights.row((team, draft.name)) == draft.flight }
+  }
+
+  claim every id: FlightId {
+    if not series.drafts.any(draft => id == (team, draft.name)) {
+      @flights.row(id) == (old @flights).row(id)
+    }
+  }
+
+  claim identical(@closures, old @closures)
+
+  // **Only my team, in time.** A filed flight is only altered by its own team, before it departs,
+  // and by an amendment that copied this very version.
+  claim every id: FlightId {
+    if (old @flights).row(id) is some(was) and @flights.row(id) != was {
+      id.0 == team
+        and now < was.departs
+        and any draft in series.drafts { draft.name == id.1 and draft.original == was }
+    }
+  }
+
+  // An amendment never brings back a flight that's gone.
+  claim every name: Name {
+    if series.amends(name) and (old @flights).row((team, name)) is none {
+      @flights.row((team, name)) is none
+    }
+  }
+
+  // **Acceptance.** The originals are judged first. Then only the new flights need a free name and
+  // a share of the quota, and every flight has to be clear of all but the originals.
+  spec rest = (old self).without_originals(team, series)
+  spec added = series.drafts.size - series.drafts.count(draft => draft.original is not none)
+  claim if (old self).has_stale(team, series) {
+    fails Stale { .. }
+  } else if series.has_departed_original(now) {
+    fails Refusal(:departed)
+  } else {
+    succeeds
+      == ((old @flights).count_in(:under(team)) + added <= 1_000
+        and series.is_separated()
+        and every draft in series.drafts {
+          (draft.original is not none or (old @flights).row((team, draft.name)) is none)
+            and draft.flight.departs >= now
+            and rest.is_clear_for(draft.flight, 0)
+        })
+  }
+
+  claim if fails Refusal(:conflict) {
+    any draft in series.drafts { not rest.is_clear_for(draft.flight, 0) }
+  }
+
+  claim if fails Refusal(:self_conflict) { not series.is_separated() }
+
   @check_originals(team, series, now)
   var field = @without_originals(team, series)
   field.file(team, series, now)
@@ -145,7 +286,7 @@ pub spec fn State.has_room_for(self, team: Name, series: Series) -> Bool {
 }
 
 // Files all of the series' flights, or none.
-pub fn State.file(edit self, team: Name, series: Series, now: Int) fails Refusal {
+fn State.file(edit self, team: Name, series: Series, now: Int) fails Refusal {
   claim if (old self).is_safe() { @is_safe() }
 
   // **Whole or not at all.** A refusal changes nothing, and otherwise each flight is filed as it

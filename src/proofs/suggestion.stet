@@ -4,6 +4,8 @@
 part of session
 
 import ../airspace { Obstacle }
+import ../flights { Flight }
+import ../refusal { Stale }
 import ../separation { are_separated }
 
 // **A suggestion can be committed.** The commit may come at any time after the search.
@@ -14,15 +16,27 @@ pub fn take_suggestion(
   window: Delay,
   searched_at: Int,
   committed_at: Int,
-) fails Refusal {
-  claim succeeds or fails :exists or fails :too_many or fails :past
-  claim if (old field).has_room_for(team, old series) and committed_at == searched_at { succeeds }
+) fails Refusal | Stale {
+  claim succeeds
+    or fails Refusal(:exists | :too_many | :past)
+    or (fails Refusal(:departed) and (old series).has_departed_original(committed_at))
+  claim if (old field).without_originals(team, old series).has_room_for(team, old series)
+      and committed_at == searched_at {
+    succeeds
+  }
 
-  obstacles = field.obstacles()
+  obstacles = field.obstacles_for(team, series, searched_at) catch _ { return }
   suggested = delays.earliest(series, window, obstacles, searched_at) catch _ { return }
   series.delay(suggested)
-  proof a_moved_series_is_as_searched(field, obstacles, old series, suggested, series)
-  field.file(team, series, committed_at)
+  proof a_moved_series_has_the_same_field(field, team, old series, suggested, series)
+  proof a_moved_series_is_as_searched(
+    field.without_originals(team, old series),
+    obstacles,
+    old series,
+    suggested,
+    series,
+  )
+  field.commit(team, series, committed_at)
 }
 
 // **No smaller delay can.** And if the search found none, no delay in the window can. Returns
@@ -38,13 +52,44 @@ pub fn take_less_than_suggested(
   require tried <= window
   claim not result
 
-  obstacles = field.obstacles()
+  obstacles = field.obstacles_for(team, series, now) catch _ { return false }
   suggested: Int = delays.earliest(series, window, obstacles, now) catch _ { window + 1 }
   if tried >= suggested { return false }
   series.delay(tried) catch _ { return false }
-  proof a_moved_series_is_as_searched(field, obstacles, old series, tried, series)
-  field.file(team, series, now) catch _ { return false }
+  proof a_moved_series_has_the_same_field(field, team, old series, tried, series)
+  proof a_moved_series_is_as_searched(
+    field.without_originals(team, old series),
+    obstacles,
+    old series,
+    tried,
+    series,
+  )
+  field.commit(team, series, now) catch _ { return false }
   true
+}
+
+proof fn a_moved_series_has_the_same_field(
+  field: State,
+  team: Name,
+  series: Series,
+  delay: Delay,
+  moved: Series,
+) {
+  require moved.is_delayed_from(series, delay), not field.has_stale(team, series)
+
+  spec searched = field.without_originals(team, series)
+  spec entered = field.without_originals(team, moved)
+  claim not field.has_stale(team, moved)
+  claim every now: Int {
+    moved.has_departed_original(now) == series.has_departed_original(now)
+  }
+
+  claim entered.has_room_for(team, moved) == searched.has_room_for(team, series)
+  claim every flight: Flight {
+    entered.is_clear_for(flight, 0) == searched.is_clear_for(flight, 0)
+  }
+
+  prove every name: Name { moved.amends(name) == series.amends(name) }
 }
 
 proof fn a_moved_series_is_as_searched(
