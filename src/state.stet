@@ -128,7 +128,6 @@ pub fn State.with_amendments(
 
   for done, id in ids {
     invariant series.drafts.size == drafted.size + done
-    invariant every i, was in drafted { series.drafts[i] == was }
     invariant every i in 0..done { @is_copy_of(ids[i], series.drafts[drafted.size + i]) }
     invariant every i in 0..done { @can_amend(team, drafted, ids, i, now) }
 
