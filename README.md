@@ -1,6 +1,6 @@
 # Drone Test Flight Filing
 
-A TCP server with which several teams share one test field. A team drafts a series of flights as timed waypoints, lists its conflicts with other flights and with closed airspace, asks for the earliest clear departure, and commits all of the flights together.
+A TCP server with which several teams share one test field. A team drafts a series of flights as timed waypoints, lists its conflicts with other flights and with closed airspace, asks for the earliest clear departure, and commits all of the flights together. Until they depart, it can amend them without giving up their slots.
 
 ## Running it
 
@@ -48,6 +48,24 @@ On another connection, Blue drafts two flights. One would cross Red's path betwe
     blue/pass 2040-05-01T10:00:03Z 2040-05-01T10:00:23Z
     red/survey 2040-05-01T10:00:00Z 2040-05-01T10:00:20Z
 
+Later, Blue moves its series back by 5 s, and flies one of the flights higher. The filed flights keep their airspace until the commit replaces them:
+
+    > AMEND blue/pass blue/camera
+    OK
+    > DELAY 5
+    OK
+    > REPLAN pass DEPART 2040-05-01T10:00:08Z SEPARATION 5 DRIFT 3 FROM 0,-100,40 TO 0,100,40 AT 20
+    OK
+    > SUGGEST 600
+    OK 0
+    > COMMIT 2
+    OK 2
+    > FLIGHTS
+    OK 3
+    blue/camera 2040-05-01T09:59:57Z 2040-05-01T10:00:47Z
+    blue/pass 2040-05-01T10:00:08Z 2040-05-01T10:00:28Z
+    red/survey 2040-05-01T10:00:00Z 2040-05-01T10:00:20Z
+
 ## What counts as a conflict
 
 An aircraft flies straight from one waypoint to the next at a steady speed. It's there from its first waypoint to its last, including both instants.
@@ -63,13 +81,15 @@ A request is one line of words. The reply is `OK …` or `ERR reason explanation
 |-|-|
 | `LOGIN token` | Opens a session. It has to be the first line. Hanging up ends the session and discards its draft. |
 | `FLIGHT name DEPART time SEPARATION meters DRIFT meters FROM point step…` | Adds a flight to the draft. A step is `TO point AT seconds`, counted from the departure, or `HOVER seconds`, which stays put for that long. |
+| `AMEND team/name…` | Copies the team's own filed flights to the end of the draft, all of them or none, if they haven't departed. Each copy is an *amendment*, and the filed flight is its *original*. |
+| `REPLAN name DEPART …` | Takes `FLIGHT`'s arguments, and replaces the draft's flight of that name in its place. An amendment stays an amendment. |
 | `DRAFT` | Lists the draft's flights. |
-| `DROP name`, `ROLLBACK` | Removes one flight from the draft, or all of them. |
+| `DROP name`, `ROLLBACK` | Removes one flight from the draft, or all of them. An original stays on file. |
 | `CHECK` | Opens a cursor on the draft's conflicts, as the field is now. |
 | `FETCH count` | Lists up to that many more conflicts, under `OK n more` or `OK n done`. |
 | `SUGGEST window` | Gives the smallest delay from 0 to `window` seconds that makes the whole draft clear, or `ERR blocked`. It changes and reserves nothing. |
 | `DELAY seconds` | Puts back every departure in the draft. |
-| `COMMIT count` | Files all of the draft's flights, or none. `count` has to be how many there are, so that a refused `FLIGHT` can't go unnoticed. If the draft is in doubt, it gets `ERR unsure`. |
+| `COMMIT count` | Files all of the draft's flights, or none. Each amendment replaces its original. `count` has to be how many there are, so that a refused `FLIGHT` can't go unnoticed. If the draft is in doubt, it gets `ERR unsure`. |
 | `COMMIT count ANYWAY` | The same, with every other check, whether or not the draft is in doubt. |
 | `FLIGHTS`, `SHOW team/name` | Lists the filed flights with their departures and landings, or shows one in full. |
 | `CANCEL team/name` | Removes a filed flight. Its team may until it departs, and the manager unless it's in the air. |
@@ -83,13 +103,15 @@ The cursor has one line for each pair that conflicts. It gives the drafted fligh
     name time point DRAFT name their-point DISTANCE meters REQUIRED meters
     name time point CLOSURE name
 
-After `ERR unconfirmed` or no reply, a change may or may not have been saved, so look at `FLIGHTS` or `CLOSURES`. Any other `ERR` changes nothing, though it may put the draft in doubt. src/refusal.stet lists the reasons.
+After `ERR unconfirmed` or no reply, a change may or may not have been saved, so look at `FLIGHTS`, `SHOW` or `CLOSURES`. Any other `ERR` changes nothing, though it may put the draft in doubt. src/refusal.stet lists the reasons.
 
-**Typos and refused edits.** After the login, an unknown command gets `ERR unknown`, a blank line gets no reply, and the session goes on. After `ERR unknown`, or any `ERR` for a `FLIGHT`, `DROP`, `DELAY` or `ROLLBACK`, the draft is *in doubt*, since it may not be what you meant to fly. Check it with `DRAFT`, mend it and send `COMMIT count ANYWAY`, or start again with `ROLLBACK`. Only a successful commit or `ROLLBACK` ends the doubt.
+**Typos and refused edits.** After the login, an unknown command gets `ERR unknown`, a blank line gets no reply, and the session goes on. After `ERR unknown`, or any `ERR` for a `FLIGHT`, `AMEND`, `REPLAN`, `DROP`, `DELAY` or `ROLLBACK`, the draft is *in doubt*, since it may not be what you meant to fly. Check it with `DRAFT`, mend it and send `COMMIT count ANYWAY`, or start again with `ROLLBACK`. Only a successful commit or `ROLLBACK` ends the doubt.
+
+**Amending.** Nothing on file changes or is locked until the commit. A draft's `CHECK`, `SUGGEST` and `COMMIT` leave out the originals of its own amendments, so flights can swap slots, but those originals still block every other draft and closure. If an original has since been canceled or changed, the three get `ERR stale team/name`. `DROP` that amendment, and then `AMEND` the flight again, or draft it with `FLIGHT` if it's gone. Otherwise, once the second of any original's departure has come, they get `ERR departed`, however late its amendment departs. Even the manager can only amend its own flights, and only until they depart.
 
 **Flights in the air.** From the second of a flight's departure to the second of its landing, both included, the manager's plain `CANCEL` gets `ERR airborne`. The server can't know whether an aircraft is down, so it takes `GROUNDED` on trust, and frees the airspace at once. Nobody is notified of any cancel, so the manager has to tell the team.
 
-**Limits.** Coordinates reach 10 km from the origin. A separation is 1 to 1,000 m, and a drift 0 to 1,000 m. A flight has up to 200 waypoints, and a flight, a delay or a window lasts up to 86,400 s. There's room for 100 flights in a series, 1,000 on file for each team, and 1,000 closures. A `FETCH` takes up to 1,000 lines. Checking the largest series takes 2 to 4 s for each 1,000 of the longest flights that are in the air with it, and other writes wait while such a commit runs. A `SUGGEST` or a `FETCH` gives up with `ERR busy` if a search takes over 30 s.
+**Limits.** Coordinates reach 10 km from the origin. A separation is 1 to 1,000 m, and a drift 0 to 1,000 m. A flight has up to 200 waypoints, and a flight, a delay or a window lasts up to 86,400 s. There's room for 100 flights in a series, 1,000 on file for each team, and 1,000 closures. An amendment counts in its series, but takes no more room on file. A `FETCH` takes up to 1,000 lines. Checking the largest series takes 2 to 4 s for each 1,000 of the longest flights that are in the air with it, and other writes wait while such a commit runs. A `SUGGEST` or a `FETCH` gives up with `ERR busy` if a search takes over 30 s.
 
 ## What's proved
 
@@ -101,12 +123,17 @@ After `ERR unconfirmed` or no reply, a change may or may not have been saved, so
 - Checking a flight against another, or against a closure, never overflows.
 
 **Changes.** These start from a parsed request, and take who is asking and the time as given. A change that they allow can still fail to be saved.
-- A `COMMIT` is refused for a wrong count first, and then for a doubt, unless it says `ANYWAY`. Past those, a series is filed exactly when its names are free, it fits the quota, and no flight conflicts or departs in the past. Filing adds every flight as it was drafted, and changes nothing else. It's only refused for a conflict if it has one.
+- A `COMMIT` is refused for a wrong count first, and then for a doubt, unless it says `ANYWAY`. Next it's refused for a stale amendment, and then for an original that has departed. Past those, a series is filed exactly when its new flights have free names and fit the quota, and no flight departs in the past or conflicts once the originals are gone. That puts every flight on file as it was drafted, in place of any original, and changes nothing else. It's only refused for a conflict if it has one.
+- A commit only alters a filed flight if it's the team's own, hasn't departed, and is just what the amendment holds as its original. An amendment never brings back a flight that's gone.
 - A team can cancel its own flight until it departs, the manager can cancel any that isn't in the air, and nobody else can. With `GROUNDED`, only the manager can, at any time. That removes the named flight and changes nothing else.
 - No cancel removes a flight that's in the air, unless the manager said `GROUNDED` of that flight.
 - Only the manager can close or reopen airspace, which adds or removes that one closure and changes nothing else. A closure with a free name, within the quota, is only refused if a filed flight would enter it, and the refusal names such a flight.
-- When one of those is refused, the field stays as it was. No change alters a flight that stays on file.
+- When one of those is refused, the field stays as it was. Only a commit alters a flight that stays on file, and no change alters one that has departed.
 - A sweep removes just the flights and closures that ended over a day ago.
+
+**Drafting amendments.** Which reason a refused `AMEND` gives is only tested.
+- `AMEND` succeeds exactly when each flight is on file, is the team's own, hasn't departed, isn't drafted already or named twice, and fits in the draft. It adds them in order, each just as it's filed and with that as its original.
+- `REPLAN` changes just the named flight, which keeps its place. Neither it nor `DELAY` changes an amendment's original.
 
 **Refused lines.** How a line's words are read, including whether it's an edit, is only tested. So is that the connection stays open.
 - Any line that's refused leaves the draft's flights as they were, and the cursor with the same conflicts left to list.
@@ -114,9 +141,9 @@ After `ERR unconfirmed` or no reply, a change may or may not have been saved, so
 - A draft that's in doubt is only filed by a `COMMIT` that says `ANYWAY`.
 
 **Suggestions**
-- The search gives the smallest delay in the window with which no flight conflicts or departs in the past, and says `blocked` only if there is none. That it finishes within its 30 s isn't proved. `SUGGEST` gives it the session's draft, and the field and the clock as it has just read them.
+- The search gives the smallest delay in the window with which no flight conflicts or departs in the past, and says `blocked` only if there is none. That it finishes within its 30 s isn't proved. `SUGGEST` gives it the session's draft, and the field and the clock as it has just read them, leaving out the draft's originals and nothing else.
 - `DELAY` moves every departure by just that much, and changes nothing else about the flights.
-- If the field hasn't changed, a series that's given the suggested delay isn't refused for a conflict. Within the same second it's filed, if its names are free, it fits the quota and no doubt stops it, and with any smaller delay it's refused.
+- If the field hasn't changed, a series that's given the suggested delay isn't refused for a conflict. Within the same second it's filed, if its new flights have free names and fit the quota and no doubt stops it, and with any smaller delay it's refused.
 
 **The cursor**
 - Its pages list each conflicting pair once, and nothing else, among the draft and the flights and closures that it was opened on. Every page but the last is full, and nothing is left after `done`. A `FETCH` that gives up loses nothing.
@@ -124,9 +151,9 @@ After `ERR unconfirmed` or no reply, a change may or may not have been saved, so
 
 ## What's only tested
 
-- That each change is given the right team, draft and time, to the second, and that the sweep runs at startup and hourly, with the right time. The running server is also compared with a plain model, over generated requests from three teams, typos, power failures, and cancels as flights depart and land.
-- That commits made at the same moment take turns, and that a confirmed series or cancel survives a crash, a power failure or a bad disk, whole.
-- That `CHECK` opens the cursor on each filed flight and closure once, under its own name.
+- That each change, `AMEND` and `REPLAN` is given the right team, draft, flights and time, to the second, and that the sweep runs at startup and hourly, with the right time. The running server is also compared with a plain model, over generated requests from three teams, typos, power failures, and cancels and amendments as flights depart and land.
+- That commits made at the same moment take turns, and that a confirmed series, amendment or cancel survives a crash, a power failure or a bad disk, whole.
+- That `CHECK` opens the cursor on each filed flight and closure once, under its own name, apart from the draft's originals. Also what `CHECK` and `SUGGEST` reply for a stale amendment or a departed original.
 - The order of the cursor's lines, and turning what was found into their times, places and distances, without overflow. Those are compared with a plain model that samples the paths. That also checks how waypoints become legs, which the proofs share with the code, as they do a flight's landing time.
 - That a search is quick on a day when the series has to wait hundreds of times.
 - Signing in, parsing, skipping blank lines, replies, the size of a draft, and when a connection is closed.
