@@ -1,5 +1,8 @@
 # Notes
 
+## Open questions
+- **What if a filed flight is in the way of an extension?** The ticket for `EXTEND` lists no refusal for that, but an `OK` would break rule 2. So it gets `ERR occupied team/name`, as `CLOSE` does, and the closure keeps its old end until that flight is moved or canceled. That includes a flight that used the box after the old end and has landed. Should such a flight be ignored? Rule 2 would then have to cover only the time still to come.
+
 ## Rules that must always hold
 1. My committed flight keeps its separation from every other, between waypoints as well as at them, even if both aircraft drift as far as they said they might.
 2. My committed flight stays out of closed airspace.
@@ -7,17 +10,21 @@
 4. A series is filed whole or not at all. A refused series files no flights, and a confirmed one survives a crash.
 5. A suggested delay is the smallest clear whole number of seconds in my search window, and I'm only told that there's none if there is none.
 6. The cursor lists every conflict once, and nothing that isn't a conflict.
-7. No other team can cancel or replace my flight, and only the manager closes or reopens airspace.
+7. No other team can cancel or replace my flight, and only the manager closes or reopens airspace, or extends a closure.
 8. While my flight is in the air, it stays on file unless the manager has said that it's grounded.
 9. After one of my edits was refused, that draft is never filed unless I say `ANYWAY`.
 10. Once I've logged in, a mistyped command never costs me my draft.
 11. Amending never leaves me with neither plan: whatever is refused or crashes, either all of my originals are replaced, or none is touched.
 12. My amendment never brings back a canceled flight, or overwrites a version that I didn't copy.
 13. Only my team can alter my flight, only by committing an amendment, and nobody can once it has departed.
+14. Extending a closure never opens airspace that was closed, even for a moment, and a confirmed extension survives a crash.
 
 ## Other rules
 - Each flight states its own separation, of at least 1 m, and two flights keep the larger of theirs.
-- A closure over a filed flight is refused, even if the flight has landed.
+- A closure or an extension over a filed flight is refused, even if the flight has landed.
+- A malformed `EXTEND` is refused first. Then it gets the first of `forbidden`, `missing`, `earlier` and `occupied`. The manager's `EXTEND` to the present end gets `OK`, and changes nothing.
+- `EXTEND` doesn't look at the clock. A closure that has ended can be extended until a sweep removes it, even to a time that has passed, and its day on file counts from the new end.
+- `EXTEND` leaves every draft, open cursor and doubt alone, whatever its reply.
 - A flight is in the air from the second of its departure to the second of its landing, both included. The manager's plain `CANCEL` then gets `airborne`, even for the manager's own flight.
 - `CANCEL … GROUNDED` removes a flight at any time. Anyone but the manager gets `forbidden`, though `missing` comes first.
 - Nobody is notified of a cancel, and the airspace is free at once.
