@@ -1066,6 +1066,138 @@ test "an amendment that's sent before the departure is refused if its turn comes
   })
 }
 
+// A closure of the spot that `hover` is over, from 10:00 on the same day.
+fn overrun(until: Str, name: Str = "crane") -> Text {
+  "{name} 2040-05-01T10:00:00Z 2040-05-01T{until}Z -5,-5,0 5,5,50"
+}
+
+fn close_crane() {
+  set_clock("09:00:00")
+  expect send("manager", "CLOSE {overrun("10:30:00")}") == "OK"
+}
+
+fn extend(until: Str, name: Str = "crane") -> Text { "EXTEND {name} 2040-05-01T{until}Z" }
+
+fn expect_crane_until(until: Str) { expect send("blue", "CLOSURES") == "OK 1\n{overrun(until)}" }
+
+test "an extension moves just a closure's end, can be repeated, and survives a power failure" {
+  with_server(() => {
+    close_crane()
+    expect send_together("manager", [extend("11:00:00"), extend("11:00:00")]) == ["OK", "OK"]
+
+    power_loss()
+    start([])
+    sign_in_again()
+    expect_crane_until("11:00:00")
+    expect send("manager", extend("10:59:59"))
+      == "ERR earlier that's before the closure's present end, which CLOSURES lists"
+    expect send("manager", "EXTEND crane 2040-05-01T13:00:01+02:00") == "OK"
+    expect_crane_until("11:00:01")
+    expect send_together("manager", ["REOPEN crane", "CLOSURES", extend("12:00:00")])
+      == ["OK", "OK 0", "missing"]
+  })
+}
+
+test "a flight that was drafted before an extension goes by it, though an open cursor doesn't" {
+  with_server(() => {
+    close_crane()
+    expect send_together("red", ["FLIGHT {hover("a", "10:45:00", 60)}", "CHECK", "SUGGEST 3600"])
+      == ["OK", "OK", "OK 0"]
+    expect send("manager", extend("11:00:00")) == "OK"
+    expect send_together("red", ["FETCH 5", "COMMIT 1"]) == ["OK 0 done", "conflict"]
+    expect send_together("red", ["CHECK", "FETCH 5"])
+      == ["OK", "OK 1 done", "a 2040-05-01T10:45:00.000Z 0,0,30 CLOSURE crane"]
+    expect send_together("red", ["SUGGEST 900", "SUGGEST 3600", "DELAY 901", "COMMIT 1"])
+      == ["blocked", "OK 901", "OK", "OK 1"]
+  })
+}
+
+test "an extension is refused for its form, then its sender, its name and its time" {
+  with_server(() => {
+    close_crane()
+    refusals: List<(Text, Text, Text)> = [
+      ("red", "EXTEND crane", "syntax"),
+      ("red", "{extend("11:00:00")} NOW", "syntax"),
+      ("red", "EXTEND Crane 1800", "bad_name"),
+      ("red", "EXTEND crane 1800", "bad_time"),
+      ("red", extend("11:00:00"), "forbidden"),
+      ("red", extend("10:30:00"), "forbidden"),
+      ("red", extend("10:29:59"), "forbidden"),
+      ("red", extend("11:00:00", "zz"), "forbidden"),
+      ("manager", "EXTEND crane 9999-01-01T00:00:01Z", "bad_time"),
+      ("manager", extend("08:00:00", "zz"), "missing"),
+      ("manager", extend("10:29:59"), "earlier"),
+      ("manager", extend("08:00:00"), "earlier"),
+    ]
+    for (team, request, reason) in refusals { expect refusal_of(team, request) == reason }
+
+    expect send("red", extend("11:00:00")).ends_with(", or extend a closure")
+    expect_crane_until("10:30:00")
+  })
+}
+
+test "whatever its reply, EXTEND leaves the sender's draft, cursor and doubt alone" {
+  with_server(() => {
+    close_crane()
+    own = "FLIGHT m DEPART 2040-05-01T10:15:00Z SEPARATION 10 DRIFT 2 FROM 100,0,30 HOVER 60"
+    expect send_together("manager", [own, "CHECK"]) == ["OK", "OK"]
+    is_in_doubt = each(false, true)
+    if is_in_doubt { expect refusal_of("manager", "DELYA 90") == "unknown" }
+
+    expect send_together("manager", ["EXTEND", extend("10:00:00"), extend("11:00:00"), "FETCH 5"])
+      == ["syntax", "earlier", "OK", "OK 0 done"]
+    expect refusal_of("manager", "COMMIT 1") == if is_in_doubt { "unsure" } else { "OK 1" }
+  })
+}
+
+fn restart_at(moment: Moment) {
+  send_sigterm()
+  move_clock(moment - clock())
+  start([])
+  sign_in_again()
+}
+
+test "a closure that has ended can be extended, and stays on file for a day after its new end" {
+  with_server(() => {
+    close_crane()
+    set_clock("10:40:00")
+    expect send("manager", extend("12:00:00")) == "OK"
+
+    restart_at(hover_day_at("12:00:00") + 24h)
+    expect_crane_until("12:00:00")
+    restart_at(hover_day_at("12:00:01") + 24h)
+    expect send_together("manager", ["CLOSURES", "EXTEND crane 2040-05-02T13:00:00Z"])
+      == ["OK 0", "missing"]
+  })
+}
+
+test "an extension takes no more room in a full file, and leaves the other closures alone" {
+  with_server(() => {
+    close_crane()
+    others = List.filled_by(999, i => overrun("10:30:00", "other-{i.zero_pad(3)}"))
+    for other in others { expect send("manager", "CLOSE {other}") == "OK" }
+    expect refusal_of("manager", "CLOSE {overrun("10:30:00", "extra")}") == "too_many"
+    expect send("manager", extend("11:00:00")) == "OK"
+    expect send("blue", "CLOSURES") == "OK 1000\n{overrun("11:00:00")}\n{others.join("\n")}"
+  })
+}
+
+test "an extension over a filed flight is refused, whether it's waiting, in the air or has landed" {
+  with_server(() => {
+    close_crane()
+    file_hover("red", "a", "10:45:00", 60)
+    set_clock(each("09:00:00", "10:45:30", "10:50:00"))
+    expect send("manager", extend(each("10:45:00", "11:00:00")))
+      == "ERR occupied red/a is filed through that box"
+    expect_crane_until("10:30:00")
+    expect send("manager", extend("10:44:59")) == "OK"
+    expect send("blue", "SHOW red/a") == "OK {hover("red/a", "10:45:00", 60)}"
+
+    expect send_together("manager", ["CANCEL red/a GROUNDED", extend("11:00:00")]) == ["OK", "OK"]
+    expect_crane_until("11:00:00")
+  })
+}
+
 test "a line that's too long is refused" {
   with_server(() => {
     expect send("red", "CLOSURES".pad_end(16_384)) == "OK 0"

@@ -25,6 +25,7 @@ pub type Request =
   | show(FlightId)
   | cancel(id: FlightId, is_grounded: Bool)
   | close(name: Name, closure: Closure)
+  | extend(name: Name, until: Time)
   | reopen(Name)
   | closures
 
@@ -66,6 +67,10 @@ pub fn parse(line: [u8]) -> Request fails Refusal {
     "CLOSE" => {
       [name, from, until, low, high] = arguments else fail Refusal.syntax
       :close(parse_name(name), parse_closure(from, until, low, high))
+    }
+    "EXTEND" => {
+      [name, until] = arguments else fail Refusal.syntax
+      :extend(parse_name(name), parse_time(until))
     }
     "REOPEN" => :reopen(parse_name(only_argument(arguments)))
     "CLOSURES" => without_arguments(arguments, :closures)

@@ -15,7 +15,7 @@ pub table Refusal | explanation: Str {
   bad_seconds     | "seconds are a whole number from 0 to 86400"
   bad_count       | "a count is a whole number from 1 to 1000"
   bad_path        | "a path has 2 to 200 waypoints, each later than the last, within 86400 seconds"
-  forbidden       | "only its own team may amend a flight, and only the manager may cancel another's, say GROUNDED, or close or reopen airspace"
+  forbidden       | "only its own team may amend a flight, and only the manager may cancel another's, say GROUNDED, close or reopen airspace, or extend a closure"
   exists          | "that name is in use, or was given twice"
   missing         | "that name isn't in the draft (for DROP and REPLAN) or on file (for the rest)"
   too_many        | "that would be over a limit"
@@ -26,6 +26,7 @@ pub table Refusal | explanation: Str {
   past            | "a departure is in the past"
   departed        | "a filed flight has departed, so nobody may amend it and only the manager may cancel it"
   airborne        | "the flight is in the air, so send CANCEL team/name GROUNDED once it's down"
+  earlier         | "that's before the closure's present end, which CLOSURES lists"
   self_conflict   | "two of the draft's flights conflict with each other"
   conflict        | "the draft conflicts with a filed flight or a closure"
   blocked         | "no delay in the window is clear"

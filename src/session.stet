@@ -122,6 +122,10 @@ fn Session.respond(edit self, request: Request) -> Text {
       database.change(rules.no_caller(), (state, _) => state.close(@team, name, closure))
       "OK"
     }
+    :extend(name, until) => {
+      database.change(rules.no_caller(), (state, _) => state.extend(@team, name, until))
+      "OK"
+    }
     :reopen(name) => {
       database.change(rules.no_caller(), (state, _) => state.reopen(@team, name))
       "OK"

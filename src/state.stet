@@ -8,7 +8,7 @@ import ./names { FlightId, Name }
 import ./refusal { Occupied, Refusal, Stale }
 import ./separation { are_separated }
 import ./series { Draft, Series }
-import ./units
+import ./units { Time }
 
 // Whoever signs in under this name runs the field.
 const manager = "manager"
@@ -447,14 +447,31 @@ pub fn State.close(edit self, caller: Name, name: Name, closure: Closure) fails 
   if caller != manager { fail Refusal.forbidden }
   if @closures.has(name) { fail Refusal.exists }
   if @closures.size() >= max_closures { fail Refusal.too_many }
+  @check_unoccupied(closure)
+  @closures.insert(name, closure)
+}
+
+// Moves a closure's end to `until`, unless that's earlier or a filed flight is in the way.
+pub fn State.extend(edit self, caller: Name, name: Name, until: Time) fails Refusal | Occupied {
+  claim if (old self).is_safe() { @is_safe() }
+
+  if caller != manager { fail Refusal.forbidden }
+  closure = @closures.get(name) else fail Refusal.missing
+  if until < closure.until { fail Refusal.earlier }
+  if until == closure.until { return }
+
+  extended = Closure { ..closure, until }
+  @check_unoccupied(extended)
+  @closures.put(name, extended)
+}
+
+fn State.check_unoccupied(self, closure: Closure) fails Occupied {
   if @flights.all()
         .to_list()
         .first_where(((_, flight)) => closures.entry(flight, 0, closure) is not none)
       is some((id, _)) {
     fail Occupied { flight: id }
   }
-
-  @closures.insert(name, closure)
 }
 
 pub fn State.reopen(edit self, caller: Name, name: Name) fails Refusal {

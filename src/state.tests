@@ -69,6 +69,18 @@ test "an amendment that's refused leaves its original on file" {
   expect field.flights.all().to_list() == filed
 }
 
+test "an extension is only stopped by a flight that would reach its box, allowing for drift" {
+  var field = State()
+  field.close("manager", "crane", crane(0, 50))
+  field.file("blue", series_of([hover(100, 60, 37, drift: 2)]), now: 0)
+  field.file("red", series_of([hover(200, 60, 38, drift: 2)]), now: 0)
+  expect field.extend("manager", "crane", 200) fails Occupied { flight: ("red", "test-0") }
+
+  field.cancel("red", red_flight, now: 0)
+  field.extend("manager", "crane", units.last_time)
+  expect field.closures.get("crane") == crane(0, units.last_time)
+}
+
 test "a flight and a closure are kept until a day after they end" {
   var field = field_with_flight()
   field.close("manager", "crane", crane(0, 161))
