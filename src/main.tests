@@ -1344,6 +1344,33 @@ test "the server agrees with the model on cancels, as flights depart and land" (
   })
 }
 
+// What happens at a spot that the manager has closed.
+type Extending = extend(Minute) | extend_as(Team, Label, Minute) | file(Minute) | ground | wait
+
+test "the server agrees with the model on extensions, as flights are filed, fly and are canceled" (
+  steps: [Extending; 8],
+) {
+  with_server(() => {
+    var expected = Model()
+    expected.now = 0
+    compare(edit expected, :manager, :close(:one, :west, 0))
+
+    for step in steps {
+      match step {
+        :extend(until) => compare(edit expected, :manager, :extend(:one, until))
+        :extend_as(team, label, until) => compare(edit expected, team, :extend(label, until))
+        :file(minute) => {
+          compare(edit expected, :red, :flight(:one, :west, minute))
+          compare(edit expected, :red, :commit)
+          compare(edit expected, :red, :rollback)
+        }
+        :ground => compare(edit expected, :manager, :ground(:red, :one))
+        :wait => expected.now += 100
+      }
+    }
+  })
+}
+
 // Runs the command on both the server and the model, and compares all that the team can then see.
 fn compare(edit expected: Model, team: Team, command: Command) {
   move_clock(moment_at("10:00:00") + 1s * expected.now - clock())

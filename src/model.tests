@@ -1,6 +1,6 @@
 // A plain model of the whole server, which shares no code with it. Every flight hovers for a minute
-// over one of two spots, and a closure shuts one of them for a minute. So two things conflict just
-// if they have the same spot and start within a minute of each other.
+// over one of two spots, and a closure shuts one of them for a minute, unless it's extended. So two
+// things conflict just if they have the same spot and share a second.
 
 pub type Team = red | blue | manager
 pub type Label = one | two
@@ -22,19 +22,28 @@ pub type Command =
   | cancel(Team, Label)
   | ground(Team, Label)
   | close(Label, Spot, Minute)
+  | extend(Label, until: Minute)
   | reopen(Label)
 
 // A flight or a closure. `start` is in seconds after 10:00. An amendment remembers the spot and the
 // start that it copied.
-data Slot { team: Team, label: Label, spot: Spot, start: Int, copied: (Spot, Int)? = none }
+data Slot {
+  team: Team,
+  label: Label,
+  spot: Spot,
+  start: Int,
+  duration: Int = 60,
+  copied: (Spot, Int)? = none,
+}
 
 fn Slot.id(self) -> Text { "{@team.name}/{@label.name}" }
 fn Slot.is_named(self, team: Team, label: Label) -> Bool { @team == team and @label == label }
-fn Slot.times(self) -> Text { "{timestamp(@start)} {timestamp(@start + 60)}" }
+fn Slot.end(self) -> Int { @start + @duration }
+fn Slot.times(self) -> Text { "{timestamp(@start)} {timestamp(@end())}" }
 fn Slot.x(self) -> Int { 100 * Int(@spot) }
 
 fn Slot.meets(self, other: Slot, delay: Int = 0) -> Bool {
-  @spot == other.spot and (@start + delay - other.start).abs() <= 60
+  @spot == other.spot and @start + delay <= other.end() and other.start <= @end() + delay
 }
 
 fn Slot.as_flight(self) -> Text {
@@ -92,6 +101,7 @@ pub fn Model.request(self, team: Team, command: Command) -> Text {
     :cancel(owner, label) => "CANCEL {owner.name}/{label.name}"
     :ground(owner, label) => "CANCEL {owner.name}/{label.name} GROUNDED"
     :close(label, spot, minute) => "CLOSE {new_slot(team, label, spot, minute).as_closure()}"
+    :extend(label, until) => "EXTEND {label.name} {timestamp(60 * until)}"
     :reopen(label) => "REOPEN {label.name}"
   }
 }
@@ -152,6 +162,14 @@ pub fn Model.apply(edit self, team: Team, command: Command) -> Text {
       if @closed.any(slot => slot.label == label) { return "exists" }
       if @filed.any(slot => slot.meets(closure)) { return "occupied" }
       @closed.push(closure)
+    }
+    :extend(label, until) => {
+      if team != :manager { return "forbidden" }
+      index = @closed.find_where(slot => slot.label == label) else return "missing"
+      if 60 * until < @closed[index].end() { return "earlier" }
+      longer = Slot { ..@closed[index], duration: 60 * until - @closed[index].start }
+      if @filed.any(slot => slot.meets(longer)) { return "occupied" }
+      @closed[index] = longer
     }
     :reopen(label) => {
       if team != :manager { return "forbidden" }
