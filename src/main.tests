@@ -1198,6 +1198,111 @@ test "an extension over a filed flight is refused, whether it's waiting, in the 
   })
 }
 
+test "an original stops an extension until its amendment is committed" {
+  with_server(() => {
+    close_crane()
+    owner = each("red", "manager")
+    file_hover(owner, "a", "10:45:00", 60)
+    expect send_together(owner, ["AMEND {owner}/a", "DELAY 901"]) == ["OK", "OK"]
+    expect refusal_of("manager", extend("11:00:00")) == "occupied"
+    expect send(owner, "COMMIT 1") == "OK 1"
+    expect send("manager", extend("11:00:00")) == "OK"
+  })
+}
+
+test "a commit that races with an extension never gets the old time, and only one gets the new" {
+  with_server(() => {
+    close_crane()
+    expect send("red", "FLIGHT {hover("a", "10:45:00", 60)}") == "OK"
+    expect send("blue", "FLIGHT {hover("b", "10:15:00", 60)}") == "OK"
+    replies = simulate(
+      only: [],
+      () => tasks.all(
+        () => refusal_of("manager", extend("11:00:00")),
+        () => refusal_of("red", "COMMIT 1"),
+        () => refusal_of("blue", "COMMIT 1"),
+      ),
+    )
+    expect replies is ("OK", "conflict", "conflict") | ("occupied", "OK 1", "conflict")
+    expect_crane_until(if replies.0 == "OK" { "11:00:00" } else { "10:30:00" })
+  })
+}
+
+test "of extensions that are sent at once, the latest end stands" {
+  with_server(() => {
+    close_crane()
+    sign_in("deputy", "manager")
+    replies = simulate(
+      only: [],
+      () => tasks.all(
+        () => refusal_of("manager", extend("12:00:00")),
+        () => refusal_of("deputy", extend("11:00:00")),
+      ),
+    )
+    expect replies is ("OK", "OK" | "earlier")
+    expect_crane_until("12:00:00")
+  })
+}
+
+test "an extension that races with a REOPEN never brings the closure back" {
+  with_server(() => {
+    close_crane()
+    sign_in("deputy", "manager")
+    replies = simulate(
+      only: [],
+      () => tasks.all(
+        () => refusal_of("manager", extend("11:00:00")),
+        () => send("deputy", "REOPEN crane"),
+      ),
+    )
+    expect replies is ("OK" | "missing", "OK")
+    expect send("blue", "CLOSURES") == "OK 0"
+  })
+}
+
+test "whatever fails, a closure has its old end or its new one, and any OK means the new one" {
+  with_server(() => {
+    close_crane()
+
+    // A fault may end the connection, so the line is repeated on a new one.
+    replies = simulate(() => ["first", "repeat"].map(connection => {
+      greeting = write_bytes(connection, "LOGIN {token_of("manager")}\n", 10s)
+      if greeting.is_closed() or greeting.bytes().is_empty() { return "" }
+      refusal_of(connection, extend("11:00:00"))
+    }))
+
+    expect replies.all(reply => reply is "OK" | "not_saved" | "unconfirmed" | "")
+
+    power_loss()
+    start([])
+    sign_in("again", "manager")
+    listed = send("again", "CLOSURES")
+    (short, long) = ("OK 1\n{overrun("10:30:00")}", "OK 1\n{overrun("11:00:00")}")
+    if replies.has("OK") {
+      expect listed == long
+    } else if replies == ["not_saved", "not_saved"] {
+      expect listed == short
+    } else {
+      expect listed == short or listed == long
+    }
+
+    expect send("again", "{extend("11:00:00")}\nCLOSURES") == "OK\n{long}"
+  })
+}
+
+test "an extension that couldn't be saved leaves the old end, and can be sent again" {
+  with_server(() => {
+    close_crane()
+    set_disk_fault(:full)
+    expect send_together("manager", [extend("10:30:00"), extend("11:00:00"), extend("10:30:00")])
+      == ["OK", "not_saved", "OK"]
+    expect_crane_until("10:30:00")
+    set_disk_fault(:ok)
+    expect send("manager", extend("11:00:00")) == "OK"
+    expect_crane_until("11:00:00")
+  })
+}
+
 test "a line that's too long is refused" {
   with_server(() => {
     expect send("red", "CLOSURES".pad_end(16_384)) == "OK 0"

@@ -88,16 +88,44 @@ fn search_full_field(edit session: Connection) {
   expect_reply(edit session, "SUGGEST 86400", "OK {430 * 198 + 1}")
 }
 
+// The flights go from corner to corner by way of the middle, and never near the other two corners.
+const middle = "-5,-5,0 5,5,500"
+const far_corner = "9000,-10000,0 10000,-9000,500"
+
+const first_second = "2998-01-01T00:00:00Z 2998-01-01T00:00:01Z"
+const last_time = "9999-01-01T00:00:00Z"
+
+// The longest extension has to be checked against every leg of every flight.
+fn extend_in_full_file(edit manager: Connection) {
+  expect_reply(edit manager, "CLOSE middle {first_second} {middle}", "OK")
+  for i in 0..999 {
+    expect_reply(edit manager, "CLOSE corner-{i} {first_second} {far_corner}", "OK")
+  }
+
+  occupied = "ERR occupied red/day-1-0 is filed through that box"
+  expect_reply(edit manager, "EXTEND middle {last_time}", occupied)
+  expect_reply(edit manager, "EXTEND corner-0 {last_time}", "OK")
+}
+
+fn expect_extended_closure(edit session: Connection) {
+  expect_reply(edit session, "CLOSURES", "OK 1000")
+  if session.read_line(16_384) != "corner-0 2998-01-01T00:00:00Z {last_time} {far_corner}" {
+    panic("the extension was lost")
+  }
+}
+
 fn main() {
   port = settings.port("PORT") else panic("PORT isn't set")
   first = start_server(port)
   race_for_one_spot(port)
   with_session(port, session => fill_quota(edit session))
   with_session(port, session => amend_largest_series(edit session))
+  with_session(port, manager => extend_in_full_file(edit manager), team: "manager")
   _ = exec.stop(first, :kill, 10s)
 
   second = start_server(port)
   with_session(port, session => expect_amended_series(edit session))
+  with_session(port, session => expect_extended_closure(edit session))
   with_session(port, session => search_full_field(edit session))
   if exec.stop(second, :term, 10s) is not :exited(0) { panic("the server didn't stop cleanly") }
 }

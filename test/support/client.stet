@@ -3,15 +3,16 @@ import exec
 import net
 import server/listener { Connection }
 
-const token = "the-secret-token-of-red"
+fn token_of(team: Str) -> Text { "the-secret-token-of-{team}" }
 
 pub fn start_server(port: net.Port, folder: Str = "data") -> exec.Child {
   program = Env.get("PROGRAM") else panic("PROGRAM isn't set")
   command = exec.any_program(program, ["--listen", "127.0.0.1:{port}", "--data", folder])
+  tokens = "red:{token_of("red")},manager:{token_of("manager")}"
   how = exec.Start {
     output: :pipe,
     error: :inherit,
-    env: [exec.Variable { name: "TOKENS", value: "red:{token}" }],
+    env: [exec.Variable { name: "TOKENS", value: tokens }],
   }
 
   :started(server) = exec.start(command, how) else panic("the server didn't start")
@@ -22,10 +23,11 @@ pub fn start_server(port: net.Port, folder: Str = "data") -> exec.Child {
 pub fn with_session<T>(
   port: net.Port,
   talk: fn(edit Connection) -> T fails listener.EndReason,
+  team: Str = "red",
 ) -> T {
   socket = net.connect("127.0.0.1", port)
   var session = listener.wrap_outgoing(socket.id(), 60s)
-  expect_reply(edit session, "LOGIN {token}", "OK red")
+  expect_reply(edit session, "LOGIN {token_of(team)}", "OK {team}")
   talk(edit session)
 }
 
