@@ -9,6 +9,13 @@ import ./units { Axis, Point, Time }
 pub data Closure { from: Time, until: Time, low: Point, high: Point }
   where from < until and low.x < high.x and low.y < high.y and low.z < high.z
 
+// This closes all of the other's box, for all of the other's time.
+pub spec fn Closure.covers(self, other: Closure) -> Bool {
+  @from <= other.from and other.until <= @until and every axis: Axis {
+    @low.along(axis) <= other.low.along(axis) and other.high.along(axis) <= @high.along(axis)
+  }
+}
+
 // **Closed airspace.** At no instant of the closure is the flight's planned position in the box,
 // once each face is moved out by the flight's drift.
 pub spec fn stays_out(flight: Flight, delay: Delay, closure: Closure) -> Bool {

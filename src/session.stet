@@ -78,6 +78,11 @@ fn Session.respond(edit self, request: Request) -> Text {
   claim before Session.commit(_, count, ignores_doubt) { request == :commit(count, ignores_doubt) }
   claim @team == old @team
 
+  // An extension is judged under this team's name, with the closure and the end that it asked for.
+  claim before State.extend(_, caller, name, until) {
+    caller == (old @team) and request == :extend(name, until)
+  }
+
   match request {
     :flight(draft) => @edit_series(series => series.add(draft))
     :amend(ids) => {

@@ -41,6 +41,13 @@ pub State is saved_state.Stored {
         now == was or tx.now.seconds() < was.departs
       }
     }
+
+    // A closure may be removed, but it never shrinks.
+    proved require every name: Name {
+      if before.closures.row(name) is some(was) and after.closures.row(name) is some(now) {
+        now.covers(was)
+      }
+    }
   }
 }
 
@@ -454,6 +461,43 @@ pub fn State.close(edit self, caller: Name, name: Name, closure: Closure) fails 
 // Moves a closure's end to `until`, unless that's earlier or a filed flight is in the way.
 pub fn State.extend(edit self, caller: Name, name: Name, until: Time) fails Refusal | Occupied {
   claim if (old self).is_safe() { @is_safe() }
+
+  // Only the manager can extend a closure, to any end from its present one on that leaves every
+  // filed flight outside.
+  claim if caller != "manager" {
+    fails Refusal(:forbidden)
+  } else if (old @closures).row(name) is some(was) {
+    if until < was.until {
+      fails Refusal(:earlier)
+    } else if until == was.until {
+      succeeds and identical(self, old self)
+    } else {
+      extended = Closure { from: was.from, until, low: was.low, high: was.high }
+      if fails Occupied { flight: id } {
+        @flights.row(id) is some(flight) and not closures.stays_out(flight, 0, extended)
+      } else {
+        succeeds and @closures.row(name) == extended
+      }
+    }
+  } else {
+    fails Refusal(:missing)
+  }
+
+  // It changes nothing else, and takes no more room.
+  claim if succeeds {
+    @closures.differs_only_at(old @closures, name)
+      and @closures.size() == (old @closures).size()
+      and identical(@flights, old @flights)
+  } else {
+    identical(self, old self)
+  }
+
+  // **Nothing opens.** Whatever the reply, each place is still closed whenever it was before.
+  claim every other: Name {
+    if (old @closures).row(other) is some(was) {
+      @closures.row(other) is some(kept) and kept.covers(was)
+    }
+  }
 
   if caller != manager { fail Refusal.forbidden }
   closure = @closures.get(name) else fail Refusal.missing
