@@ -95,6 +95,7 @@ A request is one line of words. The reply is `OK …` or `ERR reason explanation
 | `CANCEL team/name` | Removes a filed flight. Its team may until it departs, and the manager unless it's in the air. |
 | `CANCEL team/name GROUNDED` | Removes a filed flight at any time, on the manager's word that the aircraft is down or never left. Only the manager may. |
 | `CLOSE name from until low-corner high-corner`, `REOPEN name` | Closes a box of airspace between two times, or removes the closure. Only the manager may. If a filed flight is in the way, `ERR occupied` names it. |
+| `EXTEND name until` | Moves a closure's end to that time, and keeps its name, start and box. Only the manager may. A time before its present end gets `ERR earlier`. If a filed flight is in the way, `ERR occupied` names it. |
 | `CLOSURES` | Lists the closures. |
 
 The cursor has one line for each pair that conflicts. It gives the drafted flight's name, and the time and its place at the closest approach, or where it first enters a closure:
@@ -111,7 +112,9 @@ After `ERR unconfirmed` or no reply, a change may or may not have been saved, so
 
 **Flights in the air.** From the second of a flight's departure to the second of its landing, both included, the manager's plain `CANCEL` gets `ERR airborne`. The server can't know whether an aircraft is down, so it takes `GROUNDED` on trust, and frees the airspace at once. Nobody is notified of any cancel, so the manager has to tell the team.
 
-**Limits.** Coordinates reach 10 km from the origin. A separation is 1 to 1,000 m, and a drift 0 to 1,000 m. A flight has up to 200 waypoints, and a flight, a delay or a window lasts up to 86,400 s. There's room for 100 flights in a series, 1,000 on file for each team, and 1,000 closures. An amendment counts in its series, but takes no more room on file. A `FETCH` takes up to 1,000 lines. Checking the largest series takes 2 to 4 s for each 1,000 of the longest flights that are in the air with it, and other writes wait while such a commit runs. A `SUGGEST` or a `FETCH` gives up with `ERR busy` if a search takes over 30 s.
+**Work that overruns.** `EXTEND` keeps a box closed for longer, without opening it in between. Giving the present end changes nothing, so the line can be repeated after `ERR unconfirmed`. A closure that has ended can be extended while it's on file, and then stays for a day after its new end. Flights that are already drafted have to clear the new end, though a cursor that's open goes on as it was opened. After `ERR occupied` the closure still has its old end. Extend it only up to that flight, or have the flight amended or canceled first. A flight that has landed counts too.
+
+**Limits.** Coordinates reach 10 km from the origin. A separation is 1 to 1,000 m, and a drift 0 to 1,000 m. A flight has up to 200 waypoints, and a flight, a delay or a window lasts up to 86,400 s. There's room for 100 flights in a series, 1,000 on file for each team, and 1,000 closures. An amendment counts in its series, but takes no more room on file, and nor does an extension. A `FETCH` takes up to 1,000 lines. Checking the largest series takes 2 to 4 s for each 1,000 of the longest flights that are in the air with it, and other writes wait while such a commit runs. A `SUGGEST` or a `FETCH` gives up with `ERR busy` if a search takes over 30 s.
 
 ## What's proved
 
@@ -128,6 +131,8 @@ After `ERR unconfirmed` or no reply, a change may or may not have been saved, so
 - A team can cancel its own flight until it departs, the manager can cancel any that isn't in the air, and nobody else can. With `GROUNDED`, only the manager can, at any time. That removes the named flight and changes nothing else.
 - No cancel removes a flight that's in the air, unless the manager said `GROUNDED` of that flight.
 - Only the manager can close or reopen airspace, which adds or removes that one closure and changes nothing else. A closure with a free name, within the quota, is only refused if a filed flight would enter it, and the refusal names such a flight.
+- Only the manager can extend a closure, which moves that one's end to the time given, changes nothing else and takes no more room. For a closure that's on file, that's only refused if the time is before its present end, or if a filed flight would enter it, and then the refusal names such a flight. Its present end is always allowed, and changes nothing.
+- Extending never opens airspace that was closed, and no change shrinks a closure that stays on file.
 - When one of those is refused, the field stays as it was. Only a commit alters a flight that stays on file, and no change alters one that has departed.
 - A sweep removes just the flights and closures that ended over a day ago.
 
@@ -151,8 +156,9 @@ After `ERR unconfirmed` or no reply, a change may or may not have been saved, so
 
 ## What's only tested
 
-- That each change, `AMEND` and `REPLAN` is given the right team, draft, flights and time, to the second, and that the sweep runs at startup and hourly, with the right time. The running server is also compared with a plain model, over generated requests from three teams, typos, power failures, and cancels and amendments as flights depart and land.
-- That commits made at the same moment take turns, and that a confirmed series, amendment or cancel survives a crash, a power failure or a bad disk, whole.
+- That each change, `AMEND` and `REPLAN` is given the right team, draft, flights and time, to the second, and that the sweep runs at startup and hourly, with the right time. The running server is also compared with a plain model, over generated requests from three teams, typos, power failures, and cancels, amendments and extensions as flights depart and land.
+- That commits and extensions made at the same moment take turns, and that a confirmed series, amendment, cancel or extension survives a crash, a power failure or a bad disk, whole.
+- That an `EXTEND` that succeeds leaves drafts and open cursors alone.
 - That `CHECK` opens the cursor on each filed flight and closure once, under its own name, apart from the draft's originals. Also what `CHECK` and `SUGGEST` reply for a stale amendment or a departed original.
 - The order of the cursor's lines, and turning what was found into their times, places and distances, without overflow. Those are compared with a plain model that samples the paths. That also checks how waypoints become legs, which the proofs share with the code, as they do a flight's landing time.
 - That a search is quick on a day when the series has to wait hundreds of times.
