@@ -25,3 +25,28 @@ Each of these was seen, and the spec doesn't settle it. The owner has since had 
 5. **A refused `DELAY` doesn't stop a `COMMIT` that was sent with it,** so the series is filed at its old times. It's still checked for conflicts. A refusal could block commits until the client acknowledges it.
 6. **A mistyped command or a blank line ends the session,** and its draft is lost. After a login, it could just be refused.
 7. **A flight that has landed blocks a closure that starts in the past.** The manager has to start the closure later, or cancel that flight. Only the time still to come could be checked instead.
+
+## 2027-01-08, second review: after `GROUNDED`, doubt, `AMEND` and `EXTEND`
+
+### What was tried
+- The built server against a new model in exact fractions: 60,000 random requests from four sessions, two of one team, with 60 kills. Every reply, suggestion, conflict's time and saved field agreed.
+- 300 races between two amendments of one flight, another team's commit and an extension. Exactly one won each.
+- The seconds of a departure and a landing on the real clock, odd numbers, times and lines, a stranger, and a write that the disk refused.
+- 5,000 of the largest flights, against which the largest commit took 18 s while other sessions were still answered. Searches for 100 flights across a day of patrols, in two orders, took at most 8 s.
+- Each data file removed, cut short or replaced while in use, and the folder reached through a link.
+- Requests right after a start. For about 3 ms, `CLOSURES` still lists what the first sweep is removing. `EXTEND` already gets `missing`, so that does no harm.
+
+No run filed two conflicting flights, or part of a series.
+
+### Bug, open
+1. **A slow commit replaces a flight that has departed meanwhile, and frees its airspace.**
+   - Input: let `fK` be `FLIGHT fK DEPART 2040-05-01T10:00:00Z SEPARATION 10 DRIFT 2 FROM x,y,30` with 199 steps of `HOVER 10`, where x is 50 × (K mod 100) and y is 50 × (K div 100). Blue files `f0` to `f999`. Red files `a`, which departs at T, a few seconds from now, with `SEPARATION 10 DRIFT 2 FROM -500,0,30 HOVER 600`. Red sends `AMEND red/a`, `DELAY 3600` and `f1000` to `f1098`, and then `COMMIT 100` half a second before T.
+   - What it did: at T + 1 s, on a second connection, `SHOW red/a` gave the departure T, and `AMEND red/a` got `ERR departed`. At T + 2.4 s the commit got `OK 100`, and `a` now departed an hour later. A third team then filed a hover at `-500,0,30` for T + 60 s. That happened in both runs, and with 5,000 flights on file a flight was replaced 5 s after its departure.
+   - Right answer: once the server has shown `a` as departed, it stays as it is, and the commit gets `ERR departed`. Rule 13 says that nobody can alter a flight once it has departed. NOTES.md does say that a write is judged when its turn comes, but a pilot who went by `SHOW` at T would be flying in airspace that's free for others. It takes a large commit: on a quiet field the gap is a fraction of a second.
+
+### For the owner to decide
+Each of these was seen.
+1. **A commit can be saved after its client has hung up and looked.** On the field above, Red sent a commit of 100 amendments, hung up and reconnected. `SHOW` gave the old plan for 2.6 s and then the new one, or for 14 s with 5,000 flights on file. A team that looks once after getting no reply could fly a plan whose slot it has given up. Nothing shows that a write is still running. README.md now warns of it.
+2. **A flight that has landed blocks an extension, and the box stays open.** This is the open question in NOTES.md. After `red/a` had used the box and landed, `EXTEND crane` got `ERR occupied red/a`, and Blue then filed a flight through the box. The manager had to cancel both before it could extend.
+3. **An extension waits behind every commit.** Seven of the largest, against 5,000 flights, held an `EXTEND` for 93 s, in which the old end could pass. The owner kept that for `CLOSE`, before `EXTEND` existed.
+4. **Two kinds of damage to the data folder lose confirmed flights without a warning.** With the folder renamed and a copy put in its place while the server ran, a commit got `OK 1` and was missing after a restart. With `state.1` cut at the end of a line after a kill, the server started with fewer flights and logged nothing. Other damage that cost data was logged or refused.
