@@ -104,7 +104,7 @@ The cursor has one line for each pair that conflicts. It gives the drafted fligh
     name time point DRAFT name their-point DISTANCE meters REQUIRED meters
     name time point CLOSURE name
 
-After `ERR unconfirmed` or no reply, a change may or may not have been saved, so look at `FLIGHTS`, `SHOW` or `CLOSURES`. Any other `ERR` changes nothing, though it may put the draft in doubt. src/refusal.stet lists the reasons.
+After `ERR unconfirmed` or no reply, a change may or may not have been saved, so look at `FLIGHTS`, `SHOW` or `CLOSURES`. Hanging up doesn't stop a commit that's running, so on a busy field it may only show many seconds later. Any other `ERR` changes nothing, though it may put the draft in doubt. src/refusal.stet lists the reasons.
 
 **Typos and refused edits.** After the login, an unknown command gets `ERR unknown`, a blank line gets no reply, and the session goes on. After `ERR unknown`, or any `ERR` for a `FLIGHT`, `AMEND`, `REPLAN`, `DROP`, `DELAY` or `ROLLBACK`, the draft is *in doubt*, since it may not be what you meant to fly. Check it with `DRAFT`, mend it and send `COMMIT count ANYWAY`, or start again with `ROLLBACK`. Only a successful commit or `ROLLBACK` ends the doubt.
 
@@ -118,29 +118,31 @@ After `ERR unconfirmed` or no reply, a change may or may not have been saved, so
 
 ## What's proved
 
-"At every instant" covers any fraction of a second, with no rounding. The proofs take the store's tables on trust, and are about calls that return: a panic would end that session and save nothing.
+"At every instant" covers any fraction of a second, with no rounding. The proofs take the store's tables on trust, and are about calls that return: a panic would end that session and save nothing. They also take who is asking and the time as given. Reading a line, handing it to the right rule, saving the outcome and reporting it truly are only tested.
 
 **Safety**
 - Every two filed flights keep the required distance at every instant, and none enters a closure. An empty field starts that way, and every change that the server makes keeps it so. So two conflicting drafts are never both on file.
 - That distance leaves each aircraft its separation, whichever way both stray within their drifts.
 - Checking a flight against another, or against a closure, never overflows.
 
-**Changes.** These start from a parsed request, and take who is asking and the time as given. A change that they allow can still fail to be saved.
-- A `COMMIT` is refused for a wrong count first, and then for a doubt, unless it says `ANYWAY`. Next it's refused for a stale amendment, and then for an original that has departed. Past those, a series is filed exactly when its new flights have free names and fit the quota, and no flight departs in the past or conflicts once the originals are gone. That puts every flight on file as it was drafted, in place of any original, and changes nothing else. It's only refused for a conflict if it has one.
-- A commit only alters a filed flight if it's the team's own, hasn't departed, and is just what the amendment holds as its original. An amendment never brings back a flight that's gone.
+**Changes.** "Departed", "in the air" and "in the past" go by the clock when a change's turn comes, not when it's saved. A large commit takes seconds, so it can replace a flight that departs meanwhile, which REVIEWS.md lists as a bug. A change that's allowed can still fail to be saved.
+- A `COMMIT` is refused for a wrong count first, and then for a doubt, unless it says `ANYWAY`. Next it's refused for a stale amendment, and then for an original that has departed.
+- Otherwise, a series is filed exactly when its new flights have free names and fit the quota, and no flight departs in the past or conflicts once the originals are gone. That puts every flight on file as it was drafted, in place of any original, and changes nothing else. It's only refused for a conflict if it has one.
+- A commit only alters a filed flight if it's the team's own, hasn't departed, and is still as `AMEND` copied it. An amendment never brings back a flight that's gone.
 - A team can cancel its own flight until it departs, the manager can cancel any that isn't in the air, and nobody else can. With `GROUNDED`, only the manager can, at any time. That removes the named flight and changes nothing else.
 - No cancel removes a flight that's in the air, unless the manager said `GROUNDED` of that flight.
 - Only the manager can close or reopen airspace, which adds or removes that one closure and changes nothing else. A closure with a free name, within the quota, is only refused if a filed flight would enter it, and the refusal names such a flight.
-- Only the manager can extend a closure, which moves that one's end to the time given, changes nothing else and takes no more room. For a closure that's on file, that's only refused if the time is before its present end, or if a filed flight would enter it, and then the refusal names such a flight. Its present end is always allowed, and changes nothing.
+- Only the manager can extend a closure. That moves its end to the time given, changes nothing else and takes no more room. Giving its present end is always allowed, and changes nothing.
+- The manager's extension is only refused if the closure isn't on file, the time is before its present end, or a filed flight would enter it. In the last case, the refusal names such a flight.
 - Extending never opens airspace that was closed, and no change shrinks a closure that stays on file.
-- When one of those is refused, the field stays as it was. Only a commit alters a flight that stays on file, and no change alters one that has departed.
+- When a change is refused, the field stays as it was. Only a commit alters a flight that stays on file, and no change alters one that has departed.
 - A sweep removes just the flights and closures that ended over a day ago.
 
 **Drafting amendments.** Which reason a refused `AMEND` gives is only tested.
 - `AMEND` succeeds exactly when each flight is on file, is the team's own, hasn't departed, isn't drafted already or named twice, and fits in the draft. It adds them in order, each just as it's filed and with that as its original.
 - `REPLAN` changes just the named flight, which keeps its place. Neither it nor `DELAY` changes an amendment's original.
 
-**Refused lines.** How a line's words are read, including whether it's an edit, is only tested. So is that the connection stays open.
+**Refused lines.** How a line's words are read, including whether it's an edit, is only tested. So is that the connection stays open. A line over 16,384 bytes is outside these rules: it ends the session, and the draft is lost.
 - Any line that's refused leaves the draft's flights as they were, and the cursor with the same conflicts left to list.
 - An unknown command or a refused edit puts the draft in doubt, and nothing else does. Only a successful commit or `ROLLBACK` ends the doubt, and the draft is then empty.
 - A draft that's in doubt is only filed by a `COMMIT` that says `ANYWAY`.
@@ -148,7 +150,7 @@ After `ERR unconfirmed` or no reply, a change may or may not have been saved, so
 **Suggestions**
 - The search gives the smallest delay in the window with which no flight conflicts or departs in the past, and says `blocked` only if there is none. That it finishes within its 30 s isn't proved. `SUGGEST` gives it the session's draft, and the field and the clock as it has just read them, leaving out the draft's originals and nothing else.
 - `DELAY` moves every departure by just that much, and changes nothing else about the flights.
-- If the field hasn't changed, a series that's given the suggested delay isn't refused for a conflict. Within the same second it's filed, if its new flights have free names and fit the quota and no doubt stops it, and with any smaller delay it's refused.
+- If the field hasn't changed, a series that's given the suggested delay isn't refused for a conflict. If it's committed in the second that the search began, it's filed, provided that its new flights have free names and fit the quota and no doubt stops it. With any smaller delay it would be refused. After that second, it may get `past` or `departed`.
 
 **The cursor**
 - Its pages list each conflicting pair once, and nothing else, among the draft and the flights and closures that it was opened on. Every page but the last is full, and nothing is left after `done`. A `FETCH` that gives up loses nothing.
@@ -156,9 +158,9 @@ After `ERR unconfirmed` or no reply, a change may or may not have been saved, so
 
 ## What's only tested
 
-- That each change, `AMEND` and `REPLAN` is given the right team, draft, flights and time, to the second, and that the sweep runs at startup and hourly, with the right time. The running server is also compared with a plain model, over generated requests from three teams, typos, power failures, and cancels, amendments and extensions as flights depart and land.
+- That each change, `AMEND` and `REPLAN` is given the right team, draft, flights, closure and time, to the second, and that the sweep runs at startup and hourly, with the right time. The running server is also compared with a plain model, over generated requests from three teams, typos, power failures, and cancels, amendments and extensions as flights depart and land.
 - That commits and extensions made at the same moment take turns, and that a confirmed series, amendment, cancel or extension survives a crash, a power failure or a bad disk, whole.
-- That an `EXTEND` that succeeds leaves drafts and open cursors alone.
+- That the session keeps the draft that `AMEND` or `REPLAN` made, and that a successful `EXTEND` or `SUGGEST` leaves the draft and an open cursor alone.
 - That `CHECK` opens the cursor on each filed flight and closure once, under its own name, apart from the draft's originals. Also what `CHECK` and `SUGGEST` reply for a stale amendment or a departed original.
 - The order of the cursor's lines, and turning what was found into their times, places and distances, without overflow. Those are compared with a plain model that samples the paths. That also checks how waypoints become legs, which the proofs share with the code, as they do a flight's landing time.
 - That a search is quick on a day when the series has to wait hundreds of times.
