@@ -50,3 +50,25 @@ Each of these was seen.
 2. **A flight that has landed blocks an extension, and the box stays open.** This is the open question in NOTES.md. After `red/a` had used the box and landed, `EXTEND crane` got `ERR occupied red/a`, and Blue then filed a flight through the box. The manager had to cancel both before it could extend.
 3. **An extension waits behind every commit.** Seven of the largest, against 5,000 flights, held an `EXTEND` for 93 s, in which the old end could pass. The owner kept that for `CLOSE`, before `EXTEND` existed.
 4. **Two kinds of damage to the data folder lose confirmed flights without a warning.** With the folder renamed and a copy put in its place while the server ran, a commit got `OK 1` and was missing after a restart. With `state.1` cut at the end of a line after a kill, the server started with fewer flights and logged nothing. Other damage that cost data was logged or refused.
+
+## 2027-01-08, third review: hang-ups, the clock, and running out of room
+
+No new bug was found. The code hasn't changed since the second review, so its bug is still open.
+
+### What was tried
+- 70 kills and shutdowns while four teams amended 100 of the largest flights each and the manager extended a closure, 40,000 commits in all. Every confirmed change was kept, and no series was split.
+- 200 single bits flipped in the data files. The server either refused to start, or had every flight.
+- A cancel or a small amendment sent just before its departure, ahead of large commits or between them. Each was saved and shown as soon as its turn came.
+- Searches among moving traffic: all-day patrols, formations in three orders, and random days of up to 1,500 flights. A small `FETCH` or `SUGGEST` was answered at once beside 24 long searches.
+- 30,000 flights of 200 waypoints. The largest commit took 40 s and was saved, and a restart took half a second.
+- 60,000 lines sent together, a flood of blank lines, lines that arrive in pieces, odd tokens and `TOKENS`, and team names that begin alike.
+- Memory limits of 32 to 128 MB, which filled at 2,900 to 13,000 flights of 200 waypoints. A commit then got `not_saved` or lost its connection, as did `FLIGHTS` after a restart. `CANCEL` and `EXTEND` still worked.
+
+### For the owner to decide
+Each of these was seen, the third in a simulation and the rest in the built server.
+1. **A line that hadn't begun can run after a hang-up, and remove a flight that was confirmed since.** Red sent a `SUGGEST` that takes 6 s together with `CANCEL red/a`, and hung up. On a new connection it canceled `a`, which was still there, filed a new `a` and got `OK 1`. Over 5 s after the hang-up, the old `CANCEL` removed the new flight, and nobody was told. That happened in all three runs, on a field with two flights. README.md says that hanging up ends the session, and only warns of a commit that's already running. But NOTES.md says that lines sent together each run, and a client that only closes its sending side relies on that.
+2. **A hang-up can also stop such lines halfway.** The manager sent `CLOSURES`, `REOPEN crane` and a `CLOSE crane` with a larger box together, and hung up without reading. In 50 runs of 50, the `REOPEN` ran and the `CLOSE` didn't, so the airspace was left open. When it closed only its sending side, all three ran each time. NOTES.md's rule doesn't give this exception.
+3. **A clock that's set back lets a team cancel a flight that's in the air.** Ten seconds into a hover of 600 s, Red's `CANCEL red/a` got `ERR departed`. With the clock then set back by 130 s, it got `OK`, and Blue filed through the same spot. A step of 30 s did no harm, unless the server was restarted too. README.md takes the time as given, but its warning is only about the sweep at startup.
+4. **A search can run out of time on an idle server.** The first review saw that only when searches competed. On file were 1,500 random walks of 200 waypoints at 8 m/s, over one day, a 4 km square and three heights. For 100 more, spread over three hours, `SUGGEST 86400` got `ERR busy` in all three tries. The answer is 84857: `SUGGEST 43200` gave `blocked`, and after `DELAY 43200` it gave 41657, which committed. The reply doesn't hint at a smaller window. With 1,000 such flights a search took 28 s, and with 300 up to 11 s.
+5. **One team's idle connections can lock the manager out.** Once Red held every connection, the manager's `LOGIN` got `ERR busy`. That took 64 connections with 512 MB of memory, and 704 with 1,024 file descriptors. A script that leaks them would do it, since each lasts through an hour of silence. Strangers who hadn't logged in couldn't.
+6. **Typing slowly loses the draft.** With a client that sends each key as it's pressed, a `FLIGHT` line that took over 30 s closed the connection, with no reply. NOTES.md has that rule, but README.md doesn't mention it.
