@@ -8,7 +8,7 @@ fn token_of(team: Str) -> Text { "the-secret-token-of-{team}" }
 pub fn start_server(port: net.Port, folder: Str = "data") -> exec.Child {
   program = Env.get("PROGRAM") else panic("PROGRAM isn't set")
   command = exec.any_program(program, ["--listen", "127.0.0.1:{port}", "--data", folder])
-  tokens = "red:{token_of("red")},manager:{token_of("manager")}"
+  tokens = ["red", "blue", "manager"].map(team => "{team}:{token_of(team)}").join(",")
   how = exec.Start {
     output: :pipe,
     error: :inherit,
@@ -43,4 +43,9 @@ pub fn expect_reply(edit session: Connection, request: Str, expected: Str, rows:
   }
 
   for _ in 0..rows { session.skip_line() }
+}
+
+pub fn expect_refusal(edit session: Connection, request: Str, reason: Str) {
+  reply = ask(edit session, request)
+  if not reply.starts_with("ERR {reason} ") { panic("{request} gave {reply}, not {reason}") }
 }
