@@ -6,7 +6,7 @@ import server/saved_state
 import ./conflicts { Cursor, Pair }
 import ./delays
 import ./flights { Delay }
-import ./names { Name }
+import ./names { FlightId, Name }
 import ./protocol { Count, Request }
 import ./refusal { Refusal }
 import ./replies
@@ -181,7 +181,29 @@ fn Session.commit(edit self, count: Count, ignores_doubt: Bool) -> Text {
 
   if count != @series.drafts.size { fail Refusal.count }
   if @is_in_doubt and not ignores_doubt { fail Refusal.unsure }
-  database.change(rules.no_caller(), (state, tx) => state.commit(@team, @series, tx.now.seconds()))
+  database.change(
+    rules.no_caller(),
+    (state, tx) => commit_in_time(edit state, @team, @series, tx.now.seconds()),
+  )
   self = Session(@team)
   "OK {count}"
+}
+
+// `began` is when the commit's turn came. Its checks can take many seconds from then.
+fn commit_in_time(edit field: State, team: Name, series: Series, began: Int) {
+  // **However long the checks take.** A filed flight is only replaced if the clock, when it was
+  // read after them, hadn't reached its departure.
+  claim if succeeds {
+    after State.commit(_, _, _, _) returned _ { Clock.now called }
+  }
+
+  claim every id: FlightId {
+    if (old field).flights.row(id) is some(was) and field.flights.row(id) != was {
+      last Clock.now returned time and time.seconds() < was.departs
+    }
+  }
+
+  claim if fails { identical(field, old field) }
+
+  field.commit(team, series, began)
 }
