@@ -18,6 +18,7 @@
 12. My amendment never brings back a canceled flight, or overwrites a version that I didn't copy.
 13. Only my team can alter my flight, only by committing an amendment, and nobody can once it has departed.
 14. Extending a closure never opens airspace that was closed, even for a moment, and a confirmed extension survives a crash.
+15. However long my commit's checks take, it never replaces a flight that departed during them.
 
 ## Other rules
 - Each flight states its own separation, of at least 1 m, and two flights keep the larger of theirs.
@@ -28,7 +29,7 @@
 - A flight is in the air from the second of its departure to the second of its landing, both included. The manager's plain `CANCEL` then gets `airborne`, even for the manager's own flight.
 - `CANCEL … GROUNDED` removes a flight at any time. Anyone but the manager gets `forbidden`, though `missing` comes first.
 - Nobody is notified of a cancel, and the airspace is free at once.
-- Writes take turns, with no limit for each team, and each is judged when its turn comes.
+- Writes take turns, with no limit for each team, and each is judged when its turn comes. A commit that passes all of its checks still gets `departed` if the second of an original's departure has come by their end.
 - A flight can't be committed if it departs before the current second, and a suggestion skips such delays. So a suggestion to leave at once goes stale in a second. For time to prepare, `DELAY` first.
 - A suggestion is refused with `self_conflict` if the series' own flights conflict, since no delay would part them.
 - A team can't have two flights of one name on file, so repeating a commit that was saved gets `exists`, or `stale` if it altered a flight. One that only has unchanged amendments can be repeated.

@@ -108,7 +108,7 @@ After `ERR unconfirmed` or no reply, a change may or may not have been saved, so
 
 **Typos and refused edits.** After the login, an unknown command gets `ERR unknown`, a blank line gets no reply, and the session goes on. After `ERR unknown`, or any `ERR` for a `FLIGHT`, `AMEND`, `REPLAN`, `DROP`, `DELAY` or `ROLLBACK`, the draft is *in doubt*, since it may not be what you meant to fly. Check it with `DRAFT`, mend it and send `COMMIT count ANYWAY`, or start again with `ROLLBACK`. Only a successful commit or `ROLLBACK` ends the doubt.
 
-**Amending.** Nothing on file changes or is locked until the commit. A draft's `CHECK`, `SUGGEST` and `COMMIT` leave out the originals of its own amendments, so flights can swap slots, but those originals still block every other draft and closure. If an original has since been canceled or changed, the three get `ERR stale team/name`. `DROP` that amendment, and then `AMEND` the flight again, or draft it with `FLIGHT` if it's gone. Otherwise, once the second of any original's departure has come, they get `ERR departed`, however late its amendment departs. Even the manager can only amend its own flights, and only until they depart.
+**Amending.** Nothing on file changes or is locked until the commit. A draft's `CHECK`, `SUGGEST` and `COMMIT` leave out the originals of its own amendments, so flights can swap slots, but those originals still block every other draft and closure. If an original has since been canceled or changed, the three get `ERR stale team/name`. `DROP` that amendment, and then `AMEND` the flight again, or draft it with `FLIGHT` if it's gone. Otherwise, once the second of any original's departure has come, they get `ERR departed`, however late its amendment departs. A commit looks at the clock again when its checks end, but saving itself can still cross a departure, so don't leave an amendment to the last moment. Even the manager can only amend its own flights, and only until they depart.
 
 **Flights in the air.** From the second of a flight's departure to the second of its landing, both included, the manager's plain `CANCEL` gets `ERR airborne`. The server can't know whether an aircraft is down, so it takes `GROUNDED` on trust, and frees the airspace at once. Nobody is notified of any cancel, so the manager has to tell the team.
 
@@ -125,8 +125,9 @@ After `ERR unconfirmed` or no reply, a change may or may not have been saved, so
 - That distance leaves each aircraft its separation, whichever way both stray within their drifts.
 - Checking a flight against another, or against a closure, never overflows.
 
-**Changes.** "Departed", "in the air" and "in the past" go by the clock when a change's turn comes, not when it's saved. A large commit takes seconds, so it can replace a flight that departs meanwhile, which REVIEWS.md lists as a bug. A change that's allowed can still fail to be saved.
+**Changes.** "Departed", "in the air" and "in the past" go by the clock when a change's turn comes, not when it's saved. A change that's allowed can still fail to be saved.
 - A `COMMIT` is refused for a wrong count first, and then for a doubt, unless it says `ANYWAY`. Next it's refused for a stale amendment, and then for an original that has departed.
+- A commit that passes its checks reads the clock again, and is then refused just if an original has departed. So however long the checks take, it never replaces a flight that departed during them.
 - Otherwise, a series is filed exactly when its new flights have free names and fit the quota, and no flight departs in the past or conflicts once the originals are gone. That puts every flight on file as it was drafted, in place of any original, and changes nothing else. It's only refused for a conflict if it has one.
 - A commit only alters a filed flight if it's the team's own, hasn't departed, and is still as `AMEND` copied it. An amendment never brings back a flight that's gone.
 - A team can cancel its own flight until it departs, the manager can cancel any that isn't in the air, and nobody else can. With `GROUNDED`, only the manager can, at any time. That removes the named flight and changes nothing else.

@@ -58,6 +58,14 @@ pub spec fn Series.has_departed_original(self, now: Int) -> Bool {
   any draft in @drafts { draft.original is some(original) and original.departs <= now }
 }
 
+pub fn Series.check_not_departed(self, now: Int) fails Refusal {
+  claim if @has_departed_original(now) { fails :departed } else { succeeds }
+
+  if @drafts.any(draft => draft.original is some(original) and original.departs <= now) {
+    fail Refusal.departed
+  }
+}
+
 pub spec fn Series.is_separated(self) -> Bool {
   every later in 0..@drafts.size {
     every earlier in 0..later {

@@ -193,17 +193,26 @@ fn Session.commit(edit self, count: Count, ignores_doubt: Bool) -> Text {
 fn commit_in_time(edit field: State, team: Name, series: Series, began: Int) {
   // **However long the checks take.** A filed flight is only replaced if the clock, when it was
   // read after them, hadn't reached its departure.
-  claim if succeeds {
-    after State.commit(_, _, _, _) returned _ { Clock.now called }
-  }
-
+  claim after State.commit(_, _, _, _) returned _ { Clock.now called }
   claim every id: FlightId {
     if (old field).flights.row(id) is some(was) and field.flights.row(id) != was {
       last Clock.now returned time and time.seconds() < was.departs
     }
   }
 
-  claim if fails { identical(field, old field) }
+  // A series that passes those checks is refused for nothing else, and a refusal changes nothing.
+  claim succeeds
+    == (State.commit(_, _, _, _) returned _
+      and last Clock.now returned time
+      and not series.has_departed_original(time.seconds()))
+  claim if succeeds {
+    every draft in series.drafts { field.flights.row((team, draft.name)) == draft.flight }
+  } else {
+    identical(field, old field)
+  }
 
-  field.commit(team, series, began)
+  var checked = copy field
+  checked.commit(team, series, began)
+  series.check_not_departed(Clock.now().seconds())
+  field = checked
 }

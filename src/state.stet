@@ -179,9 +179,7 @@ fn State.check_originals(self, team: Name, series: Series, now: Int) fails Refus
     if @flights.get(id) != original { fail Stale { flight: id } }
   }
 
-  if series.drafts.any(draft => draft.original is some(original) and original.departs <= now) {
-    fail Refusal.departed
-  }
+  series.check_not_departed(now)
 }
 
 // The field that a series has to fit into. The copy shares its rows with this one.
