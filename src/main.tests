@@ -1198,6 +1198,43 @@ test "an extension over a filed flight is refused, whether it's waiting, in the 
   })
 }
 
+fn expect_occupied(request: Str, name: Str) {
+  expect send("manager", request) == "ERR occupied {name} is filed through that box"
+}
+
+fn close_mast(from: Str) -> Text {
+  "CLOSE mast 2040-05-01T{from}Z 2040-05-01T11:00:00Z -5,-5,0 5,5,50"
+}
+
+fn file_behind_crane() {
+  close_crane()
+  file_hover("red", "a", "10:35:00", 60)
+  file_hover("blue", "a", "10:50:00", 60)
+}
+
+test "the first flight in the way is named, so a closure can be extended up to it" {
+  with_server(() => {
+    file_behind_crane()
+    expect_occupied(extend("11:00:00"), "red/a")
+    expect_occupied(close_mast("10:31:00"), "red/a")
+    expect_occupied(close_mast("10:36:01"), "blue/a")
+    expect send("manager", extend("10:34:59")) == "OK"
+  })
+}
+
+test "the first flight to enter is named, whenever it departs, or of a tie the first listed" {
+  with_server(() => {
+    file_behind_crane()
+    (path, first) = each(
+      ("-107.01,0,10 HOVER 230 TO 92.99,0,10 AT 250", "red/a"),
+      ("-107,0,10 HOVER 230 TO 93,0,10 AT 250", "blue/t"),
+    )
+    crossing = "FLIGHT t DEPART 2040-05-01T10:31:00Z SEPARATION 10 DRIFT 2 FROM {path}"
+    expect send_together("blue", [crossing, "COMMIT 1"]) == ["OK", "OK 1"]
+    expect_occupied(extend("11:00:00"), first)
+  })
+}
+
 test "an original stops an extension until its amendment is committed" {
   with_server(() => {
     close_crane()
