@@ -1513,11 +1513,28 @@ test "the server agrees with the model on extensions, as flights are filed, fly 
   })
 }
 
+test "the server agrees with the model on which of two flights is in a closure's way" (
+  owners: [(Team, Label); 2],
+) {
+  with_server(() => {
+    var expected = Model()
+    for index, (team, label) in owners {
+      compare(edit expected, team, :flight(label, :west, 2 * index))
+      compare(edit expected, team, :commit)
+    }
+
+    for minute in 0..=3 {
+      compare(edit expected, :manager, :close(:one, :west, minute))
+    }
+  })
+}
+
 // Runs the command on both the server and the model, and compares all that the team can then see.
 fn compare(edit expected: Model, team: Team, command: Command) {
   move_clock(moment_at("10:00:00") + 1s * expected.now - clock())
-  reply = refusal_of(team.name, expected.request(team, command))
-  expect reply == expected.apply(team, command)
+  reply = send(team.name, expected.request(team, command))
+  in_the_way = if reply.words().list() is ["ERR", "occupied", id, ..] { " {id}" } else { "" }
+  expect reason_in(reply) + in_the_way == expected.apply(team, command)
   expect send(team.name, "DRAFT\nFLIGHTS\nCLOSURES") == expected.listings(team)
   expect refusal_of(team.name, "SUGGEST 121") == expected.suggestion(team, 121)
 

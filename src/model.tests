@@ -110,7 +110,7 @@ fn new_slot(team: Team, label: Label, spot: Spot, minute: Minute) -> Slot {
   Slot { team, label, spot, start: 60 * minute }
 }
 
-// Returns the reply, or for a refusal the word that says why.
+// Returns the reply, or for a refusal the word that says why, with any flight that's in the way.
 pub fn Model.apply(edit self, team: Team, command: Command) -> Text {
   match command {
     :flight(label, spot, minute) => {
@@ -160,7 +160,7 @@ pub fn Model.apply(edit self, team: Team, command: Command) -> Text {
       closure = new_slot(team, label, spot, minute)
       if team != :manager { return "forbidden" }
       if @closed.any(slot => slot.label == label) { return "exists" }
-      if @filed.any(slot => slot.meets(closure)) { return "occupied" }
+      if @first_in_way(closure) is some(id) { return "occupied {id}" }
       @closed.push(closure)
     }
     :extend(label, until) => {
@@ -168,7 +168,7 @@ pub fn Model.apply(edit self, team: Team, command: Command) -> Text {
       index = @closed.find_where(slot => slot.label == label) else return "missing"
       if 60 * until < @closed[index].end() { return "earlier" }
       longer = Slot { ..@closed[index], duration: 60 * until - @closed[index].start }
-      if @filed.any(slot => slot.meets(longer)) { return "occupied" }
+      if @first_in_way(longer) is some(id) { return "occupied {id}" }
       @closed[index] = longer
     }
     :reopen(label) => {
@@ -179,6 +179,12 @@ pub fn Model.apply(edit self, team: Team, command: Command) -> Text {
   }
 
   "OK"
+}
+
+fn Model.first_in_way(self, closure: Slot) -> Text? {
+  in_the_way = @filed.filter(slot => slot.meets(closure))
+  entries = in_the_way.map(slot => (max(slot.start, closure.start), slot.id())).sorted()
+  (try entries.first()).1
 }
 
 fn Model.amend(edit self, team: Team, owner: Team, labels: [Label]) -> Text {

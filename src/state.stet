@@ -423,6 +423,19 @@ pub fn State.cancel(edit self, caller: Name, id: FlightId, now: Int, is_grounded
   @flights.remove(id)
 }
 
+// **First in the way.** This filed flight enters the closure. Any other enters it later, or at the
+// same instant and with a later name.
+spec fn State.is_first_in_way(self, id: FlightId, closure: Closure) -> Bool {
+  flight = @flights.row(id) else return false
+  first = closures.entry(flight, 0, closure) else return false
+  not closures.stays_out(flight, 0, closure) and every other_id: FlightId {
+    if @flights.row(other_id) is some(other) and closures.entry(other, 0, closure) is some(time) {
+      first.instant().is_no_later_than(time.instant())
+        and (id <= other_id or not time.instant().is_no_later_than(first.instant()))
+    }
+  }
+}
+
 pub fn State.close(edit self, caller: Name, name: Name, closure: Closure) fails Refusal | Occupied {
   claim if (old self).is_safe() { @is_safe() }
   claim if caller != "manager" { fails :forbidden }
@@ -436,9 +449,7 @@ pub fn State.close(edit self, caller: Name, name: Name, closure: Closure) fails 
         if (old @flights).row(id) is some(flight) { closures.stays_out(flight, 0, closure) }
       })
 
-  claim if fails Occupied { flight: id } {
-    @flights.row(id) is some(flight) and not closures.stays_out(flight, 0, closure)
-  }
+  claim if fails Occupied { flight: id } { @is_first_in_way(id, closure) }
 
   // It adds this closure, and changes nothing else.
   claim if succeeds {
@@ -472,7 +483,7 @@ pub fn State.extend(edit self, caller: Name, name: Name, until: Time) fails Refu
     } else {
       extended = Closure { from: was.from, until, low: was.low, high: was.high }
       if fails Occupied { flight: id } {
-        @flights.row(id) is some(flight) and not closures.stays_out(flight, 0, extended)
+        @is_first_in_way(id, extended)
       } else {
         succeeds and @closures.row(name) == extended
       }
