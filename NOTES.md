@@ -1,7 +1,7 @@
 # Notes
 
 ## Open questions
-- **What if a filed flight is in the way of an extension?** The ticket for `EXTEND` lists no refusal for that, but an `OK` would break rule 2. So it gets `ERR occupied team/name`, as `CLOSE` does, and the closure keeps its old end until that flight is moved or canceled. That includes a flight that used the box after the old end and has landed. Should such a flight be ignored? Rule 2 would then have to cover only the time still to come.
+None.
 
 ## Rules that must always hold
 1. My committed flight keeps its separation from every other, between waypoints as well as at them, even if both aircraft drift as far as they said they might.
@@ -22,7 +22,6 @@
 
 ## Other rules
 - Each flight states its own separation, of at least 1 m, and two flights keep the larger of theirs.
-- A closure or an extension over a filed flight is refused, even if the flight has landed.
 - A malformed `EXTEND` is refused first. Then it gets the first of `forbidden`, `missing`, `earlier` and `occupied`. The manager's `EXTEND` to the present end gets `OK`, and changes nothing.
 - `EXTEND` doesn't look at the clock. A closure that has ended can be extended until a sweep removes it, even to a time that has passed, and its day on file counts from the new end.
 - `EXTEND` leaves every draft, open cursor and doubt alone, whatever its reply.

@@ -94,8 +94,8 @@ A request is one line of words. The reply is `OK …` or `ERR reason explanation
 | `FLIGHTS`, `SHOW team/name` | Lists the filed flights with their departures and landings, or shows one in full. |
 | `CANCEL team/name` | Removes a filed flight. Its team may until it departs, and the manager unless it's in the air. |
 | `CANCEL team/name GROUNDED` | Removes a filed flight at any time, on the manager's word that the aircraft is down or never left. Only the manager may. |
-| `CLOSE name from until low-corner high-corner`, `REOPEN name` | Closes a box of airspace between two times, or removes the closure. Only the manager may. If a filed flight is in the way, `ERR occupied` names it. |
-| `EXTEND name until` | Moves a closure's end to that time, and keeps its name, start and box. Only the manager may. A time before its present end gets `ERR earlier`. If a filed flight is in the way, `ERR occupied` names it. |
+| `CLOSE name from until low-corner high-corner`, `REOPEN name` | Closes a box of airspace between two times, or removes the closure. Only the manager may. If filed flights are in the way, `ERR occupied` names the first. |
+| `EXTEND name until` | Moves a closure's end to that time, and keeps its name, start and box. Only the manager may. A time before its present end gets `ERR earlier`. If filed flights are in the way, `ERR occupied` names the first. |
 | `CLOSURES` | Lists the closures. |
 
 The cursor has one line for each pair that conflicts. It gives the drafted flight's name, and the time and its place at the closest approach, or where it first enters a closure:
@@ -112,7 +112,9 @@ After `ERR unconfirmed` or no reply, a change may or may not have been saved, so
 
 **Flights in the air.** From the second of a flight's departure to the second of its landing, both included, the manager's plain `CANCEL` gets `ERR airborne`. The server can't know whether an aircraft is down, so it takes `GROUNDED` on trust, and frees the airspace at once. Nobody is notified of any cancel, so the manager has to tell the team.
 
-**Work that overruns.** `EXTEND` keeps a box closed for longer, without opening it in between. Giving the present end changes nothing, so the line can be repeated after `ERR unconfirmed`. A closure that has ended can be extended while it's on file, and then stays for a day after its new end. Flights that are already drafted have to clear the new end, though a cursor that's open goes on as it was opened. After `ERR occupied` the closure still has its old end. Extend it only up to that flight, or have the flight amended or canceled first. A flight that has landed counts too.
+**Work that overruns.** `EXTEND` keeps a box closed for longer, without opening it in between. Giving the present end changes nothing, so the line can be repeated after `ERR unconfirmed`. A closure that has ended can be extended while it's on file, and then stays for a day after its new end. Flights that are already drafted have to clear the new end, though a cursor that's open goes on as it was opened.
+
+**A flight in the way.** `ERR occupied` names the flight whose first instant in the closure, drift included, is earliest. Of an exact tie, it names the one that `FLIGHTS` lists first. A closure that was being extended still has its old end. Extend it only up to that flight, or have the flight amended or canceled first. A flight that has landed is in the way too, and then the manager can `CLOSE` the box under a new name, from after that landing.
 
 **Limits.** Coordinates reach 10 km from the origin. A separation is 1 to 1,000 m, and a drift 0 to 1,000 m. A flight has up to 200 waypoints, and a flight, a delay or a window lasts up to 86,400 s. There's room for 100 flights in a series, 1,000 on file for each team, and 1,000 closures. An amendment counts in its series, but takes no more room on file, and nor does an extension. A `FETCH` takes up to 1,000 lines. Checking the largest series takes 2 to 4 s for each 1,000 of the longest flights that are in the air with it, and other writes wait while such a commit runs. A `SUGGEST` or a `FETCH` gives up with `ERR busy` if a search takes over 30 s.
 
@@ -132,9 +134,10 @@ After `ERR unconfirmed` or no reply, a change may or may not have been saved, so
 - A commit only alters a filed flight if it's the team's own, hasn't departed, and is still as `AMEND` copied it. An amendment never brings back a flight that's gone.
 - A team can cancel its own flight until it departs, the manager can cancel any that isn't in the air, and nobody else can. With `GROUNDED`, only the manager can, at any time. That removes the named flight and changes nothing else.
 - No cancel removes a flight that's in the air, unless the manager said `GROUNDED` of that flight.
-- Only the manager can close or reopen airspace, which adds or removes that one closure and changes nothing else. A closure with a free name, within the quota, is only refused if a filed flight would enter it, and the refusal names such a flight.
+- Only the manager can close or reopen airspace, which adds or removes that one closure and changes nothing else. A closure with a free name, within the quota, is only refused if a filed flight would enter it, and the refusal names the flight that would enter first.
 - Only the manager can extend a closure. That moves its end to the time given, changes nothing else and takes no more room. Giving its present end is always allowed, and changes nothing.
-- The manager's extension is only refused if the closure isn't on file, the time is before its present end, or a filed flight would enter it. In the last case, the refusal names such a flight.
+- The manager's extension is only refused if the closure isn't on file, the time is before its present end, or a filed flight would enter it. In the last case, the refusal names the flight that would enter first.
+- Of flights that would enter at the same instant, those refusals name the first by team and then by name. That `FLIGHTS` has that order is only tested.
 - Extending never opens airspace that was closed, and no change shrinks a closure that stays on file.
 - When a change is refused, the field stays as it was. Only a commit alters a flight that stays on file, and no change alters one that has departed.
 - A sweep removes just the flights and closures that ended over a day ago.

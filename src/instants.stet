@@ -33,6 +33,53 @@ pub spec fn ExactTime.instant(self) -> Instant {
 pub spec fn ExactTime.is_from(self, second: Int) -> Bool { @instant().ticks_since(second) >= 0 }
 pub spec fn ExactTime.is_by(self, second: Int) -> Bool { @instant().ticks_since(second) <= 0 }
 
+// Returns the position of the earliest time, or the first of several that are exactly as early.
+pub fn find_earliest(times: [ExactTime?]) -> Size? {
+  claim if result is some(index) {
+    is_earliest(times, index, times.size)
+  } else {
+    every time in times { time is none }
+  }
+
+  var found: (Size, ExactTime)? = none
+  for index, candidate in times {
+    invariant if found is some((at, earliest)) {
+      is_earliest(times, at, index) and times[at] == earliest
+    } else {
+      every i in 0..index { times[i] is none }
+    }
+
+    time = candidate else continue
+    if found is some((_, earliest)) {
+      if not time.is_before(earliest) { continue }
+      proof order_through(time.instant(), earliest.instant())
+    }
+
+    found = (index, time)
+  }
+
+  (try found).0
+}
+
+// Of the first `count` times, none is earlier than the one at `index`, and those before it are
+// later.
+pub spec fn is_earliest(times: [ExactTime?], index: Int, count: Int) -> Bool {
+  0 <= index < count <= times.size and times[index] is some(first) and every i in 0..count {
+    if times[i] is some(time) {
+      first.instant().is_no_later_than(time.instant())
+        and (index <= i or not time.instant().is_no_later_than(first.instant()))
+    }
+  }
+}
+
+fn ExactTime.is_before(self, other: ExactTime) -> Bool {
+  claim result == not other.instant().is_no_later_than(@instant())
+
+  @ticks() * other.elapsed.denominator < other.ticks() * @elapsed.denominator
+}
+
+fn ExactTime.ticks(self) -> i128 { @base * @elapsed.denominator + @elapsed.numerator }
+
 // Milliseconds since 1970, rounded down.
 pub fn ExactTime.ms(self) -> Int {
   @base * 1000 + Int((@elapsed.numerator * 1000).floor_div(@elapsed.denominator))
@@ -45,6 +92,16 @@ pub proof fn order_around(second: Int) {
       if a.rate > 0 and b.rate > 0 and a.ticks_since(second) <= 0 <= b.ticks_since(second) {
         a.is_no_later_than(b)
       }
+    }
+  }
+}
+
+// What's before an instant is before all that follow that one.
+proof fn order_through(first: Instant, second: Instant) {
+  require first.rate > 0, second.rate > 0, not second.is_no_later_than(first)
+  claim every third: Instant {
+    if third.rate > 0 and second.is_no_later_than(third) {
+      first.is_no_later_than(third) and not third.is_no_later_than(first)
     }
   }
 }

@@ -4,6 +4,7 @@ import server/store
 import ./airspace { Obstacle }
 import ./closures { Closure }
 import ./flights { Delay, Flight }
+import ./instants
 import ./names { FlightId, Name }
 import ./refusal { Occupied, Refusal, Stale }
 import ./separation { are_separated }
@@ -519,12 +520,15 @@ pub fn State.extend(edit self, caller: Name, name: Name, until: Time) fails Refu
 }
 
 fn State.check_unoccupied(self, closure: Closure) fails Occupied {
-  if @flights.all()
-        .to_list()
-        .first_where(((_, flight)) => closures.entry(flight, 0, closure) is not none)
-      is some((id, _)) {
-    fail Occupied { flight: id }
+  claim succeeds == every id: FlightId {
+    if @flights.row(id) is some(flight) { closures.stays_out(flight, 0, closure) }
   }
+
+  claim if fails Occupied { flight: id } { @is_first_in_way(id, closure) }
+
+  filed = @flights.all().to_list()
+  entries = filed.map(((_, flight)) => closures.entry(flight, 0, closure))
+  if instants.find_earliest(entries) is some(first) { fail Occupied { flight: filed[first].0 } }
 }
 
 pub fn State.reopen(edit self, caller: Name, name: Name) fails Refusal {

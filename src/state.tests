@@ -81,6 +81,32 @@ test "an extension is only stopped by a flight that would reach its box, allowin
   expect field.closures.get("crane") == crane(0, units.last_time)
 }
 
+test "entries are compared exactly, even the fastest flights' at the latest time" {
+  var field = State()
+  departs = units.last_time - 1
+
+  // They reach the crane 25 microseconds apart, in the same millisecond.
+  field.flights.put(("blue", "a"), samples.flight(departs, [
+    (0, -9_999, 0, 30),
+    (1, 10_000, 0, 30),
+  ]))
+  field.flights.put(("red", "a"), samples.flight(departs, [(0, -9_998, 0, 60), (1, 10_000, 0, 60)]))
+  expect field.close("manager", "crane", crane(0, units.last_time)) fails Occupied {
+    flight: ("red", "a"),
+  }
+}
+
+test "of flights that enter at the same instant, the one that's listed first is named" {
+  var field = State()
+  ids: List<FlightId> = [("red-2", "a"), ("red", "b-1"), ("red", "b"), ("red0", "a")]
+  for departs, id in ids { field.flights.put(id, hover(departs, 60, 50)) }
+  for (id, _) in field.flights.all().to_list() {
+    expect field.close("manager", "crane", crane(30, 40)) fails Occupied { flight: named }
+      and named == id
+    field.flights.remove(id)
+  }
+}
+
 test "a flight and a closure are kept until a day after they end" {
   var field = field_with_flight()
   field.close("manager", "crane", crane(0, 161))

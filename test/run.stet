@@ -102,7 +102,7 @@ fn extend_in_full_file(edit manager: Connection) {
     expect_reply(edit manager, "CLOSE corner-{i} {first_second} {far_corner}", "OK")
   }
 
-  occupied = "ERR occupied red/day-1-0 is filed through that box"
+  occupied = "ERR occupied red/day-2-0 is filed through that box"
   expect_reply(edit manager, "EXTEND middle {last_time}", occupied)
   expect_reply(edit manager, "EXTEND corner-0 {last_time}", "OK")
 }
