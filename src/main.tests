@@ -3,6 +3,7 @@ import tasks
 import time
 import server/scenarios {
   checkpoint, move_clock, power_loss, send_sigterm, set_disk_fault, start, wait, write_bytes,
+  write_bytes_until,
 }
 import ./model { Command, Label, Minute, Model, Spot, Team }
 
@@ -1368,6 +1369,22 @@ test "hanging up discards the draft, and a line that was cut off doesn't run" {
 
     sign_in("red", "red")
     expect send("red", "DRAFT\nFLIGHTS") == "OK 0\nOK 0"
+  })
+}
+
+// Writes to the connection, and reads nothing.
+fn post(connection: Str, text: Str) { _ = write_bytes_until(connection, text, 0s, _ => true) }
+
+test "lines that were sent together all run, though their sender has hung up" {
+  with_server(() => {
+    close_crane()
+    larger = "crane 2040-05-01T10:00:00Z 2040-05-01T10:30:00Z -9,-9,0 9,9,50"
+    post("manager", "CLOSURES\nREOPEN crane\nCLOSE {larger}\n{each("", "REOPEN crane")}")
+    scenarios.close("manager")
+
+    wait(1s)
+    sign_in("manager", "manager")
+    expect send("manager", "CLOSURES") == "OK 1\n{larger}"
   })
 }
 
