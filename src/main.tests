@@ -1388,6 +1388,35 @@ test "lines that were sent together all run, though their sender has hung up" {
   })
 }
 
+// These lines change nothing, but their replies are more than a connection holds if nobody reads.
+fn clogging_lines() -> Text {
+  long = flight("long", "10:00:00", "0,0,30{" HOVER 1".repeat(199)}")
+  "FLIGHT {long}\n{"DRAFT\n".repeat(60)}ROLLBACK\n"
+}
+
+test "whenever replies stop getting through, each whole line takes effect, in order" (
+  commands: [Command; 8],
+  has_logged_in: Bool,
+  hangs_up: Bool,
+) {
+  with_server(() => {
+    var expected = Model(), lines = ""
+    if has_logged_in { sign_in("old", "manager") } else { lines = "LOGIN {token_of("manager")}\n" }
+    if not hangs_up { lines.add(clogging_lines()) }
+    last: List<Command> = [:reopen(:two), :close(:two, :east, 3)]
+    for command in commands[..] + last {
+      lines.add("{expected.request(:manager, command)}\n")
+      _ = expected.apply(:manager, command)
+    }
+
+    post("old", "{lines}REOPEN two")
+    if hangs_up { scenarios.close("old") }
+
+    wait(70s)
+    expect send("blue", "DRAFT\nFLIGHTS\nCLOSURES") == expected.listings(:blue)
+  })
+}
+
 test "a shutdown doesn't wait for an idle client" {
   with_server(() => {
     expect send("red", "CLOSURES") == "OK 0"
