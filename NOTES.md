@@ -33,6 +33,7 @@ None.
 - A suggestion is refused with `self_conflict` if the series' own flights conflict, since no delay would part them.
 - A team can't have two flights of one name on file, so repeating a commit that was saved gets `exists`, or `stale` if it altered a flight. One that only has unchanged amendments can be repeated.
 - Lines that are sent together each run, even if an earlier one was refused.
+- Once a reply can't be delivered, or none of it has been read for a minute, the session runs the whole lines that it has read, without replies, and then ends. An overlong line or a shutdown still stops it.
 - A draft is in doubt after `unknown`, or after any refusal of a line whose command is `FLIGHT`, `AMEND`, `REPLAN`, `DROP`, `DELAY` or `ROLLBACK`, even if the draft was empty. Only a successful commit or `ROLLBACK` ends the doubt, which belongs to one connection.
 - The doubt only affects a `COMMIT` without `ANYWAY`, which gets `unsure`. That comes after a malformed or wrong count, and before every other reason.
 - A refused series stays in the draft, and a committed one leaves it.

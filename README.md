@@ -106,6 +106,8 @@ The cursor has one line for each pair that conflicts. It gives the drafted fligh
 
 After `ERR unconfirmed` or no reply, a change may or may not have been saved, so look at `FLIGHTS`, `SHOW` or `CLOSURES`. Hanging up doesn't stop a commit that's running, so on a busy field it may only show many seconds later. Any other `ERR` changes nothing, though it may put the draft in doubt. src/refusal.stet lists the reasons.
 
+**Hanging up.** Every whole line that the server has read takes effect, in order, even if its reply can't be delivered. A line that was cut off doesn't run. But a hang-up can lose lines that the server hasn't read, so only a reply confirms a change.
+
 **Typos and refused edits.** After the login, an unknown command gets `ERR unknown`, a blank line gets no reply, and the session goes on. After `ERR unknown`, or any `ERR` for a `FLIGHT`, `AMEND`, `REPLAN`, `DROP`, `DELAY` or `ROLLBACK`, the draft is *in doubt*, since it may not be what you meant to fly. Check it with `DRAFT`, mend it and send `COMMIT count ANYWAY`, or start again with `ROLLBACK`. Only a successful commit or `ROLLBACK` ends the doubt.
 
 **Amending.** Nothing on file changes or is locked until the commit. A draft's `CHECK`, `SUGGEST` and `COMMIT` leave out the originals of its own amendments, so flights can swap slots, but those originals still block every other draft and closure. If an original has since been canceled or changed, the three get `ERR stale team/name`. `DROP` that amendment, and then `AMEND` the flight again, or draft it with `FLIGHT` if it's gone. Otherwise, once the second of any original's departure has come, they get `ERR departed`, however late its amendment departs. A commit looks at the clock again when its checks end, but saving itself can still cross a departure, so don't leave an amendment to the last moment. Even the manager can only amend its own flights, and only until they depart.

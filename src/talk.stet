@@ -4,13 +4,12 @@ import net
 import server/auth_throttle
 import server/config
 import server/listener
+import ./link { Link }
 import ./names { Name }
 import ./protocol
 import ./refusal { Occupied, Refusal, Stale }
 import ./replies
 import ./session { Session }
-
-const max_line_size = 16_384
 
 // A draft is lost with its connection, so a team that has signed in gets time to think.
 const session_idle_timeout = 1h
@@ -23,14 +22,15 @@ pub const options: listener.Options = listener.Options {
 }
 
 pub fn handle_connection(edit connection: listener.Connection, tokens: config.Tokens) {
-  greeting = next_line(edit connection)
+  greeting = link.read_line(edit connection)
   team = sign_in(connection.socket, greeting, tokens) catch reason {
     return connection.send("{replies.refused(reason)}\n")
   }
 
-  send_now(edit connection, "OK {team}")
   connection.idle_timeout = session_idle_timeout
-  run_session(edit connection, Session(team))
+  var client = Link()
+  client.send(connection, "OK {team}")
+  run_session(edit connection, edit client, Session(team))
 }
 
 fn sign_in(socket: net.Conn, line: [u8], tokens: config.Tokens) -> Name {
@@ -42,9 +42,9 @@ fn sign_in(socket: net.Conn, line: [u8], tokens: config.Tokens) -> Name {
   }
 }
 
-fn run_session(edit connection: listener.Connection, take session: Session) {
+fn run_session(edit connection: listener.Connection, edit client: Link, take session: Session) {
   loop {
-    line = next_line(edit connection)
+    line = client.next_line(edit connection)
     if line.utf8() is some(text) and text.is_blank() { continue }
     reply = session.answer_line(line) catch e {
       match e {
@@ -58,19 +58,8 @@ fn run_session(edit connection: listener.Connection, take session: Session) {
       }
     }
 
-    send_now(edit connection, reply)
+    client.send(connection, reply)
   }
-}
-
-// `send` alone holds a reply back while more requests are waiting, and those may take many seconds.
-fn send_now(edit connection: listener.Connection, reply: Str) {
-  connection.send("{reply}\n")
-  connection.flush()
-}
-
-fn next_line(edit connection: listener.Connection) -> List<u8> {
-  connection.mark_idle()
-  connection.read_line(max_line_size)
 }
 
 pub fn send_goodbye(socket: net.Conn, reason: listener.EndReason) {
