@@ -1417,6 +1417,28 @@ test "whenever replies stop getting through, each whole line takes effect, in or
   })
 }
 
+// Each team already has one session, which has the team's name.
+fn add_sessions(team: Str, count: Int) {
+  for i in 0..count { sign_in("{team}-{i}", team) }
+}
+
+fn expect_too_many(team: Str) {
+  reply = write_bytes("extra", "LOGIN {token_of(team)}\nCLOSE {crane}\n", 100ms)
+  expect reply.bytes().utf8_lossy() == "ERR too_many that would be over a limit\n"
+  expect reply.is_closed()
+  scenarios.close("extra")
+}
+
+test "a team's thirty-third session is refused, which costs nobody a login or a draft" {
+  with_server(() => {
+    draft("red", "one", "10:00:00", eastward)
+    add_sessions("red", 31)
+    for _ in 0..3 { expect_too_many("red") }
+    for team in ["blue", "manager"] { add_sessions(team, 1) }
+    expect send("red", "COMMIT 1") == "OK 1"
+  })
+}
+
 test "a shutdown doesn't wait for an idle client" {
   with_server(() => {
     expect send("red", "CLOSURES") == "OK 0"
