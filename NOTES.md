@@ -19,6 +19,7 @@ None.
 13. Only my team can alter my flight, only by committing an amendment, and nobody can once it has departed.
 14. Extending a closure never opens airspace that was closed, even for a moment, and a confirmed extension survives a crash.
 15. However long my commit's checks take, it never replaces a flight that departed during them.
+16. No team ever holds more than 32 sessions.
 
 ## Other rules
 - Each flight states its own separation, of at least 1 m, and two flights keep the larger of theirs.

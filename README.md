@@ -118,6 +118,8 @@ After `ERR unconfirmed` or no reply, a change may or may not have been saved, so
 
 **A flight in the way.** `ERR occupied` names the flight whose first instant in the closure, drift included, is earliest. Of an exact tie, it names the one that `FLIGHTS` lists first. A closure that was being extended still has its old end. Extend it only up to that flight, or have the flight amended or canceled first. A flight that has landed is in the way too, and then the manager can `CLOSE` the box under a new name, from after that landing.
 
+**Sessions.** Each team, the manager too, may have 32, counting any that's finishing its lines. A further valid `LOGIN` gets `ERR too_many` at once, and its connection closes. However a session ends, its place comes free. Give the server room for every team's 32, at 8 MB of memory each, or logins can still get `ERR busy`. It logs its number of slots as it starts.
+
 **Limits.** Coordinates reach 10 km from the origin. A separation is 1 to 1,000 m, and a drift 0 to 1,000 m. A flight has up to 200 waypoints, and a flight, a delay or a window lasts up to 86,400 s. There's room for 100 flights in a series, 1,000 on file for each team, and 1,000 closures. An amendment counts in its series, but takes no more room on file, and nor does an extension. A `FETCH` takes up to 1,000 lines. Checking the largest series takes 2 to 4 s for each 1,000 of the longest flights that are in the air with it, and other writes wait while such a commit runs. A `SUGGEST` or a `FETCH` gives up with `ERR busy` if a search takes over 30 s.
 
 ## What's proved
@@ -152,6 +154,9 @@ After `ERR unconfirmed` or no reply, a change may or may not have been saved, so
 - Any line that's refused leaves the draft's flights as they were, and the cursor with the same conflicts left to list.
 - An unknown command or a refused edit puts the draft in doubt, and nothing else does. Only a successful commit or `ROLLBACK` ends the doubt, and the draft is then empty.
 - A draft that's in doubt is only filed by a `COMMIT` that says `ANYWAY`.
+
+**Sessions.** That each session takes a place, and gives it back when it ends, is only tested.
+- No team ever holds more than 32 places, and it's only refused one when it holds 32.
 
 **Suggestions**
 - The search gives the smallest delay in the window with which no flight conflicts or departs in the past, and says `blocked` only if there is none. That it finishes within its 30 s isn't proved. `SUGGEST` gives it the session's draft, and the field and the clock as it has just read them, leaving out the draft's originals and nothing else.

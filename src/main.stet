@@ -10,6 +10,7 @@ import server/listener
 import server/rules
 import server/saved_state
 import ./names { Name }
+import ./roster { Roster, Sessions }
 import ./state { database }
 import ./talk
 
@@ -58,7 +59,8 @@ fn main() {
   system.private_file_modes()
   options = cli.read<Options>("flight-filing")
   tokens = read_tokens()
-  with saved_state.Store = database.open_in(options.data.path(), saved_state.Options {}) {
+  with saved_state.Store = database.open_in(options.data.path(), saved_state.Options {}),
+      Sessions = Roster() {
     database.upkeep().run(() => serve(options.listen, tokens))
   }
 }

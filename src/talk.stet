@@ -9,6 +9,7 @@ import ./names { Name }
 import ./protocol
 import ./refusal { Occupied, Refusal, Stale }
 import ./replies
+import ./roster { Sessions }
 import ./session { Session }
 
 // A draft is lost with its connection, so a team that has signed in gets time to think.
@@ -27,6 +28,7 @@ pub fn handle_connection(edit connection: listener.Connection, tokens: config.To
     return connection.send("{replies.refused(reason)}\n")
   }
 
+  _place = Sessions.join(team) else return connection.send("{replies.refused(:too_many)}\n")
   connection.idle_timeout = session_idle_timeout
   var client = Link()
   client.send(connection, "OK {team}")

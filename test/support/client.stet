@@ -25,11 +25,25 @@ pub fn with_session<T>(
   talk: fn(edit Connection) -> T fails listener.EndReason,
   team: Str = "red",
 ) -> T {
-  socket = net.connect("127.0.0.1", port)
-  var session = listener.wrap_outgoing(socket.id(), 60s)
-  expect_reply(edit session, "LOGIN {token_of(team)}", "OK {team}")
-  talk(edit session)
+  with_connection(port, session => {
+    expect_reply(edit session, login(team), "OK {team}")
+    talk(edit session)
+  })
 }
+
+// Hangs up as soon as `talk` returns.
+pub fn with_connection<T>(
+  port: net.Port,
+  talk: fn(edit Connection) -> T fails listener.EndReason,
+) -> T {
+  socket = net.connect("127.0.0.1", port)
+  var connection = wrap(socket)
+  talk(edit connection)
+}
+
+pub fn wrap(socket: net.Conn) -> Connection { listener.wrap_outgoing(socket.id(), 60s) }
+
+pub fn login(team: Str) -> Text { "LOGIN {token_of(team)}" }
 
 pub fn ask(edit session: Connection, request: Str) -> Text {
   session.send("{request}\n")
