@@ -20,9 +20,9 @@ pub fn start_server(port: net.Port, folder: Str = "data") -> exec.Child {
   server
 }
 
-pub fn with_session<T>(
+pub fn with_session<T, E>(
   port: net.Port,
-  talk: fn(edit Connection) -> T fails listener.EndReason,
+  talk: fn(edit Connection) -> T fails E,
   team: Str = "red",
 ) -> T {
   with_connection(port, session => {
@@ -32,10 +32,7 @@ pub fn with_session<T>(
 }
 
 // Hangs up as soon as `talk` returns.
-pub fn with_connection<T>(
-  port: net.Port,
-  talk: fn(edit Connection) -> T fails listener.EndReason,
-) -> T {
+pub fn with_connection<T, E>(port: net.Port, talk: fn(edit Connection) -> T fails E) -> T {
   socket = net.connect("127.0.0.1", port)
   var connection = wrap(socket)
   talk(edit connection)
@@ -62,4 +59,12 @@ pub fn expect_reply(edit session: Connection, request: Str, expected: Str, rows:
 pub fn expect_refusal(edit session: Connection, request: Str, reason: Str) {
   reply = ask(edit session, request)
   if not reply.starts_with("ERR {reason} ") { panic("{request} gave {reply}, not {reason}") }
+}
+
+// A second is well within the time of a large commit, but leaves room for a slow machine.
+pub fn expect_prompt_reply(edit session: Connection, request: Str, expected: Str) {
+  began = Clock.monotonic()
+  expect_reply(edit session, request, expected)
+  taken = Clock.monotonic() - began
+  if taken > 1s { panic("{expected} took {taken}") }
 }
