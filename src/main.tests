@@ -1481,6 +1481,56 @@ test "of logins that race for a team's last places, just as many get in" {
   })
 }
 
+// One of Red's earlier connections, which reads no replies, and may cancel a flight.
+data Leftover { has_logged_in: Bool, is_clogged: Bool, cancel: CancelSent, hangs_up: Bool }
+type CancelSent = not_at_all | cut_off | together | later
+
+fn Leftover.leave(self, name: Str) {
+  var lines = if @has_logged_in { "CLOSURES\n" } else { "LOGIN {token_of("red")}\n" }
+  if @is_clogged { lines.add(clogging_lines()) }
+  if @cancel == :cut_off { lines.add("CANCEL red/{name}") }
+  if @cancel == :together { lines.add("CANCEL red/{name}\r\n") }
+  post(name, lines)
+  wait(100ms)
+  if @cancel == :later {
+    post(name, "{"FLIGHTS\r\n".repeat(9)}CANCEL red/{name}\nFLIGHTS\n")
+  }
+
+  if @hangs_up { scenarios.close(name) }
+}
+
+test "once a login is answered, nothing that its team had sent changes what's on file" (
+  leftovers: [Leftover; 3],
+) {
+  with_server(() => {
+    for i, leftover in leftovers {
+      file("red", "old-{i}", "1{i}:00:00", aside)
+      if leftover.has_logged_in { sign_in("old-{i}", "red") }
+    }
+
+    for i, leftover in leftovers { leftover.leave("old-{i}") }
+    expect_prompt_login("visitor", "blue")
+
+    // Only a change that's stuck behind unread replies is a reason to wait.
+    may_wait =
+      leftovers.any(leftover => leftover.is_clogged and leftover.cancel is :together | :later)
+    seen =
+      write_bytes("new", "LOGIN {token_of("red")}\nFLIGHTS\n", if may_wait { 200s } else { 1s })
+    wait(200s)
+    expect seen.bytes().utf8_lossy() == "OK red\n{send("blue", "FLIGHTS")}\n"
+
+    // Nor is that done by dropping lines, though a hang-up may lose one that wasn't read.
+    for i, leftover in leftovers {
+      if leftover.cancel == :later and leftover.hangs_up { continue }
+      expect filed_names("blue").has("red/old-{i}") == (leftover.cancel is :not_at_all | :cut_off)
+    }
+  })
+}
+
+fn expect_prompt_login(connection: Str, team: Str) {
+  expect write_bytes(connection, "LOGIN {token_of(team)}\n", 100ms).bytes() == "OK {team}\n"
+}
+
 test "a shutdown doesn't wait for an idle client" {
   with_server(() => {
     expect send("red", "CLOSURES") == "OK 0"
