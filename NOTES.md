@@ -20,6 +20,7 @@ None.
 14. Extending a closure never opens airspace that was closed, even for a moment, and a confirmed extension survives a crash.
 15. However long my commit's checks take, it never replaces a flight that departed during them.
 16. No team ever holds more than 32 sessions.
+17. Once my login is answered, no line that the server got from my team before that login changes what's on file.
 
 ## Other rules
 - Each flight states its own separation, of at least 1 m, and two flights keep the larger of theirs.
@@ -35,6 +36,7 @@ None.
 - A team can't have two flights of one name on file, so repeating a commit that was saved gets `exists`, or `stale` if it altered a flight. One that only has unchanged amendments can be repeated.
 - Lines that are sent together each run, even if an earlier one was refused.
 - Once a reply can't be delivered, or none of it has been read for a minute, the session runs the whole lines that it has read, without replies, and then ends. An overlong line or a shutdown still stops it.
+- A login's wait has no time limit of its own. It may also cover a change that a busy teammate sent just after it. If its client hangs up, it keeps its place, and the lines that were read with it still run.
 - A draft is in doubt after `unknown`, or after any refusal of a line whose command is `FLIGHT`, `AMEND`, `REPLAN`, `DROP`, `DELAY` or `ROLLBACK`, even if the draft was empty. Only a successful commit or `ROLLBACK` ends the doubt, which belongs to one connection.
 - The doubt only affects a `COMMIT` without `ANYWAY`, which gets `unsure`. That comes after a malformed or wrong count, and before every other reason.
 - A refused series stays in the draft, and a committed one leaves it.

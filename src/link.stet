@@ -1,32 +1,139 @@
-// Carries a session's lines and replies. Lines that have been read outlast the connection.
+// Carries a session's lines and replies, and clears its team's later logins whenever it's between
+// two lines. Lines that have been read outlast the connection.
+import net
+import sockets { Sockets }
 import tasks
 import server/listener { Connection, EndReason }
+import ./protocol
+import ./roster { Place, Sessions }
 
-const max_line_size = 16_384
+pub const max_line_size = 16_384
 
 // How long a client may go without reading any of a reply.
 const write_timeout = 60s
 
+// This only bounds memory. A login waits for input that's further ahead, until that can be read.
+const max_read_ahead = 1 << 20
+
+// The login can be cleared, at the latest, once this many more bytes of input have been run.
+data Backlog { login: Int, size: Size }
+
 pub type Link {
+  place: Place,
+  backlog: Backlog? = none,
   is_lost: Bool = false,  // Nothing more is sent, or read from the socket.
 }
 
-pub fn Link.new() -> Link { Link {} }
+pub fn Link.new(take place: Place) -> Link { Link { place } }
 
-pub fn read_line(edit connection: Connection) -> List<u8> {
-  connection.mark_idle()
-  connection.read_line(max_line_size)
-}
+pub fn Link.next_line(edit self, edit connection: Connection) -> List<u8> {
+  loop {
+    @clear_logins(edit connection)
+    connection.mark_idle()
+    line = if connection.buffered().has('\n') {
+      connection.read_line(max_line_size)
+    } else if @is_lost {
+      fail EndReason.aborted
+    } else {
+      connection.read_line_or(max_line_size, @place.news(), () => @has_new_login()) else continue
+    }
 
-pub fn Link.next_line(self, edit connection: Connection) -> List<u8> {
-  if @is_lost and not connection.buffered().has('\n') { fail EndReason.aborted }
-  read_line(edit connection)
+    if edit @backlog is some(backlog) {
+      ending = if connection.had_crlf { 2 } else { 1 }
+      backlog.size = max(backlog.size - line.size - ending, 0)
+    }
+
+    return line
+  }
 }
 
 // This writes to the socket itself, because a `Connection` gives no more lines once one of its own
 // writes has failed.
-pub fn Link.send(edit self, connection: Connection, reply: Str) {
+pub fn Link.send(edit self, edit connection: Connection, reply: Str) {
   if @is_lost { return }
-  outcome = tasks.idle_write_timeout(write_timeout, () => Net.write(connection.socket, "{reply}\n"))
-  @is_lost = outcome is not :sent
+  (socket, line) = (connection.socket, "{reply}\n")
+  :sent(count) = Net.write_some(socket, line) else {
+    @is_lost = true
+    return
+  }
+
+  if count == line.size { return }
+
+  // The client is slow to read, or its link has died, which is no reason for a login to wait.
+  (_, outcome) = tasks.race(
+    () => {
+      while not tasks.is_canceled() and @place.news().wait_until(forever, () => @has_new_login()) {
+        tasks.uncanceled(forever, () => @clear_logins(edit connection))
+      }
+    },
+    () => tasks.idle_write_timeout(write_timeout, () => Net.write(socket, line.bytes[count..])),
+  )
+  if outcome is not :sent { @is_lost = true }
 }
+
+fn Link.has_new_login(self) -> Bool {
+  @backlog is none and Sessions.uncleared_login(@place) is not none
+}
+
+// Clears each login that it can, and keeps the backlog of the first that it can't.
+fn Link.clear_logins(edit self, edit connection: Connection) {
+  loop {
+    var backlog = @backlog.take() else Backlog {
+      login: Sessions.uncleared_login(@place) else return,
+      size: most_arrived(connection),
+    }
+
+    if @read_ahead(edit connection, backlog.size) {
+      backlog.size = end_of_last_change(connection.buffered().first_items(backlog.size))
+    }
+
+    if backlog.size > 0 {
+      @backlog = backlog
+      return
+    }
+
+    Sessions.clear(@place, backlog.login)
+  }
+}
+
+// The most input that can be waiting, here and in the system. That bounds a login's wait for a
+// client that never stops sending.
+fn most_arrived(connection: Connection) -> Size {
+  :ok(:number(capacity)) =
+    Sockets.get_option(connection.socket, :receive_buffer) else return Size.max_items()
+  connection.buffered_size() + capacity
+}
+
+// Buffers as much of the next `size` bytes as has arrived, or returns false if there's no room yet.
+fn Link.read_ahead(edit self, edit connection: Connection, size: Size) -> Bool {
+  while connection.buffered_size() < size and not @is_lost {
+    match Net.peek(connection.socket) {
+      :quiet => break
+      :broken => @is_lost = true
+      :has_input => {
+        if connection.buffered_size() >= max_read_ahead { return false }
+        connection.fill_buffer() catch reason {
+          // A client that has only closed its sending side still gets its replies.
+          @is_lost = reason is not :closed
+          break
+        }
+      }
+    }
+  }
+
+  true
+}
+
+// Returns where the last whole line that may change what's on file ends, or 0 if there's none.
+fn end_of_last_change(input: [u8]) -> Size {
+  var end = end_of_last_line(input)
+  while end > 0 {
+    start = end_of_last_line(input[..end - 1])
+    if (protocol.parse(input[start..end]).may_change_file() catch _ { false }) { break }
+    end = start
+  }
+
+  end
+}
+
+fn end_of_last_line(input: [u8]) -> Size { (input.find_last('\n') else return 0) + 1 }

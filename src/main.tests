@@ -1372,7 +1372,7 @@ test "hanging up discards the draft, and a line that was cut off doesn't run" {
   })
 }
 
-// Writes to the connection, and reads nothing.
+// Writes without waiting for a reply. Any earlier replies that have arrived are discarded.
 fn post(connection: Str, text: Str) { _ = write_bytes_until(connection, text, 0s, _ => true) }
 
 test "lines that were sent together all run, though their sender has hung up" {
@@ -1382,16 +1382,15 @@ test "lines that were sent together all run, though their sender has hung up" {
     post("manager", "CLOSURES\nREOPEN crane\nCLOSE {larger}\n{each("", "REOPEN crane")}")
     scenarios.close("manager")
 
-    wait(1s)
     sign_in("manager", "manager")
     expect send("manager", "CLOSURES") == "OK 1\n{larger}"
   })
 }
 
-// These lines change nothing, but their replies are more than a connection holds if nobody reads.
+// These lines change nothing, but their replies are over twice what a connection holds unread.
 fn clogging_lines() -> Text {
   long = flight("long", "10:00:00", "0,0,30{" HOVER 1".repeat(199)}")
-  "FLIGHT {long}\n{"DRAFT\n".repeat(60)}ROLLBACK\n"
+  "FLIGHT {long}\n{"DRAFT\n".repeat(100)}ROLLBACK\n"
 }
 
 test "whenever replies stop getting through, each whole line takes effect, in order" (
@@ -1529,6 +1528,79 @@ test "once a login is answered, nothing that its team had sent changes what's on
 
 fn expect_prompt_login(connection: Str, team: Str) {
   expect write_bytes(connection, "LOGIN {token_of(team)}\n", 100ms).bytes() == "OK {team}\n"
+}
+
+test "a login doesn't wait for a teammate who is idle, has sent half a line or keeps polling" {
+  with_server(() => {
+    add_sessions("red", 2)
+    post("red-0", "COMM")
+    _ = tasks.all(
+      () => {
+        for _ in 0..200 {
+          reply = write_bytes_until("red-1", "CLOSURES\n", 1s, so_far => so_far.bytes().has('\n'))
+          expect reply.bytes() == "OK 0\n"
+        }
+      },
+      () => expect_prompt_login("new", "red"),
+    )
+    expect refusal_of("red-0", "IT 1") == "count"
+  })
+}
+
+fn leave_stuck_cancel() {
+  file("red", "one", "10:00:00", eastward)
+  post("red", "{clogging_lines()}CANCEL red/one\n")
+  wait(1s)
+}
+
+test "a teammate who is slow to read gets every reply, and keeps its session" {
+  with_server(() => {
+    leave_stuck_cancel()
+    first = write_bytes_until("red", "FLIGHTS\nCLOS", 0s, _ => true)
+    wait(40s)
+    expect send("new", "LOGIN {token_of("red")}\nFLIGHTS") == ""
+
+    replies = concat([first.bytes(), write_bytes("red", "", 1s).bytes()]).utf8_lossy()
+    expect replies.count("\nlong DEPART ") == 100 and replies.ends_with("\nOK\nOK\nOK 0\n")
+    expect send("new", "") == "OK red\nOK 0"
+    expect send("red", "URES") == "OK 0"
+  })
+}
+
+test "a login that's waiting counts as a session, even once its client has hung up" {
+  with_server(() => {
+    leave_stuck_cancel()
+    for i in 0..31 { post("waiting-{i}", "LOGIN {token_of("red")}\n") }
+    scenarios.close("waiting-0")
+    wait(1s)
+    expect_too_many("red")
+
+    wait(60s)
+    expect send("waiting-30", "FLIGHTS") == "OK red\nOK 0"
+    add_sessions("red", 2)
+    expect_too_many("red")
+  })
+}
+
+test "a shutdown doesn't answer a login that's still waiting" {
+  with_server(() => {
+    leave_stuck_cancel()
+    expect send("new", "LOGIN {token_of("red")}") == ""
+    send_sigterm()
+    expect write_bytes("new", "", 1s).bytes().is_empty()
+  })
+}
+
+test "a teammate's login doesn't prolong a silence, a slow line or an unread reply" {
+  with_server(() => {
+    (sent, limit): (Text, Duration) = each(("", 1h), ("COMM", 30s), (clogging_lines(), 60s))
+    post("red", sent)
+    wait(limit - 15s, jumps: 2)
+    add_sessions("red", 31)
+    expect_too_many("red")
+    wait(15s)
+    sign_in("next", "red")
+  })
 }
 
 test "a shutdown doesn't wait for an idle client" {

@@ -29,6 +29,10 @@ pub type Request =
   | reopen(Name)
   | closures
 
+pub fn Request.may_change_file(self) -> Bool {
+  self is :commit(_, _) | :cancel(_, _) | :close(_, _) | :extend(_, _) | :reopen(_)
+}
+
 // Returns the token from a connection's first line.
 pub fn parse_login(line: [u8]) -> Text? {
   ["LOGIN", token] = (try line.utf8()).words().list() else return none

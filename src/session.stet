@@ -78,6 +78,9 @@ fn Session.respond(edit self, request: Request) -> Text {
   claim before Session.commit(_, count, ignores_doubt) { request == :commit(count, ignores_doubt) }
   claim @team == old @team
 
+  // A login only waits for the requests that may change what's on file, so no other does.
+  claim if not request.may_change_file() { saved_state.Database.change never called }
+
   // An extension is judged under this team's name, with the closure and the end that it asked for.
   claim before State.extend(_, caller, name, until) {
     caller == (old @team) and request == :extend(name, until)

@@ -1,6 +1,7 @@
 // Handles one connection: it signs a team in, and then answers each of its lines.
 import error
 import net
+import tasks
 import server/auth_throttle
 import server/config
 import server/listener
@@ -23,15 +24,20 @@ pub const options: listener.Options = listener.Options {
 }
 
 pub fn handle_connection(edit connection: listener.Connection, tokens: config.Tokens) {
-  greeting = link.read_line(edit connection)
+  connection.mark_idle()
+  greeting = connection.read_line(link.max_line_size)
   team = sign_in(connection.socket, greeting, tokens) catch reason {
     return connection.send("{replies.refused(reason)}\n")
   }
 
-  _place = Sessions.join(team) else return connection.send("{replies.refused(:too_many)}\n")
+  place = Sessions.join(team) else return connection.send("{replies.refused(:too_many)}\n")
+  if not place.news().wait_until(forever, () => Sessions.is_cleared(place)) or tasks.is_canceled() {
+    fail listener.EndReason.draining
+  }
+
   connection.idle_timeout = session_idle_timeout
-  var client = Link()
-  client.send(connection, "OK {team}")
+  var client = Link(place)
+  client.send(edit connection, "OK {team}")
   run_session(edit connection, edit client, Session(team))
 }
 
@@ -60,7 +66,7 @@ fn run_session(edit connection: listener.Connection, edit client: Link, take ses
       }
     }
 
-    client.send(connection, reply)
+    client.send(edit connection, reply)
   }
 }
 

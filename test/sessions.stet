@@ -23,9 +23,28 @@ fn crowd_out_others(port: net.Port) {
   }
 }
 
+const crane = "crane 2040-05-01T10:00:00Z 2040-05-01T10:30:00Z"
+
+fn hang_up_without_reading(port: net.Port, ending: Str) {
+  with_session(port, team: "manager", manager => {
+    expect_reply(edit manager, "CLOSE {crane} -5,-5,0 5,5,50", "OK")
+    manager.send("CLOSURES\nREOPEN crane\nCLOSE {crane} -9,-9,0 9,9,50\n{ending}")
+  })
+
+  with_session(port, team: "manager", manager => {
+    expect_reply(edit manager, "CLOSURES", "OK 1")
+    if manager.read_line(99) != "{crane} -9,-9,0 9,9,50" { panic("the box wasn't enlarged") }
+    expect_reply(edit manager, "REOPEN crane", "OK")
+  })
+}
+
 fn main() {
   port = settings.port("PORT") else panic("PORT isn't set")
   server = start_server(port)
   crowd_out_others(port)
+  for _ in 0..25 {
+    for ending in ["", "REOPEN crane"] { hang_up_without_reading(port, ending) }
+  }
+
   if exec.stop(server, :term, 10s) is not :exited(0) { panic("the server didn't stop cleanly") }
 }
