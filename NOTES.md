@@ -1,7 +1,7 @@
 # Notes
 
 ## Open questions
-None.
+- **Which of two logins came first, if they arrive together?** The server can't tell, so one with no change sent behind it waits for one that has, and two that both have go in the order that they're read. A connection that's still waiting to be accepted doesn't count as having reached the server. So for rule 17, "log in afresh" means on a new connection, which is accepted after the old one. Is that enough?
 
 ## Rules that must always hold
 1. My committed flight keeps its separation from every other, between waypoints as well as at them, even if both aircraft drift as far as they said they might.

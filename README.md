@@ -104,7 +104,7 @@ The cursor has one line for each pair that conflicts. It gives the drafted fligh
     name time point DRAFT name their-point DISTANCE meters REQUIRED meters
     name time point CLOSURE name
 
-After `ERR unconfirmed` or no reply, a change may or may not have been saved, so look at `FLIGHTS`, `SHOW` or `CLOSURES`. After no reply, log in afresh, and then look, since hanging up doesn't stop a line that has been sent. Any other `ERR` changes nothing, though it may put the draft in doubt. src/refusal.stet lists the reasons.
+After `ERR unconfirmed` or no reply, a change may or may not have been saved, so look at `FLIGHTS`, `SHOW` or `CLOSURES`. After no reply, log in afresh, and then look, on a new connection, since hanging up doesn't stop a line that has been sent. Any other `ERR` changes nothing, though it may put the draft in doubt. src/refusal.stet lists the reasons.
 
 **Hanging up.** Every whole line that the server has read takes effect, in order, even if its reply can't be delivered. A line that was cut off doesn't run. But a hang-up can lose lines that the server hasn't read, so only a reply confirms a change.
 

@@ -26,6 +26,19 @@ pub type Link {
 
 pub fn Link.new(take place: Place) -> Link { Link { place } }
 
+// Waits until no line that the team sent before this session's login can change what's on file.
+pub fn Link.wait_for_team(edit self, edit connection: Connection) {
+  // Logins that arrive together may be read in any order, so let those with changes go first.
+  _ = tasks.sleep(1ms)
+  if @read_ahead(edit connection, most_arrived(connection))
+      and end_of_last_change(connection.buffered()) == 0 {
+    Sessions.go_last(@place)
+  }
+
+  is_cleared = @place.news().wait_until(forever, () => Sessions.is_cleared(@place))
+  if not is_cleared or tasks.is_canceled() { fail EndReason.draining }
+}
+
 pub fn Link.next_line(edit self, edit connection: Connection) -> List<u8> {
   loop {
     @clear_logins(edit connection)

@@ -1,7 +1,6 @@
 // Handles one connection: it signs a team in, and then answers each of its lines.
 import error
 import net
-import tasks
 import server/auth_throttle
 import server/config
 import server/listener
@@ -31,12 +30,9 @@ pub fn handle_connection(edit connection: listener.Connection, tokens: config.To
   }
 
   place = Sessions.join(team) else return connection.send("{replies.refused(:too_many)}\n")
-  if not place.news().wait_until(forever, () => Sessions.is_cleared(place)) or tasks.is_canceled() {
-    fail listener.EndReason.draining
-  }
-
   connection.idle_timeout = session_idle_timeout
   var client = Link(place)
+  client.wait_for_team(edit connection)
   client.send(edit connection, "OK {team}")
   run_session(edit connection, edit client, Session(team))
 }

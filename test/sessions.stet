@@ -2,6 +2,7 @@
 import exec
 import net
 import settings
+import tasks
 import ./support/client {
   expect_refusal, expect_reply, login, start_server, with_connection, with_session,
 }
@@ -38,6 +39,21 @@ fn hang_up_without_reading(port: net.Port, ending: Str) {
   })
 }
 
+// The server is paused, so that it finds both logins at once, and reads the later one first.
+fn log_in_together(server: exec.Child, port: net.Port) {
+  with_connection(port, earlier => {
+    _ = tasks.sleep(50ms)
+    if Exec.signal(server, :stop, false) is not :done { panic("the server wasn't paused") }
+    _ = tasks.sleep(50ms)
+    with_connection(port, later => {
+      earlier.send("{login("manager")}\nCLOSE {crane} -5,-5,0 5,5,50\n")
+      later.send("{login("manager")}\nCLOSURES\n")
+      if Exec.signal(server, :cont, false) is not :done { panic("the server wasn't resumed") }
+      if later.read_exact(16) != "OK manager\nOK 1\n" { panic("a login overtook a change") }
+    })
+  })
+}
+
 fn main() {
   port = settings.port("PORT") else panic("PORT isn't set")
   server = start_server(port)
@@ -46,5 +62,6 @@ fn main() {
     for ending in ["", "REOPEN crane"] { hang_up_without_reading(port, ending) }
   }
 
+  log_in_together(server, port)
   if exec.stop(server, :term, 10s) is not :exited(0) { panic("the server didn't stop cleanly") }
 }
