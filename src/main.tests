@@ -1603,6 +1603,17 @@ test "a teammate's login doesn't prolong a silence, a slow line or an unread rep
   })
 }
 
+test "each line has its own 30 s to arrive, though it follows another without a gap" {
+  with_server(() => {
+    post("red", "CLOS")
+    for i in 0..4 {
+      wait(20s)
+      if i % 2 == 1 { sign_in("teammate-{i}", "red") }
+      expect write_bytes("red", "URES\nCLOS", 1s).bytes() == "OK 0\n"
+    }
+  })
+}
+
 test "a shutdown doesn't wait for an idle client" {
   with_server(() => {
     expect send("red", "CLOSURES") == "OK 0"

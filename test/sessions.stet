@@ -54,6 +54,22 @@ fn log_in_together(server: exec.Child, port: net.Port) {
   })
 }
 
+// The teammate's input never runs out, so the login has to stop waiting at what had arrived.
+fn log_in_during_flood(port: net.Port) {
+  with_connection(port, fresh => with_session(port, teammate => {
+    blank_lines = "\n".repeat(1 << 20)
+    tasks.cancel_when(
+      () => {
+        _ = tasks.sleep(200ms)
+        expect_reply(edit fresh, login("red"), "OK red")
+      },
+      () => {
+        while Net.write(teammate.socket, blank_lines) is :sent {}
+      },
+    )
+  }))
+}
+
 fn main() {
   port = settings.port("PORT") else panic("PORT isn't set")
   server = start_server(port)
@@ -63,5 +79,6 @@ fn main() {
   }
 
   log_in_together(server, port)
+  log_in_during_flood(port)
   if exec.stop(server, :term, 10s) is not :exited(0) { panic("the server didn't stop cleanly") }
 }
