@@ -214,6 +214,13 @@ fn commit_in_time(edit field: State, team: Name, series: Series, began: Int) {
     identical(field, old field)
   }
 
+  // Nothing but the series' own flights is touched.
+  claim identical(field.closures, (old field).closures) and every id: FlightId {
+    if not series.drafts.any(draft => id == (team, draft.name)) {
+      field.flights.row(id) == (old field).flights.row(id)
+    }
+  }
+
   var checked = copy field
   checked.commit(team, series, began)
   series.check_not_departed(Clock.now().seconds())

@@ -1,6 +1,6 @@
 // Why `SUGGEST`, `DELAY` and `COMMIT` agree. These functions make the calls that a session does, on
 // a field that doesn't change meanwhile. They're only here to be proved, and the server never runs
-// them.
+// them. They leave out the commit's last look at the clock, which `commit_in_time` covers.
 part of session
 
 import ../airspace { Obstacle }
