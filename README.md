@@ -8,7 +8,7 @@ A TCP server with which several teams share one test field. A team drafts a seri
     TOKENS=red:red-example-token,blue:blue-example-token,manager:manager-example-token \
       tmp/main --listen 127.0.0.1:7400 --data data
 
-`TOKENS` names each team and its token, which in real use should be 16 random bytes in hex. The team named `manager` runs the field. There's no TLS, so keep the server on a network that you trust. Start it only once the machine's clock is right, since it begins by removing what ended over a day ago.
+`TOKENS` names each team and its token, which in real use should be 16 random bytes in hex. The team named `manager` runs the field. There's no TLS, so keep the server on a network that you trust. Start it only once the machine's clock is right, since it begins by removing what ended over a day ago. Setting the clock back can make a departed flight cancelable. Replacing or editing the data folder can lose confirmed flights.
 
 ## An example
 
@@ -75,7 +75,7 @@ An aircraft flies straight from one waypoint to the next at a steady speed. It's
 
 ## The protocol
 
-A request is one line of words. The reply is `OK …` or `ERR reason explanation`, and a listing is `OK n` followed by n lines. A time is RFC 3339 in whole seconds. A point is `east,north,up`, and lengths are in meters, with up to two decimals. A name is 1 to 64 of `a-z`, `0-9`, `-` and `_`.
+A request is one line of words, and one that takes over 30 s to arrive ends the session. The reply is `OK …` or `ERR reason explanation`, and a listing is `OK n` followed by n lines. A time is RFC 3339 in whole seconds. A point is `east,north,up`, and lengths are in meters, with up to two decimals. A name is 1 to 64 of `a-z`, `0-9`, `-` and `_`.
 
 | Request | What it does |
 |-|-|
@@ -104,7 +104,7 @@ The cursor has one line for each pair that conflicts. It gives the drafted fligh
     name time point DRAFT name their-point DISTANCE meters REQUIRED meters
     name time point CLOSURE name
 
-After `ERR unconfirmed` or no reply, a change may or may not have been saved, so look at `FLIGHTS`, `SHOW` or `CLOSURES`. After no reply, log in afresh, and then look, on a new connection, since hanging up doesn't stop a line that has been sent. Any other `ERR` changes nothing, though it may put the draft in doubt. src/refusal.stet lists the reasons.
+After `ERR unconfirmed`, a change may or may not have been saved, so look at `FLIGHTS`, `SHOW` or `CLOSURES`. After no reply, log in afresh, and then look. The line may still be running, even if you've hung up, and a login on a new connection waits for it. Any other `ERR` changes nothing, though it may put the draft in doubt. src/refusal.stet lists the reasons.
 
 **Hanging up.** Every whole line that the server has read takes effect, in order, even if its reply can't be delivered. A line that was cut off doesn't run. But a hang-up can lose lines that the server hasn't read, so only a reply confirms a change.
 
@@ -122,7 +122,7 @@ After `ERR unconfirmed` or no reply, a change may or may not have been saved, so
 
 **Sessions.** Each team, the manager too, may have 32, counting a login that's waiting and a session that's finishing its lines. A further valid `LOGIN` gets `ERR too_many` at once, and its connection closes. However a session ends, its place comes free. Give the server room for every team's 32, at 8 MB of memory each, or logins can still get `ERR busy`. It logs its number of slots as it starts.
 
-**Limits.** Coordinates reach 10 km from the origin. A separation is 1 to 1,000 m, and a drift 0 to 1,000 m. A flight has up to 200 waypoints, and a flight, a delay or a window lasts up to 86,400 s. There's room for 100 flights in a series, 1,000 on file for each team, and 1,000 closures. An amendment counts in its series, but takes no more room on file, and nor does an extension. A `FETCH` takes up to 1,000 lines. Checking the largest series takes 2 to 4 s for each 1,000 of the longest flights that are in the air with it, and other writes wait while such a commit runs. A `SUGGEST` or a `FETCH` gives up with `ERR busy` if a search takes over 30 s.
+**Limits.** Coordinates reach 10 km from the origin. A separation is 1 to 1,000 m, and a drift 0 to 1,000 m. A flight has up to 200 waypoints, and a flight, a delay or a window lasts up to 86,400 s. There's room for 100 flights in a series, 1,000 on file for each team, and 1,000 closures. An amendment counts in its series, but takes no more room on file, and nor does an extension. A `FETCH` takes up to 1,000 lines. Checking the largest series takes 2 to 4 s for each 1,000 of the longest flights that are in the air with it, and other writes wait while such a commit runs. Even `EXTEND` waits its turn behind commits, so send it well before the closure ends. A `SUGGEST` or a `FETCH` gives up with `ERR busy` if a search takes over 30 s. After a `SUGGEST` gets `busy`, try a smaller window.
 
 ## What's proved
 
@@ -135,8 +135,8 @@ After `ERR unconfirmed` or no reply, a change may or may not have been saved, so
 
 **Changes.** "Departed", "in the air" and "in the past" go by the clock when a change's turn comes, not when it's saved. A change that's allowed can still fail to be saved.
 - A `COMMIT` is refused for a wrong count first, and then for a doubt, unless it says `ANYWAY`. Next it's refused for a stale amendment, and then for an original that has departed.
-- A commit that passes its checks reads the clock again, and is then refused just if an original has departed. So however long the checks take, it never replaces a flight that departed during them.
-- Otherwise, a series is filed exactly when its new flights have free names and fit the quota, and no flight departs in the past or conflicts once the originals are gone. That puts every flight on file as it was drafted, in place of any original, and changes nothing else. It's only refused for a conflict if it has one.
+- Otherwise, a series passes its checks exactly when its new flights have free names and fit the quota, and no flight departs in the past or conflicts once the originals are gone. It's only refused for a conflict if it has one.
+- The clock is then read again, and the series is filed unless an original has departed by then. So however long the checks take, a commit never replaces a flight that departed during them. Filing puts every flight on file as it was drafted, in place of any original, and changes nothing else.
 - A commit only alters a filed flight if it's the team's own, hasn't departed, and is still as `AMEND` copied it. An amendment never brings back a flight that's gone.
 - A team can cancel its own flight until it departs, the manager can cancel any that isn't in the air, and nobody else can. With `GROUNDED`, only the manager can, at any time. That removes the named flight and changes nothing else.
 - No cancel removes a flight that's in the air, unless the manager said `GROUNDED` of that flight.
@@ -159,11 +159,12 @@ After `ERR unconfirmed` or no reply, a change may or may not have been saved, so
 
 **Sessions.** That each session takes a place, and gives it back when it ends, is only tested.
 - No team ever holds more than 32 places, and it's only refused one when it holds 32.
+- Only the requests that a login waits for can change what's on file: `COMMIT`, `CANCEL`, `CLOSE`, `EXTEND` and `REOPEN`. The waiting itself is only tested.
 
 **Suggestions**
 - The search gives the smallest delay in the window with which no flight conflicts or departs in the past, and says `blocked` only if there is none. That it finishes within its 30 s isn't proved. `SUGGEST` gives it the session's draft, and the field and the clock as it has just read them, leaving out the draft's originals and nothing else.
 - `DELAY` moves every departure by just that much, and changes nothing else about the flights.
-- If the field hasn't changed, a series that's given the suggested delay isn't refused for a conflict. If it's committed in the second that the search began, it's filed, provided that its new flights have free names and fit the quota and no doubt stops it. With any smaller delay it would be refused. After that second, it may get `past` or `departed`.
+- If the field hasn't changed, a series that's given the suggested delay isn't refused for a conflict. If it's committed in the second that the search began, it passes its checks, provided that its new flights have free names and fit the quota and no doubt stops it. With any smaller delay it would be refused. After that second, it may get `past` or `departed`.
 
 **The cursor**
 - Its pages list each conflicting pair once, and nothing else, among the draft and the flights and closures that it was opened on. Every page but the last is full, and nothing is left after `done`. A `FETCH` that gives up loses nothing.
@@ -173,6 +174,7 @@ After `ERR unconfirmed` or no reply, a change may or may not have been saved, so
 
 - That each change, `AMEND` and `REPLAN` is given the right team, draft, flights, closure and time, to the second, and that the sweep runs at startup and hourly, with the right time. The running server is also compared with a plain model, over generated requests from three teams, typos, power failures, and cancels, amendments and extensions as flights depart and land.
 - That commits and extensions made at the same moment take turns, and that a confirmed series, amendment, cancel or extension survives a crash, a power failure or a bad disk, whole.
+- That a login waits for its team's earlier changes and isn't held up by idle or polling teammates, and that lines which were read still run once their replies can't be delivered.
 - That the session keeps the draft that `AMEND` or `REPLAN` made, and that a successful `EXTEND` or `SUGGEST` leaves the draft and an open cursor alone.
 - That `CHECK` opens the cursor on each filed flight and closure once, under its own name, apart from the draft's originals. Also what `CHECK` and `SUGGEST` reply for a stale amendment or a departed original.
 - The order of the cursor's lines, and turning what was found into their times, places and distances, without overflow. Those are compared with a plain model that samples the paths. That also checks how waypoints become legs, which the proofs share with the code, as they do a flight's landing time.

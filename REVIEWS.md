@@ -38,14 +38,14 @@ Each of these was seen, and the spec doesn't settle it. The owner has since had 
 
 No run filed two conflicting flights, or part of a series.
 
-### Bug, open
+### Bug, since fixed
 1. **A slow commit replaces a flight that has departed meanwhile, and frees its airspace.**
    - Input: let `fK` be `FLIGHT fK DEPART 2040-05-01T10:00:00Z SEPARATION 10 DRIFT 2 FROM x,y,30` with 199 steps of `HOVER 10`, where x is 50 × (K mod 100) and y is 50 × (K div 100). Blue files `f0` to `f999`. Red files `a`, which departs at T, a few seconds from now, with `SEPARATION 10 DRIFT 2 FROM -500,0,30 HOVER 600`. Red sends `AMEND red/a`, `DELAY 3600` and `f1000` to `f1098`, and then `COMMIT 100` half a second before T.
    - What it did: at T + 1 s, on a second connection, `SHOW red/a` gave the departure T, and `AMEND red/a` got `ERR departed`. At T + 2.4 s the commit got `OK 100`, and `a` now departed an hour later. A third team then filed a hover at `-500,0,30` for T + 60 s. That happened in both runs, and with 5,000 flights on file a flight was replaced 5 s after its departure.
    - Right answer: once the server has shown `a` as departed, it stays as it is, and the commit gets `ERR departed`. Rule 13 says that nobody can alter a flight once it has departed. NOTES.md does say that a write is judged when its turn comes, but a pilot who went by `SHOW` at T would be flying in airspace that's free for others. It takes a large commit: on a quiet field the gap is a fraction of a second.
 
 ### For the owner to decide
-Each of these was seen.
+Each of these was seen. The owner has since had 1 changed, and kept the rest.
 1. **A commit can be saved after its client has hung up and looked.** On the field above, Red sent a commit of 100 amendments, hung up and reconnected. `SHOW` gave the old plan for 2.6 s and then the new one, or for 14 s with 5,000 flights on file. A team that looks once after getting no reply could fly a plan whose slot it has given up. Nothing shows that a write is still running. README.md now warns of it.
 2. **A flight that has landed blocks an extension, and the box stays open.** This is the open question in NOTES.md. After `red/a` had used the box and landed, `EXTEND crane` got `ERR occupied red/a`, and Blue then filed a flight through the box. The manager had to cancel both before it could extend.
 3. **An extension waits behind every commit.** Seven of the largest, against 5,000 flights, held an `EXTEND` for 93 s, in which the old end could pass. The owner kept that for `CLOSE`, before `EXTEND` existed.
@@ -53,7 +53,7 @@ Each of these was seen.
 
 ## 2027-01-08, third review: hang-ups, the clock, and running out of room
 
-No new bug was found. The code hasn't changed since the second review, so its bug is still open.
+No new bug was found. The code hasn't changed since the second review, so its bug was still open.
 
 ### What was tried
 - 70 kills and shutdowns while four teams amended 100 of the largest flights each and the manager extended a closure, 40,000 commits in all. Every confirmed change was kept, and no series was split.
@@ -65,7 +65,7 @@ No new bug was found. The code hasn't changed since the second review, so its bu
 - Memory limits of 32 to 128 MB, which filled at 2,900 to 13,000 flights of 200 waypoints. A commit then got `not_saved` or lost its connection, as did `FLIGHTS` after a restart. `CANCEL` and `EXTEND` still worked.
 
 ### For the owner to decide
-Each of these was seen, the third in a simulation and the rest in the built server.
+Each of these was seen, the third in a simulation and the rest in the built server. The owner has since had 1, 2 and 5 changed, and kept the rest.
 1. **A line that hadn't begun can run after a hang-up, and remove a flight that was confirmed since.** Red sent a `SUGGEST` that takes 6 s together with `CANCEL red/a`, and hung up. On a new connection it canceled `a`, which was still there, filed a new `a` and got `OK 1`. Over 5 s after the hang-up, the old `CANCEL` removed the new flight, and nobody was told. That happened in all three runs, on a field with two flights. README.md says that hanging up ends the session, and only warns of a commit that's already running. But NOTES.md says that lines sent together each run, and a client that only closes its sending side relies on that.
 2. **A hang-up can also stop such lines halfway.** The manager sent `CLOSURES`, `REOPEN crane` and a `CLOSE crane` with a larger box together, and hung up without reading. In 50 runs of 50, the `REOPEN` ran and the `CLOSE` didn't, so the airspace was left open. When it closed only its sending side, all three ran each time. NOTES.md's rule doesn't give this exception.
 3. **A clock that's set back lets a team cancel a flight that's in the air.** Ten seconds into a hover of 600 s, Red's `CANCEL red/a` got `ERR departed`. With the clock then set back by 130 s, it got `OK`, and Blue filed through the same spot. A step of 30 s did no harm, unless the server was restarted too. README.md takes the time as given, but its warning is only about the sweep at startup.
