@@ -50,11 +50,7 @@ pub fn find_earliest(times: [ExactTime?]) -> Size? {
     }
 
     time = candidate else continue
-    if found is some((_, earliest)) {
-      if not time.is_before(earliest) { continue }
-      proof order_through(time.instant(), earliest.instant())
-    }
-
+    if found is some((_, earliest)) and not time.is_before(earliest) { continue }
     found = (index, time)
   }
 
@@ -92,16 +88,6 @@ pub proof fn order_around(second: Int) {
       if a.rate > 0 and b.rate > 0 and a.ticks_since(second) <= 0 <= b.ticks_since(second) {
         a.is_no_later_than(b)
       }
-    }
-  }
-}
-
-// What's before an instant is before all that follow that one.
-proof fn order_through(first: Instant, second: Instant) {
-  require first.rate > 0, second.rate > 0, not second.is_no_later_than(first)
-  claim every third: Instant {
-    if third.rate > 0 and second.is_no_later_than(third) {
-      first.is_no_later_than(third) and not third.is_no_later_than(first)
     }
   }
 }
