@@ -125,6 +125,9 @@ fn Link.read_ahead(edit self, edit connection: Connection, size: Size) -> Bool {
       :broken => @is_lost = true
       :has_input => {
         if connection.buffered_size() >= max_read_ahead { return false }
+
+        // Otherwise this input would count as a late part of the request that was read last.
+        connection.mark_idle()
         connection.fill_buffer() catch reason {
           // A client that has only closed its sending side still gets its replies.
           @is_lost = reason is not :closed

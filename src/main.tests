@@ -1614,6 +1614,26 @@ test "each line has its own 30 s to arrive, though it follows another without a 
   })
 }
 
+test "the time that a session is held up doesn't count against the lines that it sends meanwhile" {
+  with_server(() => {
+    (held, ending, has_logins) = (each("red", "waiting"), each("", "CLOS"), each(true, false))
+    file("red", "one", "10:00:00", eastward)
+    post("red", "{clogging_lines().repeat(4)}CANCEL red/one\n")
+    post("waiting", "LOGIN {token_of("red")}\n")
+    post(held, ending)
+    for i in 0..4 {
+      wait(40s)
+      if held != "red" { post("red", "\n") }
+      post(held, "{"CLOSURES".trim_prefix(ending)}\n{ending}")
+      if has_logins { post("new-{i}", "LOGIN {token_of("red")}\n") }
+    }
+
+    for connection in ["red", "waiting"] { _ = write_bytes(connection, "", 1s) }
+    expect send(held, "CLOSURES".trim_prefix(ending)) == "OK 0"
+    if has_logins { expect send("new-3", "FLIGHTS") == "OK red\nOK 0" }
+  })
+}
+
 test "a shutdown doesn't wait for an idle client" {
   with_server(() => {
     expect send("red", "CLOSURES") == "OK 0"
