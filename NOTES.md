@@ -1,8 +1,5 @@
 # Notes
 
-## Open questions
-- **Which of two logins came first, if they arrive together?** The server can't tell, so one with no change sent behind it waits for one that has, and two that both have go in the order that they're read. A connection that's still waiting to be accepted doesn't count as having reached the server. So for rule 17, "log in afresh" means on a new connection, which is accepted after the old one. Is that enough?
-
 ## Rules that must always hold
 1. My committed flight keeps its separation from every other, between waypoints as well as at them, even if both aircraft drift as far as they said they might.
 2. My committed flight stays out of closed airspace.
@@ -20,7 +17,7 @@
 14. Extending a closure never opens airspace that was closed, even for a moment, and a confirmed extension survives a crash.
 15. However long my commit's checks take, it never replaces a flight that departed during them.
 16. No team ever holds more than 32 sessions.
-17. Once my login is answered, no line that the server got from my team before that login changes what's on file.
+17. Once my login is answered, no line that the server got from my team before that login changes what's on file, provided that the server had already read the `LOGIN` of that line's connection. For any other connection, the wait is only a best effort.
 
 ## Other rules
 - Each flight states its own separation, of at least 1 m, and two flights keep the larger of theirs.
@@ -36,6 +33,7 @@
 - A team can't have two flights of one name on file, so repeating a commit that was saved gets `exists`, or `stale` if it altered a flight. One that only has unchanged amendments can be repeated.
 - Lines that are sent together each run, even if an earlier one was refused.
 - Once a reply can't be delivered, or none of it has been read for a minute, the session runs the whole lines that it has read, without replies, and then ends. An overlong line or a shutdown still stops it.
+- Of two logins that arrive together, one with no change sent behind it tries to wait for one that has. Two that both have go in the order that they're read.
 - A login's wait has no time limit of its own. It may also cover a change that a busy teammate sent just after it. If its client hangs up, it keeps its place, and the lines that were read with it still run.
 - A draft is in doubt after `unknown`, or after any refusal of a line whose command is `FLIGHT`, `AMEND`, `REPLAN`, `DROP`, `DELAY` or `ROLLBACK`, even if the draft was empty. Only a successful commit or `ROLLBACK` ends the doubt, which belongs to one connection.
 - The doubt only affects a `COMMIT` without `ANYWAY`, which gets `unsure`. That comes after a malformed or wrong count, and before every other reason.

@@ -104,7 +104,7 @@ The cursor has one line for each pair that conflicts. It gives the drafted fligh
     name time point DRAFT name their-point DISTANCE meters REQUIRED meters
     name time point CLOSURE name
 
-After `ERR unconfirmed`, a change may or may not have been saved, so look at `FLIGHTS`, `SHOW` or `CLOSURES`. After no reply, log in afresh, and then look. The line may still be running, even if you've hung up, and a login on a new connection waits for it. Any other `ERR` changes nothing, though it may put the draft in doubt. src/refusal.stet lists the reasons.
+After `ERR unconfirmed`, a change may or may not have been saved, so look at `FLIGHTS`, `SHOW` or `CLOSURES`. After no reply, log in afresh, and then look. The line may still be running, even if you've hung up, and the new login waits for it, provided that you had the `OK` for your first login before you sent it. Any other `ERR` changes nothing, though it may put the draft in doubt. src/refusal.stet lists the reasons.
 
 **Hanging up.** Every whole line that the server has read takes effect, in order, even if its reply can't be delivered. A line that was cut off doesn't run. But a hang-up can lose lines that the server hasn't read, so only a reply confirms a change.
 
@@ -118,7 +118,7 @@ After `ERR unconfirmed`, a change may or may not have been saved, so look at `FL
 
 **A flight in the way.** `ERR occupied` names the flight whose first instant in the closure, drift included, is earliest. Of an exact tie, it names the one that `FLIGHTS` lists first. A closure that was being extended still has its old end. Extend it only up to that flight, or have the flight amended or canceled first. A flight that has landed is in the way too, and then the manager can `CLOSE` the box under a new name, from after that landing.
 
-**Logging in again.** A `LOGIN` gets its `OK` only once no whole line that had already reached the server from its team can still change what's on file, even on a connection that looks open. So it waits for the team's changes, and may wait for its searches. A change that's behind unread replies waits until they're read, or until that client has read nothing for a minute. An idle connection, a half-sent line, a teammate who keeps polling or another team's work doesn't hold a login up.
+**Logging in again.** Wait for your login's `OK` before you send a change. A `LOGIN` gets its `OK` only once no whole line that had already reached the server from its team can still change what's on file, even on a connection that looks open. But that's only sure of connections whose own `LOGIN` the server had already read, so a change that's sent together with its `LOGIN` can be overtaken. So it waits for the team's changes, and may wait for its searches. A change that's behind unread replies waits until they're read, or until that client has read nothing for a minute. An idle connection, a half-sent line, a teammate who keeps polling or another team's work doesn't hold a login up.
 
 **Sessions.** Each team, the manager too, may have 32, counting a login that's waiting and a session that's finishing its lines. A further valid `LOGIN` gets `ERR too_many` at once, and its connection closes. However a session ends, its place comes free. Give the server room for every team's 32, at 8 MB of memory each, or logins can still get `ERR busy`. It logs its number of slots as it starts.
 
