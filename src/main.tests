@@ -9,8 +9,8 @@ import ./model { Command, Label, Minute, Model, Spot, Team }
 
 with scenarios
 
-// The clock starts just after 09:00 on this day.
-fn at(time_of_day: Str) -> Text { "2027-03-01T{time_of_day}Z" }
+// Each scene starts at 09:00 on this day.
+fn at(time_of_day: Str) -> Text { "2040-05-01T{time_of_day}Z" }
 
 fn moment_at(time_of_day: Str) -> Moment {
   time.parse(at(time_of_day)) else panic("that isn't a time of day")
@@ -18,7 +18,7 @@ fn moment_at(time_of_day: Str) -> Moment {
 
 fn clock() -> Moment { Moment.from_ms(checkpoint().at) }
 
-fn wait_until(time_of_day: Str) { wait(moment_at(time_of_day) - clock()) }
+fn set_clock(time_of_day: Str) { move_clock(moment_at(time_of_day) - clock()) }
 
 const teams: List<Text> = ["red", "blue", "manager"]
 
@@ -31,6 +31,7 @@ fn with_server(scenario: fn()) {
     main,
     settings: ["--listen", "127.0.0.1:8090", "--data", "data", "TOKENS={tokens}"],
     () => {
+      set_clock("09:00:00")
       for team in teams { sign_in(team, team) }
       scenario()
     },
@@ -41,9 +42,9 @@ fn sign_in(connection: Str, team: Str) {
   expect send(connection, "LOGIN {token_of(team)}") == "OK {team}"
 }
 
-fn restart_after(time_off: Duration) {
+fn restart_at(moment: Moment) {
   send_sigterm()
-  wait(time_off)
+  move_clock(moment - clock())
   start([])
   sign_in_again()
 }
@@ -77,9 +78,17 @@ fn reason_in(reply: Str) -> Text {
 
 const crane: Text = "crane {at("10:00:00")} {at("10:05:00")} 40,-10,0 60,10.5,80"
 
-fn flight(name: Str, departs: Str, path: Str) -> Text {
-  "{name} DEPART {at(departs)} SEPARATION 10 DRIFT 2.5 FROM {path}"
+fn flight(name: Str, departs: Str, path: Str, drift: Str = "2.5") -> Text {
+  "{name} DEPART {at(departs)} SEPARATION 10 DRIFT {drift} FROM {path}"
 }
+
+// Every hover is over the same spot, so two conflict if they share an instant.
+fn hover(name: Str, departs: Str, seconds: Int) -> Text {
+  flight(name, departs, "0,0,30 HOVER {seconds}", drift: "2")
+}
+
+// A line of the reply to FLIGHTS.
+fn schedule_row(name: Str, departs: Str, lands: Str) -> Text { "{name} {at(departs)} {at(lands)}" }
 
 // These two cross above the origin, ten seconds after they depart.
 const eastward = "-100,0,30 TO 100,0,30 AT 20"
@@ -88,12 +97,10 @@ const northward = "0,-100,30 TO 0,100,30 AT 20"
 // This is far from both of those, and from the crane.
 const aside = "500,500,0 TO 500,500,30 AT 5 HOVER 15"
 
-fn draft(connection: Str, name: Str, departs: Str, path: Str) {
-  expect send(connection, "FLIGHT {flight(name, departs, path)}") == "OK"
-}
+fn draft(connection: Str, plan: Str) { expect send(connection, "FLIGHT {plan}") == "OK" }
 
-fn file(connection: Str, name: Str, departs: Str, path: Str) {
-  draft(connection, name, departs, path)
+fn file(connection: Str, plan: Str) {
+  draft(connection, plan)
   expect send(connection, "COMMIT 1") == "OK 1"
 }
 
@@ -130,8 +137,8 @@ test "the server won't start with a team's name that the protocol can't carry" {
 
 test "a session edits a draft that no other session sees" {
   with_server(() => {
-    draft("red", "one", "10:00:00", eastward)
-    draft("red", "two", "10:01:00", aside)
+    draft("red", flight("one", "10:00:00", eastward))
+    draft("red", flight("two", "10:01:00", aside))
     expect refusal_of("red", "FLIGHT {flight("two", "11:00:00", aside)}") == "exists"
     expect send("red", "DROP one") == "OK"
     expect refusal_of("red", "DROP one") == "missing"
@@ -146,8 +153,8 @@ test "a session edits a draft that no other session sees" {
 
 test "a flight that's replanned keeps its place in the draft, and may leave earlier or later" {
   with_server(() => {
-    draft("red", "one", "10:00:00", eastward)
-    draft("red", "two", "10:01:00", aside)
+    draft("red", flight("one", "10:00:00", eastward))
+    draft("red", flight("two", "10:01:00", aside))
     replanned = flight("one", each("09:30:00", "11:00:00"), northward)
     expect send_together("red", ["REPLAN {replanned}", "DRAFT", "COMMIT 2"])
       == ["OK", "OK 2", replanned, flight("two", "10:01:00", aside), "OK 2"]
@@ -158,8 +165,8 @@ test "a flight that's replanned keeps its place in the draft, and may leave earl
 
 test "a committed series leaves the draft, and every team sees it" {
   with_server(() => {
-    draft("red", "one", "10:00:00", eastward)
-    draft("red", "two", "10:00:00", aside)
+    draft("red", flight("one", "10:00:00", eastward))
+    draft("red", flight("two", "10:00:00", aside))
     expect send("red", "COMMIT 2\nDRAFT") == "OK 2\nOK 0"
     times = "{at("10:00:00")} {at("10:00:20")}"
     expect send("blue", "FLIGHTS") == "OK 2\nred/one {times}\nred/two {times}"
@@ -170,7 +177,7 @@ test "a committed series leaves the draft, and every team sees it" {
 
 test "a refused series files no flights, and stays in the draft" {
   with_server(() => {
-    file("red", "taken", "10:30:00", northward)
+    file("red", flight("taken", "10:30:00", northward))
     expect send("manager", "CLOSE {crane}") == "OK"
     (name, departs, path, count, reason) = each(
       ("crossing", "10:30:00", eastward, 2, "conflict"),
@@ -180,8 +187,8 @@ test "a refused series files no flights, and stays in the draft" {
       ("late", "08:59:59", aside, 2, "past"),
       ("miscounted", "11:00:00", aside, 3, "count"),
     )
-    draft("red", "fine", "12:00:00", "500,500,0 HOVER 20")
-    draft("red", name, departs, path)
+    draft("red", flight("fine", "12:00:00", "500,500,0 HOVER 20"))
+    draft("red", flight(name, departs, path))
     expect refusal_of("red", "COMMIT {count}") == reason
     expect filed_names("blue") == ["red/taken"]
     expect send("red", "DROP {name}\nCOMMIT 1") == "OK\nOK 1"
@@ -190,12 +197,12 @@ test "a refused series files no flights, and stays in the draft" {
 
 test "a cursor pages through the conflicts as they were when it was opened" {
   with_server(() => {
-    file("blue", "one", "10:00:01", northward)
+    file("blue", flight("one", "10:00:01", northward))
     expect send("manager", "CLOSE {crane}") == "OK"
-    draft("red", "east", "10:00:00", eastward)
-    draft("red", "watch", "10:00:00", "100,3,34 HOVER 60")
+    draft("red", flight("east", "10:00:00", eastward))
+    draft("red", flight("watch", "10:00:00", "100,3,34 HOVER 60"))
     expect send("red", "CHECK") == "OK"
-    file("blue", "newer", "10:00:00", "-100,0,30 HOVER 5")
+    file("blue", flight("newer", "10:00:00", "-100,0,30 HOVER 5"))
 
     expect send("red", "FETCH 2") == """
       OK 2 more
@@ -213,7 +220,7 @@ test "a cursor pages through the conflicts as they were when it was opened" {
 
 test "a change to the draft closes the cursor" {
   with_server(() => {
-    draft("red", "one", "10:00:00", eastward)
+    draft("red", flight("one", "10:00:00", eastward))
     expect send("red", "CHECK") == "OK"
     change = each(
       "DELAY 1",
@@ -230,7 +237,7 @@ test "a change to the draft closes the cursor" {
 
 test "a refused request leaves the draft alone, and the cursor where it was" {
   with_server(() => {
-    for name in ["one", "two", "three"] { draft("red", name, "10:00:00", aside) }
+    for name in ["one", "two", "three"] { draft("red", flight(name, "10:00:00", aside)) }
     expect send("red", "FLIGHT last DEPART 9999-01-01T00:00:00Z SEPARATION 1 DRIFT 0 FROM {aside}")
       == "OK"
     drafted = send("red", "DRAFT")
@@ -263,9 +270,9 @@ test "a refused request leaves the draft alone, and the cursor where it was" {
 
 test "a team takes the suggested delay and commits, and a second less wouldn't do" {
   with_server(() => {
-    file("red", "one", "10:00:00", eastward)
+    file("red", flight("one", "10:00:00", eastward))
     expect refusal_of("blue", "SUGGEST 60") == "empty"
-    draft("blue", "one", "10:00:00", northward)
+    draft("blue", flight("one", "10:00:00", northward))
     expect refusal_of("blue", "SUGGEST 2") == "blocked"
     expect send("blue", "SUGGEST 60") == "OK 3"
 
@@ -277,8 +284,8 @@ test "a team takes the suggested delay and commits, and a second less wouldn't d
 
 test "a suggestion puts a missed departure at the current second, and no earlier" {
   with_server(() => {
-    draft("red", "one", "09:00:00", eastward)
-    wait_until("09:05:00")
+    draft("red", flight("one", "09:00:00", eastward))
+    set_clock("09:05:00")
 
     // These are sent together, so that they all run within that second.
     expect send("red", "SUGGEST 299\nSUGGEST 300\nDELAY 299\nCOMMIT 1\nDELAY 1\nCOMMIT 1") == """
@@ -294,9 +301,9 @@ test "a suggestion puts a missed departure at the current second, and no earlier
 
 test "a suggestion reserves nothing" {
   with_server(() => {
-    draft("blue", "one", "10:00:00", northward)
+    draft("blue", flight("one", "10:00:00", northward))
     expect send("blue", "SUGGEST 60") == "OK 0"
-    file("red", "one", "10:00:00", eastward)
+    file("red", flight("one", "10:00:00", eastward))
     expect refusal_of("blue", "COMMIT 1") == "conflict"
   })
 }
@@ -304,8 +311,8 @@ test "a suggestion reserves nothing" {
 test "of conflicting drafts that are committed at once, exactly one is filed" {
   with_server(() => {
     for index, team in teams {
-      draft(team, "apart", "1{index}:00:00", aside)
-      draft(team, "crossing", "10:00:00", if index == 0 { eastward } else { northward })
+      draft(team, flight("apart", "1{index}:00:00", aside))
+      draft(team, flight("crossing", "10:00:00", if index == 0 { eastward } else { northward }))
     }
 
     replies = simulate(only: [], () => tasks.map(teams, team => refusal_of(team, "COMMIT 2")))
@@ -320,8 +327,8 @@ test "of a team's two series that share a name, one is filed whole and the other
     sessions = ["red", "teammate"]
     sign_in("teammate", "red")
     for index, session in sessions {
-      draft(session, "own-{index}", "1{index}:00:00", aside)
-      draft(session, "shared", "1{index}:00:00", eastward)
+      draft(session, flight("own-{index}", "1{index}:00:00", aside))
+      draft(session, flight("shared", "1{index}:00:00", eastward))
     }
 
     replies =
@@ -336,7 +343,7 @@ test "of a team's two series that share a name, one is filed whole and the other
 
 test "a closure and a flight through it aren't both accepted" {
   with_server(() => {
-    draft("red", "one", "10:00:00", eastward)
+    draft("red", flight("one", "10:00:00", eastward))
     replies = simulate(
       only: [],
       () => tasks.all(() => refusal_of("red", "COMMIT 1"), () => send("manager", "CLOSE {crane}")),
@@ -348,8 +355,8 @@ test "a closure and a flight through it aren't both accepted" {
 
 test "whatever fails, a series is filed whole or not at all, and a confirmed one is kept" {
   with_server(() => {
-    draft("red", "one", "10:00:00", eastward)
-    draft("red", "two", "10:00:00", aside)
+    draft("red", flight("one", "10:00:00", eastward))
+    draft("red", flight("two", "10:00:00", aside))
     reply = simulate(() => refusal_of("red", "COMMIT 2"))
 
     power_loss()
@@ -369,7 +376,7 @@ test "whatever fails, a series is filed whole or not at all, and a confirmed one
 
 test "a series that couldn't be saved can be committed again" {
   with_server(() => {
-    draft("red", "one", "10:00:00", eastward)
+    draft("red", flight("one", "10:00:00", eastward))
     set_disk_fault(:full)
     expect refusal_of("red", "COMMIT 1") == "not_saved"
     expect filed_names("blue").is_empty()
@@ -380,7 +387,7 @@ test "a series that couldn't be saved can be committed again" {
 
 test "a reply doesn't wait for the requests that were sent after it" {
   with_server(() => {
-    draft("red", "one", "10:00:00", eastward)
+    draft("red", flight("one", "10:00:00", eastward))
     set_disk_fault(:slow(2s))
     expect write_bytes("red", "COMMIT 1\nCANCEL red/one\n", 3s).bytes() == "OK 1\n"
     expect write_bytes("red", "", 3s).bytes() == "OK\n"
@@ -389,17 +396,17 @@ test "a reply doesn't wait for the requests that were sent after it" {
 
 test "a canceled flight's airspace can be used again" {
   with_server(() => {
-    file("red", "one", "10:00:00", eastward)
+    file("red", flight("one", "10:00:00", eastward))
     expect refusal_of("blue", "CANCEL red/one") == "forbidden"
     expect send(each("red", "manager"), "CANCEL red/one") == "OK"
-    file("blue", "one", "10:00:00", northward)
+    file("blue", flight("one", "10:00:00", northward))
   })
 }
 
 test "whatever fails, a flight that takes a canceled one's place is never on file beside it" {
   with_server(() => {
-    file("red", "one", "10:00:00", eastward)
-    draft("blue", "one", "10:00:00", northward)
+    file("red", flight("one", "10:00:00", eastward))
+    draft("blue", flight("one", "10:00:00", northward))
     (caller, cancel) = each(("red", "CANCEL red/one"), ("manager", "CANCEL red/one GROUNDED"))
     (canceled, committed) =
       simulate(() => tasks.all(() => send(caller, cancel), () => send("blue", "COMMIT 1")))
@@ -416,41 +423,23 @@ test "whatever fails, a flight that takes a canceled one's place is never on fil
 
 test "a team can cancel in the second before it departs, and not in the next" {
   with_server(() => {
-    file("red", "one", "09:05:00", eastward)
-    file("red", "two", "09:05:01", aside)
-    wait_until("09:05:00")
+    file("red", flight("one", "09:05:00", eastward))
+    file("red", flight("two", "09:05:01", aside))
+    set_clock("09:05:00")
     expect refusal_of("red", "CANCEL red/one") == "departed"
     expect send("red", "CANCEL red/two") == "OK"
   })
 }
 
-// These two hover over one spot, the second during the first, on the day that `set_clock` goes to.
-const long_hover =
-  "FLIGHT a DEPART 2040-05-01T10:00:00Z SEPARATION 10 DRIFT 2 FROM 0,0,30 HOVER 600"
-
-const short_hover =
-  "FLIGHT b DEPART 2040-05-01T10:05:00Z SEPARATION 10 DRIFT 2 FROM 0,0,30 HOVER 60"
-
-fn set_clock(time_of_day: Str) { move_clock(hover_day_at(time_of_day) - clock()) }
-
-fn hover_day_at(time_of_day: Str) -> Moment {
-  time.parse("2040-05-01T{time_of_day}Z") else panic("that isn't a time of day")
-}
-
-fn file_long_hover(connection: Str) {
-  set_clock("09:00:00")
-  expect send(connection, "{long_hover}\nCOMMIT 1") == "OK\nOK 1"
-}
-
 test "a flight in the air keeps its airspace until the manager says that it's grounded" {
   with_server(() => {
-    file_long_hover("red")
+    file("red", hover("a", "10:00:00", 600))
     set_clock("10:00:00")
     expect send("manager", "CANCEL red/a")
       == "ERR airborne the flight is in the air, so send CANCEL team/name GROUNDED once it's down"
     expect refusal_of("red", "CANCEL red/a") == "departed"
     expect refusal_of("red", "CANCEL red/a GROUNDED") == "forbidden"
-    expect send("blue", short_hover) == "OK"
+    draft("blue", hover("b", "10:05:00", 60))
     expect refusal_of("blue", "COMMIT 1") == "conflict"
 
     expect send("manager", "CANCEL red/a GROUNDED") == "OK"
@@ -461,7 +450,7 @@ test "a flight in the air keeps its airspace until the manager says that it's gr
 test "a flight is in the air through the second of its landing, even the manager's own" {
   with_server(() => {
     owner = each("red", "manager")
-    file_long_hover(owner)
+    file(owner, hover("a", "10:00:00", 600))
     (time_of_day, reply) = each(
       ("09:59:59", "OK"),
       ("10:00:00", "airborne"),
@@ -477,7 +466,7 @@ test "a flight is in the air through the second of its landing, even the manager
 
 test "only the manager can say that a flight never left" {
   with_server(() => {
-    file_long_hover("red")
+    file("red", hover("a", "10:00:00", 600))
     expect refusal_of("red", "CANCEL red/a GROUNDED") == "forbidden"
     expect refusal_of("red", "CANCEL red/zz GROUNDED") == "missing"
     expect refusal_of("manager", "CANCEL red/a NOW") == "syntax"
@@ -488,7 +477,7 @@ test "only the manager can say that a flight never left" {
 
 test "a cancel that's sent before the departure is refused if its turn comes after" {
   with_server(() => {
-    file_long_hover("red")
+    file("red", hover("a", "10:00:00", 600))
     set_clock("09:59:59")
     set_disk_fault(:slow(2s))
     expect send("manager", "CLOSE {crane}\nCANCEL red/a").starts_with("OK\nERR airborne ")
@@ -496,27 +485,28 @@ test "a cancel that's sent before the departure is refused if its turn comes aft
   })
 }
 
+const add_hover: Text = "FLIGHT {hover("a", "10:00:00", 600)}"
+
 test "a refused delay stops the commits that were sent behind it, until a rollback" {
   with_server(() => {
-    set_clock("09:00:00")
-    requests = [long_hover, "DELAY 90s", "COMMIT 1", "COMMIT 1", "COMMIT 2", "FLIGHTS"]
+    requests = [add_hover, "DELAY 90s", "COMMIT 1", "COMMIT 1", "COMMIT 2", "FLIGHTS"]
     expect send_together("red", requests)
       == ["OK", "bad_seconds", "unsure", "unsure", "count", "OK 0"]
-    expect send_together("red", ["ROLLBACK", long_hover, "DELAY 90", "COMMIT 1"])
+    expect send_together("red", ["ROLLBACK", add_hover, "DELAY 90", "COMMIT 1"])
       == ["OK", "OK", "OK", "OK 1"]
-    expect send("red", "FLIGHTS") == "OK 1\nred/a 2040-05-01T10:01:30Z 2040-05-01T10:11:30Z"
+    expect send("red", "FLIGHTS") == "OK 1\n{schedule_row("red/a", "10:01:30", "10:11:30")}"
   })
 }
 
 test "a draft in doubt is filed by ANYWAY, which ends the doubt" {
   with_server(() => {
-    set_clock("09:00:00")
-    expect send_together("red", [long_hover, "DROP aa", long_hover.replace("T10", "T11")])
+    expect send_together("red", [add_hover, "DROP aa", "FLIGHT {hover("a", "11:00:00", 600)}"])
       == ["OK", "missing", "exists"]
     expect send("red", "COMMIT 1").contains("COMMIT count ANYWAY, or ROLLBACK")
     expect send_together("red", ["COMMIT 1", "COMMIT 1 PLEASE", "COMMIT 1 ANYWAY"])
       == ["unsure", "syntax", "OK 1"]
-    expect send_together("red", [short_hover, "DELAY 301", "COMMIT 1"]) == ["OK", "OK", "OK 1"]
+    expect send_together("red", ["FLIGHT {hover("b", "10:05:00", 60)}", "DELAY 301", "COMMIT 1"])
+      == ["OK", "OK", "OK 1"]
   })
 }
 
@@ -533,20 +523,14 @@ test "any refused edit puts even an empty draft in doubt, and later edits don't 
       ("ROLLBACK all", "syntax"),
     )
     expect refusal_of("red", request) == reason
-    expect send_together("red", [
-      long_hover,
-      "DROP a",
-      long_hover,
-      "DELAY 1",
-      "COMMIT 1",
-      "FLIGHTS",
-    ]) == ["OK", "OK", "OK", "OK", "unsure", "OK 0"]
+    expect send_together("red", [add_hover, "DROP a", add_hover, "DELAY 1", "COMMIT 1", "FLIGHTS"])
+      == ["OK", "OK", "OK", "OK", "unsure", "OK 0"]
   })
 }
 
 test "unsure comes after the count and before other reasons, and ANYWAY skips no other check" {
   with_server(() => {
-    file("red", "taken", "10:30:00", northward)
+    file("red", flight("taken", "10:30:00", northward))
     (name, departs, path, reason) = each(
       ("crossing", "10:30:00", eastward, "conflict"),
       ("twin", "12:00:00", aside, "self_conflict"),
@@ -554,8 +538,8 @@ test "unsure comes after the count and before other reasons, and ANYWAY skips no
       ("late", "08:59:59", aside, "past"),
       ("unsaved", "11:00:00", aside, "not_saved"),
     )
-    draft("red", "fine", "12:00:00", aside)
-    draft("red", name, departs, path)
+    draft("red", flight("fine", "12:00:00", aside))
+    draft("red", flight(name, departs, path))
     expect send_together("red", ["CHECK", "DELAY"]) == ["OK", "syntax"]
     if reason == "not_saved" { set_disk_fault(:full) }
 
@@ -570,7 +554,7 @@ test "unsure comes after the count and before other reasons, and ANYWAY skips no
 
 test "a flight that has departed stays on file until the day after" {
   with_server(() => {
-    file("red", "one", "09:01:00", eastward)
+    file("red", flight("one", "09:01:00", eastward))
     wait(1m)
     expect refusal_of("red", "CANCEL red/one") == "departed"
 
@@ -583,7 +567,7 @@ test "a flight that has departed stays on file until the day after" {
 test "each hour's sweep removes what ended over a day ago, and keeps the rest" {
   with_server(() => {
     for (name, hour) in [("first", "01T09"), ("second", "01T10"), ("upcoming", "03T09")] {
-      (from, until) = ("2027-03-{hour}:30:00Z", "2027-03-{hour}:31:00Z")
+      (from, until) = ("2040-05-{hour}:30:00Z", "2040-05-{hour}:31:00Z")
       expect send("red", "FLIGHT {name} DEPART {from} SEPARATION 1 DRIFT 0 FROM {aside}") == "OK"
       expect send("manager", "CLOSE {name} {from} {until} 0,0,0 1,1,1") == "OK"
     }
@@ -608,10 +592,10 @@ test "each hour's sweep removes what ended over a day ago, and keeps the rest" {
 
 test "a name is free again after its day, though the server was off until then" {
   with_server(() => {
-    file("red", "daily", "09:30:00", eastward)
-    restart_after(25h)
+    file("red", flight("daily", "09:30:00", eastward))
+    restart_at(clock() + 25h)
 
-    again = "FLIGHT daily DEPART 2027-03-02T10:30:00Z SEPARATION 1 DRIFT 0 FROM {eastward}"
+    again = "FLIGHT daily DEPART 2040-05-02T10:30:00Z SEPARATION 1 DRIFT 0 FROM {eastward}"
     expect send("red", "{again}\nCOMMIT 1") == "OK\nOK 1"
   })
 }
@@ -625,16 +609,16 @@ test "through any restarts, what has ended stays for a day and goes within the n
   with_server(() => {
     endings = ["09:30", "10:00", "10:30", "11:00"]
     for index, ending in endings {
-      file("red", "{index}", "{ending}:00", "500,500,0 HOVER 1")
+      file("red", flight("{index}", "{ending}:00", "500,500,0 HOVER 1"))
       closure = "{index} {at("{ending}:00")} {at("{ending}:01")} 0,0,0 1,1,1"
       expect send("manager", "CLOSE {closure}") == "OK"
     }
 
-    restart_after(24h)
+    restart_at(clock() + 24h)
     for spell in spells {
       match spell {
         :running(minutes) => wait(1m * minutes, jumps: 10)
-        :stopped(minutes) => restart_after(1m * minutes)
+        :stopped(minutes) => restart_at(clock() + 1m * minutes)
       }
 
       sign_in_again()
@@ -656,7 +640,7 @@ test "only the manager closes and reopens airspace" {
     expect refusal_of("red", "REOPEN crane") == "forbidden"
     expect send("manager", "REOPEN crane") == "OK"
     expect refusal_of("manager", "REOPEN crane") == "missing"
-    file("red", "one", "10:00:00", eastward)
+    file("red", flight("one", "10:00:00", eastward))
   })
 }
 
@@ -674,7 +658,7 @@ test "a closure is listed, and survives a power failure" {
 
 test "a line that isn't a command keeps the session, and puts its draft in doubt" {
   with_server(() => {
-    expect send_together("red", [long_hover, "CHECK"]) == ["OK", "OK"]
+    expect send_together("red", [add_hover, "CHECK"]) == ["OK", "OK"]
     not_utf8: [u8] = [0xff]
     line: List<u8> = each(
       concat([each("HELLO", "commit 1", "GET / HTTP/1.1", "LOGIN {token_of("manager")}")]),
@@ -689,7 +673,8 @@ test "a line that isn't a command keeps the session, and puts its draft in doubt
 
 test "a blank line gets no reply, leaves the draft and the cursor alone, and ends a silence" {
   with_server(() => {
-    expect send_together("red", [long_hover, "CHECK"]) == ["OK", "OK"]
+    draft("red", hover("a", "12:00:00", 600))
+    expect send("red", "CHECK") == "OK"
     wait(59m)
     expect send("red", each("", "   ", "\r", " \t ", "\u{b}", "\u{a0}")) == ""
     wait(59m)
@@ -699,12 +684,12 @@ test "a blank line gets no reply, leaves the draft and the cursor alone, and end
 
 test "after a typo, a team goes on to fetch, search, delay and commit" {
   with_server(() => {
-    file_long_hover("red")
-    expect send_together("blue", [short_hover, "CHECK", "SUGEST 600", "", "   "])
-      == ["OK", "OK", "unknown"]
+    file("red", hover("a", "10:00:00", 600))
+    draft("blue", hover("b", "10:05:00", 60))
+    expect send_together("blue", ["CHECK", "SUGEST 600", "", "   "]) == ["OK", "unknown"]
     expect send("blue", "FETCH 5") == """
       OK 1 done
-      b 2040-05-01T10:05:00.000Z 0,0,30 FLIGHT red/a 0,0,30 DISTANCE 0 REQUIRED 14
+      b {at("10:05:00.000")} 0,0,30 FLIGHT red/a 0,0,30 DISTANCE 0 REQUIRED 14
       """
     expect send_together("blue", ["COMMIT 1", "COMMIT 1 ANYWAY"]) == ["unsure", "conflict"]
     expect send_together("blue", ["SUGGEST 600", "DELAY 301"]) == ["OK 301", "OK"]
@@ -714,40 +699,26 @@ test "after a typo, a team goes on to fetch, search, delay and commit" {
 
 test "neither another connection's typo nor any other refusal puts a draft in doubt" {
   with_server(() => {
-    set_clock("09:00:00")
     sign_in("teammate", "red")
     expect refusal_of("teammate", "DELYA 90") == "unknown"
-    expect send_together("red", [long_hover, "SUGGEST x", "FETCH 1", "SHOW red/zz", "COMMIT 2"])
+    expect send_together("red", [add_hover, "SUGGEST x", "FETCH 1", "SHOW red/zz", "COMMIT 2"])
       == ["OK", "bad_seconds", "no_cursor", "missing", "count"]
     expect send_together("red", ["FLIGHTS x", "COMMIT 1 PLEASE", "COMMIT 1"])
       == ["syntax", "syntax", "OK 1"]
   })
 }
 
-// A hover over the same spot as `long_hover`, on the same day.
-fn hover(name: Str, departs: Str, seconds: Int) -> Text {
-  "{name} DEPART 2040-05-01T{departs}Z SEPARATION 10 DRIFT 2 FROM 0,0,30 HOVER {seconds}"
-}
-
-fn hover_row(name: Str, departs: Str, lands: Str) -> Text {
-  "{name} 2040-05-01T{departs}Z 2040-05-01T{lands}Z"
-}
-
-fn file_hover(connection: Str, name: Str, departs: Str, seconds: Int) {
-  expect send(connection, "FLIGHT {hover(name, departs, seconds)}\nCOMMIT 1") == "OK\nOK 1"
-}
-
 test "a team slips a filed flight, which doesn't conflict with its own original" {
   with_server(() => {
-    file_long_hover("red")
-    file_hover("blue", "b", "10:15:00", 60)
+    file("red", hover("a", "10:00:00", 600))
+    file("blue", hover("b", "10:15:00", 60))
     expect send_together("red", ["AMEND red/a", "DRAFT", "SUGGEST 0"])
       == ["OK", "OK 1", hover("a", "10:00:00", 600), "OK 0"]
     expect send_together("red", ["DELAY 5", "CHECK", "FETCH 5"]) == ["OK", "OK", "OK 0 done"]
     expect send_together("red", ["DELAY 295", "CHECK"]) == ["OK", "OK"]
     expect send("red", "FETCH 5") == """
       OK 1 done
-      a 2040-05-01T10:15:00.000Z 0,0,30 FLIGHT blue/b 0,0,30 DISTANCE 0 REQUIRED 14
+      a {at("10:15:00.000")} 0,0,30 FLIGHT blue/b 0,0,30 DISTANCE 0 REQUIRED 14
       """
     expect send_together("red", ["COMMIT 1", "SHOW red/a"])
       == ["conflict", "OK {hover("red/a", "10:00:00", 600)}"]
@@ -759,15 +730,15 @@ test "a team slips a filed flight, which doesn't conflict with its own original"
     sign_in_again()
     expect send_together("red", ["FLIGHTS"]) == [
       "OK 2",
-      hover_row("blue/b", "10:15:00", "10:16:00"),
-      hover_row("red/a", "10:16:01", "10:26:01"),
+      schedule_row("blue/b", "10:15:00", "10:16:00"),
+      schedule_row("red/a", "10:16:01", "10:26:01"),
     ]
   })
 }
 
 test "an original keeps its slot against everyone else, until its amendment is committed" {
   with_server(() => {
-    file_long_hover("red")
+    file("red", hover("a", "10:00:00", 600))
     expect send_together("red", ["AMEND red/a", "DELAY 3600"]) == ["OK", "OK"]
     sign_in("teammate", "red")
     for other in ["blue", "teammate"] {
@@ -775,7 +746,7 @@ test "an original keeps its slot against everyone else, until its amendment is c
         == ["OK", "conflict"]
     }
 
-    closure = "crane 2040-05-01T10:00:00Z 2040-05-01T10:05:00Z -5,-5,0 5,5,50"
+    closure = "crane {at("10:00:00")} {at("10:05:00")} -5,-5,0 5,5,50"
     expect send("manager", "CLOSE {closure}").starts_with("ERR occupied red/a ")
 
     scenarios.close("red")
@@ -788,36 +759,36 @@ test "an original keeps its slot against everyone else, until its amendment is c
 
 test "two flights swap slots, and a new one takes the time that's vacated" {
   with_server(() => {
-    file_long_hover("red")
-    file_hover("red", "b", "10:15:00", 60)
+    file("red", hover("a", "10:00:00", 600))
+    file("red", hover("b", "10:15:00", 60))
     (a, b, c) =
       (hover("a", "10:15:00", 300), hover("b", "10:00:00", 60), hover("c", "10:05:00", 60))
     expect send_together("red", ["AMEND red/a red/b", "REPLAN {b}", "CHECK"]) == ["OK", "OK", "OK"]
     expect send("red", "FETCH 5") == """
       OK 1 done
-      b 2040-05-01T10:00:00.000Z 0,0,30 DRAFT a 0,0,30 DISTANCE 0 REQUIRED 14
+      b {at("10:00:00.000")} 0,0,30 DRAFT a 0,0,30 DISTANCE 0 REQUIRED 14
       """
     expect send_together("red", ["COMMIT 2", "FLIGHT {c}", "REPLAN {a}", "DRAFT"])
       == ["self_conflict", "OK", "OK", "OK 3", a, b, c]
     expect send_together("red", ["COMMIT 1", "COMMIT 3"]) == ["count", "OK 3"]
     expect send_together("red", ["FLIGHTS"]) == [
       "OK 3",
-      hover_row("red/a", "10:15:00", "10:20:00"),
-      hover_row("red/b", "10:00:00", "10:01:00"),
-      hover_row("red/c", "10:05:00", "10:06:00"),
+      schedule_row("red/a", "10:15:00", "10:20:00"),
+      schedule_row("red/b", "10:00:00", "10:01:00"),
+      schedule_row("red/c", "10:05:00", "10:06:00"),
     ]
   })
 }
 
 test "once an amendment is dropped, its original is in the way again and keeps its name" {
   with_server(() => {
-    file_long_hover("red")
+    file("red", hover("a", "10:00:00", 600))
     expect send_together("red", ["AMEND red/a", "DELAY 3600"]) == ["OK", "OK"]
     expect send_together("red", ["FLIGHT {hover("c", "10:05:00", 60)}", "CHECK", "FETCH 5"])
       == ["OK", "OK", "OK 0 done"]
     expect send_together("red", ["DROP a", "FETCH 5", "COMMIT 1", "SUGGEST 600"])
       == ["OK", "no_cursor", "conflict", "OK 301"]
-    expect send("red", "FLIGHT {hover("a", "11:00:00", 600)}") == "OK"
+    draft("red", hover("a", "11:00:00", 600))
     expect send_together("red", ["REPLAN {hover("a", "12:00:00", 600)}", "COMMIT 2", "SHOW red/a"])
       == ["OK", "exists", "OK {hover("red/a", "10:00:00", 600)}"]
   })
@@ -829,7 +800,7 @@ fn expect_stale(connection: Str, request: Str, name: Str = "red/a") {
 
 test "an amendment is stale for just as long as what's filed isn't what it copied" {
   with_server(() => {
-    file_long_hover("red")
+    file("red", hover("a", "10:00:00", 600))
     sign_in("teammate", "red")
     for session in ["red", "teammate"] { expect send(session, "AMEND red/a") == "OK" }
     expect send_together("teammate", ["DELAY 120", "CHECK"]) == ["OK", "OK"]
@@ -845,10 +816,10 @@ test "an amendment is stale for just as long as what's filed isn't what it copie
     expect_stale("teammate", "COMMIT 1")
     expect send("teammate", "FLIGHTS") == "OK 0"
 
-    file_hover("red", "a", "10:01:00", 599)
+    file("red", hover("a", "10:01:00", 599))
     expect_stale("teammate", "COMMIT 1")
     expect send("red", "CANCEL red/a") == "OK"
-    file_hover("red", "a", "10:01:00", 600)
+    file("red", hover("a", "10:01:00", 600))
     expect send_together("teammate", ["COMMIT 1", "SHOW red/a"])
       == ["OK 1", "OK {hover("red/a", "10:02:00", 600)}"]
   })
@@ -856,9 +827,9 @@ test "an amendment is stale for just as long as what's filed isn't what it copie
 
 test "the draft's first stale amendment comes after unsure, and before every other reason" {
   with_server(() => {
-    file_long_hover("red")
-    for hour, name in ["b", "c", "taken"] { file_hover("red", name, "1{hour + 1}:00:00", 60) }
-    expect send("red", "FLIGHT {hover("taken", "09:30:00", 3600)}") == "OK"
+    file("red", hover("a", "10:00:00", 600))
+    for hour, name in ["b", "c", "taken"] { file("red", hover(name, "1{hour + 1}:00:00", 60)) }
+    draft("red", hover("taken", "09:30:00", 3600))
     expect send_together("red", ["AMEND red/a red/c red/b", "CANCEL red/b", "CANCEL red/c"])
       == ["OK", "OK", "OK"]
     expect send("red", "REPLAN {hover("c", "15:00:00", 60)}") == "OK"
@@ -877,7 +848,7 @@ test "the draft's first stale amendment comes after unsure, and before every oth
 test "nobody amends a flight once the second of its departure has come, not even the manager" {
   with_server(() => {
     owner = each("red", "manager")
-    file_long_hover(owner)
+    file(owner, hover("a", "10:00:00", 600))
     expect send(owner, "AMEND {owner}/a") == "OK"
     expect send_together(owner, ["REPLAN {hover("a", "08:59:59", 600)}", "COMMIT 1"])
       == ["OK", "past"]
@@ -905,8 +876,8 @@ test "nobody amends a flight once the second of its departure has come, not even
 
 test "a refused AMEND copies none of its flights, and puts the draft in doubt" {
   with_server(() => {
-    file_long_hover("red")
-    file_hover("blue", "b", "10:15:00", 60)
+    file("red", hover("a", "10:00:00", 600))
+    file("blue", hover("b", "10:15:00", 60))
     expect send("manager", "AMEND red/a").starts_with("ERR forbidden only its own team may amend ")
     for (names, reason) in [
       ("", "syntax"),
@@ -931,19 +902,19 @@ test "a refused AMEND copies none of its flights, and puts the draft in doubt" {
 
 test "AMEND closes the cursor unless it's refused, and a rollback leaves the original on file" {
   with_server(() => {
-    file_long_hover("red")
+    file("red", hover("a", "10:00:00", 600))
     expect send_together("red", [
       "CHECK", "AMEND red/a red/zz", "FETCH 1", "AMEND red/a", "FETCH 1",
     ]) == ["OK", "missing", "OK 0 done", "OK", "no_cursor"]
-    expect send_together("red", ["ROLLBACK", short_hover, "COMMIT 1"]) == ["OK", "OK", "conflict"]
+    expect send_together("red", ["ROLLBACK", "FLIGHT {hover("b", "10:05:00", 60)}", "COMMIT 1"])
+      == ["OK", "OK", "conflict"]
   })
 }
 
 test "a draft holds a hundred amendments, which take no more of a full quota" {
   with_server(() => {
-    set_clock("09:00:00")
     lines = List.filled_by(1000, i => {
-      departs = time.format(hover_day_at("10:00:00") + 1m * i)
+      departs = time.format(moment_at("10:00:00") + 1m * i)
       "FLIGHT f{i} DEPART {departs} SEPARATION 10 DRIFT 2 FROM 0,0,30 HOVER 10"
     })
 
@@ -968,8 +939,8 @@ test "a draft holds a hundred amendments, which take no more of a full quota" {
 
 test "whatever fails, all of the originals are replaced or none is, and a confirmed swap is kept" {
   with_server(() => {
-    file_long_hover("red")
-    file_hover("red", "b", "10:15:00", 60)
+    file("red", hover("a", "10:00:00", 600))
+    file("red", hover("b", "10:15:00", 60))
     original = send_together("red", ["FLIGHTS"])
     expect send_together("red", [
       "AMEND red/a red/b",
@@ -985,9 +956,9 @@ test "whatever fails, all of the originals are replaced or none is, and a confir
     filed = send_together("again", ["FLIGHTS"])
     is_swapped = filed == [
       "OK 3",
-      hover_row("red/a", "10:15:00", "10:25:00"),
-      hover_row("red/b", "10:00:00", "10:01:00"),
-      hover_row("red/c", "10:05:00", "10:06:00"),
+      schedule_row("red/a", "10:15:00", "10:25:00"),
+      schedule_row("red/b", "10:00:00", "10:01:00"),
+      schedule_row("red/c", "10:05:00", "10:06:00"),
     ]
     match reply {
       "OK 3" => expect is_swapped
@@ -1002,7 +973,7 @@ test "whatever fails, all of the originals are replaced or none is, and a confir
 
 test "an amendment that couldn't be saved leaves its original, and can be committed again" {
   with_server(() => {
-    file_long_hover("red")
+    file("red", hover("a", "10:00:00", 600))
     set_disk_fault(:full)
     expect send_together("red", ["AMEND red/a", "DELAY 60", "COMMIT 1", "SHOW red/a"])
       == ["OK", "OK", "not_saved", "OK {hover("red/a", "10:00:00", 600)}"]
@@ -1014,7 +985,7 @@ test "an amendment that couldn't be saved leaves its original, and can be commit
 
 test "of amendments of one flight that are committed at once, one is filed and the rest are stale" {
   with_server(() => {
-    file_long_hover("red")
+    file("red", hover("a", "10:00:00", 600))
     sessions = ["first", "second", "third"]
     for index, session in sessions {
       sign_in(session, "red")
@@ -1031,7 +1002,7 @@ test "of amendments of one flight that are committed at once, one is filed and t
 
 test "an amendment that races with a cancel never brings the flight back" {
   with_server(() => {
-    file_long_hover("red")
+    file("red", hover("a", "10:00:00", 600))
     expect send("red", "AMEND red/a\nDELAY 60") == "OK\nOK"
     replies = simulate(
       only: [],
@@ -1044,9 +1015,9 @@ test "an amendment that races with a cancel never brings the flight back" {
 
 test "a team that races another for a new slot either gets it or keeps its old one" {
   with_server(() => {
-    file_long_hover("red")
+    file("red", hover("a", "10:00:00", 600))
     expect send("red", "AMEND red/a\nDELAY 3600") == "OK\nOK"
-    expect send("blue", "FLIGHT {hover("b", "11:00:00", 60)}") == "OK"
+    draft("blue", hover("b", "11:00:00", 60))
     replies =
       simulate(only: [], () => tasks.map(["red", "blue"], team => refusal_of(team, "COMMIT 1")))
     expect replies.sorted() == ["OK 1", "conflict"]
@@ -1057,8 +1028,8 @@ test "a team that races another for a new slot either gets it or keeps its old o
 
 test "an amendment that's sent before the departure is refused if its turn comes after" {
   with_server(() => {
-    file_long_hover("red")
-    file_hover("red", "b", "12:00:00", 60)
+    file("red", hover("a", "10:00:00", 600))
+    file("red", hover("b", "12:00:00", 60))
     expect send("red", "AMEND red/a\nDELAY 3600") == "OK\nOK"
     set_clock("09:59:59")
     set_disk_fault(:slow(2s))
@@ -1069,15 +1040,14 @@ test "an amendment that's sent before the departure is refused if its turn comes
 
 // A closure of the spot that `hover` is over, from 10:00 on the same day.
 fn overrun(until: Str, name: Str = "crane") -> Text {
-  "{name} 2040-05-01T10:00:00Z 2040-05-01T{until}Z -5,-5,0 5,5,50"
+  "{name} {at("10:00:00")} {at(until)} -5,-5,0 5,5,50"
 }
 
 fn close_crane() {
-  set_clock("09:00:00")
   expect send("manager", "CLOSE {overrun("10:30:00")}") == "OK"
 }
 
-fn extend(until: Str, name: Str = "crane") -> Text { "EXTEND {name} 2040-05-01T{until}Z" }
+fn extend(until: Str, name: Str = "crane") -> Text { "EXTEND {name} {at(until)}" }
 
 fn expect_crane_until(until: Str) { expect send("blue", "CLOSURES") == "OK 1\n{overrun(until)}" }
 
@@ -1107,7 +1077,7 @@ test "a flight that was drafted before an extension goes by it, though an open c
     expect send("manager", extend("11:00:00")) == "OK"
     expect send_together("red", ["FETCH 5", "COMMIT 1"]) == ["OK 0 done", "conflict"]
     expect send_together("red", ["CHECK", "FETCH 5"])
-      == ["OK", "OK 1 done", "a 2040-05-01T10:45:00.000Z 0,0,30 CLOSURE crane"]
+      == ["OK", "OK 1 done", "a {at("10:45:00.000")} 0,0,30 CLOSURE crane"]
     expect send_together("red", ["SUGGEST 900", "SUGGEST 3600", "DELAY 901", "COMMIT 1"])
       == ["blocked", "OK 901", "OK", "OK 1"]
   })
@@ -1140,7 +1110,7 @@ test "an extension is refused for its form, then its sender, its name and its ti
 test "whatever its reply, EXTEND leaves the sender's draft, cursor and doubt alone" {
   with_server(() => {
     close_crane()
-    own = "FLIGHT m DEPART 2040-05-01T10:15:00Z SEPARATION 10 DRIFT 2 FROM 100,0,30 HOVER 60"
+    own = "FLIGHT {flight("m", "10:15:00", "100,0,30 HOVER 60", drift: "2")}"
     expect send_together("manager", [own, "CHECK"]) == ["OK", "OK"]
     is_in_doubt = each(false, true)
     if is_in_doubt { expect refusal_of("manager", "DELYA 90") == "unknown" }
@@ -1151,22 +1121,15 @@ test "whatever its reply, EXTEND leaves the sender's draft, cursor and doubt alo
   })
 }
 
-fn restart_at(moment: Moment) {
-  send_sigterm()
-  move_clock(moment - clock())
-  start([])
-  sign_in_again()
-}
-
 test "a closure that has ended can be extended, and stays on file for a day after its new end" {
   with_server(() => {
     close_crane()
     set_clock("10:40:00")
     expect send("manager", extend("12:00:00")) == "OK"
 
-    restart_at(hover_day_at("12:00:00") + 24h)
+    restart_at(moment_at("12:00:00") + 24h)
     expect_crane_until("12:00:00")
-    restart_at(hover_day_at("12:00:01") + 24h)
+    restart_at(moment_at("12:00:01") + 24h)
     expect send_together("manager", ["CLOSURES", "EXTEND crane 2040-05-02T13:00:00Z"])
       == ["OK 0", "missing"]
   })
@@ -1186,7 +1149,7 @@ test "an extension takes no more room in a full file, and leaves the other closu
 test "an extension over a filed flight is refused, whether it's waiting, in the air or has landed" {
   with_server(() => {
     close_crane()
-    file_hover("red", "a", "10:45:00", 60)
+    file("red", hover("a", "10:45:00", 60))
     set_clock(each("09:00:00", "10:45:30", "10:50:00"))
     expect send("manager", extend(each("10:45:00", "11:00:00")))
       == "ERR occupied red/a is filed through that box"
@@ -1203,14 +1166,12 @@ fn expect_occupied(request: Str, name: Str) {
   expect send("manager", request) == "ERR occupied {name} is filed through that box"
 }
 
-fn close_mast(from: Str) -> Text {
-  "CLOSE mast 2040-05-01T{from}Z 2040-05-01T11:00:00Z -5,-5,0 5,5,50"
-}
+fn close_mast(from: Str) -> Text { "CLOSE mast {at(from)} {at("11:00:00")} -5,-5,0 5,5,50" }
 
 fn file_behind_crane() {
   close_crane()
-  file_hover("red", "a", "10:35:00", 60)
-  file_hover("blue", "a", "10:50:00", 60)
+  file("red", hover("a", "10:35:00", 60))
+  file("blue", hover("a", "10:50:00", 60))
 }
 
 test "the first flight in the way is named, so a closure can be extended up to it" {
@@ -1230,8 +1191,7 @@ test "the first flight to enter is named, whenever it departs, or of a tie the f
       ("-107.01,0,10 HOVER 230 TO 92.99,0,10 AT 250", "red/a"),
       ("-107,0,10 HOVER 230 TO 93,0,10 AT 250", "blue/t"),
     )
-    crossing = "FLIGHT t DEPART 2040-05-01T10:31:00Z SEPARATION 10 DRIFT 2 FROM {path}"
-    expect send_together("blue", [crossing, "COMMIT 1"]) == ["OK", "OK 1"]
+    file("blue", flight("t", "10:31:00", path, drift: "2"))
     expect_occupied(extend("11:00:00"), first)
   })
 }
@@ -1240,7 +1200,7 @@ test "an original stops an extension until its amendment is committed" {
   with_server(() => {
     close_crane()
     owner = each("red", "manager")
-    file_hover(owner, "a", "10:45:00", 60)
+    file(owner, hover("a", "10:45:00", 60))
     expect send_together(owner, ["AMEND {owner}/a", "DELAY 901"]) == ["OK", "OK"]
     expect refusal_of("manager", extend("11:00:00")) == "occupied"
     expect send(owner, "COMMIT 1") == "OK 1"
@@ -1251,8 +1211,8 @@ test "an original stops an extension until its amendment is committed" {
 test "a commit that races with an extension never gets the old time, and only one gets the new" {
   with_server(() => {
     close_crane()
-    expect send("red", "FLIGHT {hover("a", "10:45:00", 60)}") == "OK"
-    expect send("blue", "FLIGHT {hover("b", "10:15:00", 60)}") == "OK"
+    draft("red", hover("a", "10:45:00", 60))
+    draft("blue", hover("b", "10:15:00", 60))
     replies = simulate(
       only: [],
       () => tasks.all(
@@ -1363,7 +1323,7 @@ test "a session lasts through an hour of silence, and a stranger's connection th
 
 test "hanging up discards the draft, and a line that was cut off doesn't run" {
   with_server(() => {
-    draft("red", "one", "10:00:00", eastward)
+    draft("red", flight("one", "10:00:00", eastward))
     expect write_bytes("red", "COMMIT 1", 1s).bytes().is_empty()
     scenarios.close("red")
 
@@ -1378,7 +1338,7 @@ fn post(connection: Str, text: Str) { _ = write_bytes_until(connection, text, 0s
 test "lines that were sent together all run, though their sender has hung up" {
   with_server(() => {
     close_crane()
-    larger = "crane 2040-05-01T10:00:00Z 2040-05-01T10:30:00Z -9,-9,0 9,9,50"
+    larger = "crane {at("10:00:00")} {at("10:30:00")} -9,-9,0 9,9,50"
     post("manager", "CLOSURES\nREOPEN crane\nCLOSE {larger}\n{each("", "REOPEN crane")}")
     scenarios.close("manager")
 
@@ -1430,7 +1390,7 @@ fn expect_too_many(team: Str) {
 
 test "a team's thirty-third session is refused, which costs nobody a login or a draft" {
   with_server(() => {
-    draft("red", "one", "10:00:00", eastward)
+    draft("red", flight("one", "10:00:00", eastward))
     add_sessions("red", 31)
     for _ in 0..3 { expect_too_many("red") }
     for team in ["blue", "manager"] { add_sessions(team, 1) }
@@ -1503,7 +1463,7 @@ test "once a login is answered, nothing that its team had sent changes what's on
 ) {
   with_server(() => {
     for i, leftover in leftovers {
-      file("red", "old-{i}", "1{i}:00:00", aside)
+      file("red", flight("old-{i}", "1{i}:00:00", aside))
       if leftover.has_logged_in { sign_in("old-{i}", "red") }
     }
 
@@ -1548,7 +1508,7 @@ test "a login doesn't wait for a teammate who is idle, has sent half a line or k
 }
 
 fn leave_stuck_cancel() {
-  file("red", "one", "10:00:00", eastward)
+  file("red", flight("one", "10:00:00", eastward))
   post("red", "{clogging_lines()}CANCEL red/one\n")
   wait(1s)
 }
@@ -1617,7 +1577,7 @@ test "each line has its own 30 s to arrive, though it follows another without a 
 test "the time that a session is held up doesn't count against the lines that it sends meanwhile" {
   with_server(() => {
     (held, ending, has_logins) = (each("red", "waiting"), each("", "CLOS"), each(true, false))
-    file("red", "one", "10:00:00", eastward)
+    file("red", flight("one", "10:00:00", eastward))
     post("red", "{clogging_lines().repeat(4)}CANCEL red/one\n")
     post("waiting", "LOGIN {token_of("red")}\n")
     post(held, ending)

@@ -54,7 +54,7 @@ fn Slot.as_closure(self) -> Text { "{@label.name} {@times()} {@x() - 1},-1,0 {@x
 
 fn timestamp(seconds: Int) -> Text {
   (hour, minute, second) = (10 + seconds / 3600, seconds / 60 % 60, seconds % 60)
-  "2027-03-01T{hour}:{minute.zero_pad(2)}:{second.zero_pad(2)}Z"
+  "2040-05-01T{hour}:{minute.zero_pad(2)}:{second.zero_pad(2)}Z"
 }
 
 pub type Model {
