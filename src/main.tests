@@ -49,6 +49,12 @@ fn restart_at(moment: Moment) {
   sign_in_again()
 }
 
+fn lose_power() {
+  power_loss()
+  start([])
+  sign_in_again()
+}
+
 fn sign_in_again() {
   for team in teams {
     scenarios.close(team)
@@ -76,8 +82,6 @@ fn reason_in(reply: Str) -> Text {
   reason
 }
 
-const crane: Text = "crane {at("10:00:00")} {at("10:05:00")} 40,-10,0 60,10.5,80"
-
 fn flight(name: Str, departs: Str, path: Str, drift: Str = "2.5") -> Text {
   "{name} DEPART {at(departs)} SEPARATION 10 DRIFT {drift} FROM {path}"
 }
@@ -94,8 +98,20 @@ fn schedule_row(name: Str, departs: Str, lands: Str) -> Text { "{name} {at(depar
 const eastward = "-100,0,30 TO 100,0,30 AT 20"
 const northward = "0,-100,30 TO 0,100,30 AT 20"
 
-// This is far from both of those, and from the crane.
+// This is far from both of those, and from the tower.
 const aside = "500,500,0 TO 500,500,30 AT 5 HOVER 15"
+
+// The box is around the hovers' spot, unless another is given.
+fn closure(name: Str, from: Str, until: Str, box: Str = "-5,-5,0 5,5,50") -> Text {
+  "{name} {at(from)} {at(until)} {box}"
+}
+
+fn crane_until(until: Str) -> Text { closure("crane", "10:00:00", until) }
+
+// This is on the eastward path, and off the northward one.
+const tower: Text = closure("tower", "10:00:00", "10:05:00", "40,-10,0 60,10.5,80")
+
+fn close(airspace: Str) { expect send("manager", "CLOSE {airspace}") == "OK" }
 
 fn draft(connection: Str, plan: Str) { expect send(connection, "FLIGHT {plan}") == "OK" }
 
@@ -118,7 +134,7 @@ test "nothing runs before a valid login, and a token is never logged" {
     since = checkpoint()
     first =
       each("LOGIN not-the-token-of-anyone", "LOGIN", "CLOSURES", "FLIGHTS", "HELLO", "", "   ")
-    reply = write_bytes("stranger", "{first}\nLOGIN {token_of("manager")}\nCLOSE {crane}\n", 1s)
+    reply = write_bytes("stranger", "{first}\nLOGIN {token_of("manager")}\nCLOSE {tower}\n", 1s)
     expect reply.bytes() == "ERR login begin with LOGIN and a valid token\n"
     expect reply.is_closed()
     expect send("red", "CLOSURES") == "OK 0"
@@ -178,10 +194,10 @@ test "a committed series leaves the draft, and every team sees it" {
 test "a refused series files no flights, and stays in the draft" {
   with_server(() => {
     file("red", flight("taken", "10:30:00", northward))
-    expect send("manager", "CLOSE {crane}") == "OK"
+    close(tower)
     (name, departs, path, count, reason) = each(
       ("crossing", "10:30:00", eastward, 2, "conflict"),
-      ("through-crane", "10:00:00", eastward, 2, "conflict"),
+      ("through-tower", "10:00:00", eastward, 2, "conflict"),
       ("twin", "12:00:20", aside, 2, "self_conflict"),
       ("taken", "11:00:00", aside, 2, "exists"),
       ("late", "08:59:59", aside, 2, "past"),
@@ -198,7 +214,7 @@ test "a refused series files no flights, and stays in the draft" {
 test "a cursor pages through the conflicts as they were when it was opened" {
   with_server(() => {
     file("blue", flight("one", "10:00:01", northward))
-    expect send("manager", "CLOSE {crane}") == "OK"
+    close(tower)
     draft("red", flight("east", "10:00:00", eastward))
     draft("red", flight("watch", "10:00:00", "100,3,34 HOVER 60"))
     expect send("red", "CHECK") == "OK"
@@ -207,7 +223,7 @@ test "a cursor pages through the conflicts as they were when it was opened" {
     expect send("red", "FETCH 2") == """
       OK 2 more
       east {at("10:00:10.500")} 5,0,30 FLIGHT blue/one 0,-5,30 DISTANCE 7.07 REQUIRED 15
-      east {at("10:00:13.750")} 37.5,0,30 CLOSURE crane
+      east {at("10:00:13.750")} 37.5,0,30 CLOSURE tower
       """
     expect send("red", "FETCH 1") == """
       OK 1 done
@@ -346,7 +362,7 @@ test "a closure and a flight through it aren't both accepted" {
     draft("red", flight("one", "10:00:00", eastward))
     replies = simulate(
       only: [],
-      () => tasks.all(() => refusal_of("red", "COMMIT 1"), () => send("manager", "CLOSE {crane}")),
+      () => tasks.all(() => refusal_of("red", "COMMIT 1"), () => send("manager", "CLOSE {tower}")),
     )
     expect replies is ("conflict", "OK")
       | ("OK 1", "ERR occupied red/one is filed through that box")
@@ -359,10 +375,8 @@ test "whatever fails, a series is filed whole or not at all, and a confirmed one
     draft("red", flight("two", "10:00:00", aside))
     reply = simulate(() => refusal_of("red", "COMMIT 2"))
 
-    power_loss()
-    start([])
-    sign_in("again", "blue")
-    filed = filed_names("again")
+    lose_power()
+    filed = filed_names("blue")
     match reply {
       "OK 2" => expect filed == ["red/one", "red/two"]
       "not_saved" => expect filed.is_empty()
@@ -411,10 +425,8 @@ test "whatever fails, a flight that takes a canceled one's place is never on fil
     (canceled, committed) =
       simulate(() => tasks.all(() => send(caller, cancel), () => send("blue", "COMMIT 1")))
 
-    power_loss()
-    start([])
-    sign_in("again", "blue")
-    filed = filed_names("again")
+    lose_power()
+    filed = filed_names("blue")
     expect filed.size <= 1
     expect canceled != "OK" or not filed.has("red/one")
     expect committed != "OK 1" or filed == ["blue/one"]
@@ -480,7 +492,7 @@ test "a cancel that's sent before the departure is refused if its turn comes aft
     file("red", hover("a", "10:00:00", 600))
     set_clock("09:59:59")
     set_disk_fault(:slow(2s))
-    expect send("manager", "CLOSE {crane}\nCANCEL red/a").starts_with("OK\nERR airborne ")
+    expect send("manager", "CLOSE {tower}\nCANCEL red/a").starts_with("OK\nERR airborne ")
     expect filed_names("blue") == ["red/a"]
   })
 }
@@ -569,7 +581,7 @@ test "each hour's sweep removes what ended over a day ago, and keeps the rest" {
     for (name, hour) in [("first", "01T09"), ("second", "01T10"), ("upcoming", "03T09")] {
       (from, until) = ("2040-05-{hour}:30:00Z", "2040-05-{hour}:31:00Z")
       expect send("red", "FLIGHT {name} DEPART {from} SEPARATION 1 DRIFT 0 FROM {aside}") == "OK"
-      expect send("manager", "CLOSE {name} {from} {until} 0,0,0 1,1,1") == "OK"
+      close("{name} {from} {until} 0,0,0 1,1,1")
     }
 
     expect send("red", "COMMIT 3") == "OK 3"
@@ -610,8 +622,7 @@ test "through any restarts, what has ended stays for a day and goes within the n
     endings = ["09:30", "10:00", "10:30", "11:00"]
     for index, ending in endings {
       file("red", flight("{index}", "{ending}:00", "500,500,0 HOVER 1"))
-      closure = "{index} {at("{ending}:00")} {at("{ending}:01")} 0,0,0 1,1,1"
-      expect send("manager", "CLOSE {closure}") == "OK"
+      close(closure("{index}", "{ending}:00", "{ending}:01", "0,0,0 1,1,1"))
     }
 
     restart_at(clock() + 24h)
@@ -635,24 +646,22 @@ test "through any restarts, what has ended stays for a day and goes within the n
 
 test "only the manager closes and reopens airspace" {
   with_server(() => {
-    expect refusal_of("red", "CLOSE {crane}") == "forbidden"
-    expect send("manager", "CLOSE {crane}") == "OK"
-    expect refusal_of("red", "REOPEN crane") == "forbidden"
-    expect send("manager", "REOPEN crane") == "OK"
-    expect refusal_of("manager", "REOPEN crane") == "missing"
+    expect refusal_of("red", "CLOSE {tower}") == "forbidden"
+    close(tower)
+    expect refusal_of("red", "REOPEN tower") == "forbidden"
+    expect send("manager", "REOPEN tower") == "OK"
+    expect refusal_of("manager", "REOPEN tower") == "missing"
     file("red", flight("one", "10:00:00", eastward))
   })
 }
 
 test "a closure is listed, and survives a power failure" {
   with_server(() => {
-    expect send("manager", "CLOSE {crane}") == "OK"
-    expect refusal_of("manager", "CLOSE {crane}") == "exists"
+    close(tower)
+    expect refusal_of("manager", "CLOSE {tower}") == "exists"
 
-    power_loss()
-    start([])
-    sign_in("again", "red")
-    expect send("again", "CLOSURES") == "OK 1\n{crane}"
+    lose_power()
+    expect send("red", "CLOSURES") == "OK 1\n{tower}"
   })
 }
 
@@ -725,9 +734,7 @@ test "a team slips a filed flight, which doesn't conflict with its own original"
     expect send_together("red", ["SUGGEST 660", "SUGGEST 3600", "DELAY 661", "COMMIT 1"])
       == ["blocked", "OK 661", "OK", "OK 1"]
 
-    power_loss()
-    start([])
-    sign_in_again()
+    lose_power()
     expect send_together("red", ["FLIGHTS"]) == [
       "OK 2",
       schedule_row("blue/b", "10:15:00", "10:16:00"),
@@ -746,8 +753,7 @@ test "an original keeps its slot against everyone else, until its amendment is c
         == ["OK", "conflict"]
     }
 
-    closure = "crane {at("10:00:00")} {at("10:05:00")} -5,-5,0 5,5,50"
-    expect send("manager", "CLOSE {closure}").starts_with("ERR occupied red/a ")
+    expect send("manager", "CLOSE {crane_until("10:05:00")}").starts_with("ERR occupied red/a ")
 
     scenarios.close("red")
     sign_in("red", "red")
@@ -950,10 +956,8 @@ test "whatever fails, all of the originals are replaced or none is, and a confir
     ]) == ["OK", "OK", "OK", "OK"]
     reply = simulate(() => refusal_of("red", "COMMIT 3"))
 
-    power_loss()
-    start([])
-    sign_in("again", "blue")
-    filed = send_together("again", ["FLIGHTS"])
+    lose_power()
+    filed = send_together("blue", ["FLIGHTS"])
     is_swapped = filed == [
       "OK 3",
       schedule_row("red/a", "10:15:00", "10:25:00"),
@@ -1038,27 +1042,18 @@ test "an amendment that's sent before the departure is refused if its turn comes
   })
 }
 
-// A closure of the spot that `hover` is over, from 10:00 on the same day.
-fn overrun(until: Str, name: Str = "crane") -> Text {
-  "{name} {at("10:00:00")} {at(until)} -5,-5,0 5,5,50"
-}
-
-fn close_crane() {
-  expect send("manager", "CLOSE {overrun("10:30:00")}") == "OK"
-}
-
 fn extend(until: Str, name: Str = "crane") -> Text { "EXTEND {name} {at(until)}" }
 
-fn expect_crane_until(until: Str) { expect send("blue", "CLOSURES") == "OK 1\n{overrun(until)}" }
+fn expect_crane_until(until: Str) {
+  expect send("blue", "CLOSURES") == "OK 1\n{crane_until(until)}"
+}
 
 test "an extension moves just a closure's end, can be repeated, and survives a power failure" {
   with_server(() => {
-    close_crane()
+    close(crane_until("10:30:00"))
     expect send_together("manager", [extend("11:00:00"), extend("11:00:00")]) == ["OK", "OK"]
 
-    power_loss()
-    start([])
-    sign_in_again()
+    lose_power()
     expect_crane_until("11:00:00")
     expect send("manager", extend("10:59:59"))
       == "ERR earlier that's before the closure's present end, which CLOSURES lists"
@@ -1071,7 +1066,7 @@ test "an extension moves just a closure's end, can be repeated, and survives a p
 
 test "a flight that was drafted before an extension goes by it, though an open cursor doesn't" {
   with_server(() => {
-    close_crane()
+    close(crane_until("10:30:00"))
     expect send_together("red", ["FLIGHT {hover("a", "10:45:00", 60)}", "CHECK", "SUGGEST 3600"])
       == ["OK", "OK", "OK 0"]
     expect send("manager", extend("11:00:00")) == "OK"
@@ -1085,7 +1080,7 @@ test "a flight that was drafted before an extension goes by it, though an open c
 
 test "an extension is refused for its form, then its sender, its name and its time" {
   with_server(() => {
-    close_crane()
+    close(crane_until("10:30:00"))
     refusals: List<(Text, Text, Text)> = [
       ("red", "EXTEND crane", "syntax"),
       ("red", "{extend("11:00:00")} NOW", "syntax"),
@@ -1109,7 +1104,7 @@ test "an extension is refused for its form, then its sender, its name and its ti
 
 test "whatever its reply, EXTEND leaves the sender's draft, cursor and doubt alone" {
   with_server(() => {
-    close_crane()
+    close(crane_until("10:30:00"))
     own = "FLIGHT {flight("m", "10:15:00", "100,0,30 HOVER 60", drift: "2")}"
     expect send_together("manager", [own, "CHECK"]) == ["OK", "OK"]
     is_in_doubt = each(false, true)
@@ -1123,7 +1118,7 @@ test "whatever its reply, EXTEND leaves the sender's draft, cursor and doubt alo
 
 test "a closure that has ended can be extended, and stays on file for a day after its new end" {
   with_server(() => {
-    close_crane()
+    close(crane_until("10:30:00"))
     set_clock("10:40:00")
     expect send("manager", extend("12:00:00")) == "OK"
 
@@ -1137,18 +1132,18 @@ test "a closure that has ended can be extended, and stays on file for a day afte
 
 test "an extension takes no more room in a full file, and leaves the other closures alone" {
   with_server(() => {
-    close_crane()
-    others = List.filled_by(999, i => overrun("10:30:00", "other-{i.zero_pad(3)}"))
-    for other in others { expect send("manager", "CLOSE {other}") == "OK" }
-    expect refusal_of("manager", "CLOSE {overrun("10:30:00", "extra")}") == "too_many"
+    close(crane_until("10:30:00"))
+    others = List.filled_by(999, i => closure("other-{i.zero_pad(3)}", "10:00:00", "10:30:00"))
+    for other in others { close(other) }
+    expect refusal_of("manager", "CLOSE {closure("extra", "10:00:00", "10:30:00")}") == "too_many"
     expect send("manager", extend("11:00:00")) == "OK"
-    expect send("blue", "CLOSURES") == "OK 1000\n{overrun("11:00:00")}\n{others.join("\n")}"
+    expect send("blue", "CLOSURES") == "OK 1000\n{crane_until("11:00:00")}\n{others.join("\n")}"
   })
 }
 
 test "an extension over a filed flight is refused, whether it's waiting, in the air or has landed" {
   with_server(() => {
-    close_crane()
+    close(crane_until("10:30:00"))
     file("red", hover("a", "10:45:00", 60))
     set_clock(each("09:00:00", "10:45:30", "10:50:00"))
     expect send("manager", extend(each("10:45:00", "11:00:00")))
@@ -1166,10 +1161,8 @@ fn expect_occupied(request: Str, name: Str) {
   expect send("manager", request) == "ERR occupied {name} is filed through that box"
 }
 
-fn close_mast(from: Str) -> Text { "CLOSE mast {at(from)} {at("11:00:00")} -5,-5,0 5,5,50" }
-
 fn file_behind_crane() {
-  close_crane()
+  close(crane_until("10:30:00"))
   file("red", hover("a", "10:35:00", 60))
   file("blue", hover("a", "10:50:00", 60))
 }
@@ -1178,8 +1171,8 @@ test "the first flight in the way is named, so a closure can be extended up to i
   with_server(() => {
     file_behind_crane()
     expect_occupied(extend("11:00:00"), "red/a")
-    expect_occupied(close_mast("10:31:00"), "red/a")
-    expect_occupied(close_mast("10:36:01"), "blue/a")
+    expect_occupied("CLOSE {closure("mast", "10:31:00", "11:00:00")}", "red/a")
+    expect_occupied("CLOSE {closure("mast", "10:36:01", "11:00:00")}", "blue/a")
     expect send("manager", extend("10:34:59")) == "OK"
   })
 }
@@ -1198,7 +1191,7 @@ test "the first flight to enter is named, whenever it departs, or of a tie the f
 
 test "an original stops an extension until its amendment is committed" {
   with_server(() => {
-    close_crane()
+    close(crane_until("10:30:00"))
     owner = each("red", "manager")
     file(owner, hover("a", "10:45:00", 60))
     expect send_together(owner, ["AMEND {owner}/a", "DELAY 901"]) == ["OK", "OK"]
@@ -1210,7 +1203,7 @@ test "an original stops an extension until its amendment is committed" {
 
 test "a commit that races with an extension never gets the old time, and only one gets the new" {
   with_server(() => {
-    close_crane()
+    close(crane_until("10:30:00"))
     draft("red", hover("a", "10:45:00", 60))
     draft("blue", hover("b", "10:15:00", 60))
     replies = simulate(
@@ -1228,7 +1221,7 @@ test "a commit that races with an extension never gets the old time, and only on
 
 test "of extensions that are sent at once, the latest end stands" {
   with_server(() => {
-    close_crane()
+    close(crane_until("10:30:00"))
     sign_in("deputy", "manager")
     replies = simulate(
       only: [],
@@ -1244,7 +1237,7 @@ test "of extensions that are sent at once, the latest end stands" {
 
 test "an extension that races with a REOPEN never brings the closure back" {
   with_server(() => {
-    close_crane()
+    close(crane_until("10:30:00"))
     sign_in("deputy", "manager")
     replies = simulate(
       only: [],
@@ -1260,7 +1253,7 @@ test "an extension that races with a REOPEN never brings the closure back" {
 
 test "whatever fails, a closure has its old end or its new one, and any OK means the new one" {
   with_server(() => {
-    close_crane()
+    close(crane_until("10:30:00"))
 
     // A fault may end the connection, so the line is repeated on a new one.
     replies = simulate(() => ["first", "repeat"].map(connection => {
@@ -1271,11 +1264,9 @@ test "whatever fails, a closure has its old end or its new one, and any OK means
 
     expect replies.all(reply => reply is "OK" | "not_saved" | "unconfirmed" | "")
 
-    power_loss()
-    start([])
-    sign_in("again", "manager")
-    listed = send("again", "CLOSURES")
-    (short, long) = ("OK 1\n{overrun("10:30:00")}", "OK 1\n{overrun("11:00:00")}")
+    lose_power()
+    listed = send("manager", "CLOSURES")
+    (short, long) = ("OK 1\n{crane_until("10:30:00")}", "OK 1\n{crane_until("11:00:00")}")
     if replies.has("OK") {
       expect listed == long
     } else if replies == ["not_saved", "not_saved"] {
@@ -1284,13 +1275,13 @@ test "whatever fails, a closure has its old end or its new one, and any OK means
       expect listed == short or listed == long
     }
 
-    expect send("again", "{extend("11:00:00")}\nCLOSURES") == "OK\n{long}"
+    expect send("manager", "{extend("11:00:00")}\nCLOSURES") == "OK\n{long}"
   })
 }
 
 test "an extension that couldn't be saved leaves the old end, and can be sent again" {
   with_server(() => {
-    close_crane()
+    close(crane_until("10:30:00"))
     set_disk_fault(:full)
     expect send_together("manager", [extend("10:30:00"), extend("11:00:00"), extend("10:30:00")])
       == ["OK", "not_saved", "OK"]
@@ -1337,8 +1328,8 @@ fn post(connection: Str, text: Str) { _ = write_bytes_until(connection, text, 0s
 
 test "lines that were sent together all run, though their sender has hung up" {
   with_server(() => {
-    close_crane()
-    larger = "crane {at("10:00:00")} {at("10:30:00")} -9,-9,0 9,9,50"
+    close(crane_until("10:30:00"))
+    larger = closure("crane", "10:00:00", "10:30:00", "-9,-9,0 9,9,50")
     post("manager", "CLOSURES\nREOPEN crane\nCLOSE {larger}\n{each("", "REOPEN crane")}")
     scenarios.close("manager")
 
@@ -1382,7 +1373,7 @@ fn add_sessions(team: Str, count: Int) {
 }
 
 fn expect_too_many(team: Str) {
-  reply = write_bytes("extra", "LOGIN {token_of(team)}\nCLOSE {crane}\n", 100ms)
+  reply = write_bytes("extra", "LOGIN {token_of(team)}\nCLOSE {tower}\n", 100ms)
   expect reply.bytes().utf8_lossy() == "ERR too_many that would be over a limit\n"
   expect reply.is_closed()
   scenarios.close("extra")
@@ -1625,10 +1616,8 @@ test "the server agrees with a plain model" (steps: [Step; 20]) {
           if expected.is_in_doubt(team) { compare(edit expected, team, :commit_anyway) }
         }
         :lose_power => {
-          power_loss()
-          start([])
+          lose_power()
           expected.restart()
-          sign_in_again()
         }
       }
     }
