@@ -2,27 +2,17 @@
 import tasks
 import time
 import server/scenarios {
-  checkpoint, move_clock, power_loss, send_sigterm, set_disk_fault, start, wait, write_bytes,
-  write_bytes_until,
+  checkpoint, move_clock, send_sigterm, set_disk_fault, start, wait, write_bytes, write_bytes_until,
 }
 import ./model { Command, Label, Minute, Model, Spot, Team }
-
-with scenarios
-
-// Each scene starts at 09:00 on this day.
-fn at(time_of_day: Str) -> Text { "2040-05-01T{time_of_day}Z" }
-
-fn moment_at(time_of_day: Str) -> Moment {
-  time.parse(at(time_of_day)) else panic("that isn't a time of day")
+import ./scenes/helpers {
+  add_sessions, aside, at, clock, clogging_lines, close, closure, crane_until, draft, eastward,
+  expect_too_many, file, filed_names, flight, hover, listed_names, lose_power, moment_at, northward,
+  post, reason_in, refusal_of, restart_at, schedule_row, send, send_together, set_clock, sign_in,
+  sign_in_again, teams, token_of, tower,
 }
 
-fn clock() -> Moment { Moment.from_ms(checkpoint().at) }
-
-fn set_clock(time_of_day: Str) { move_clock(moment_at(time_of_day) - clock()) }
-
-const teams: List<Text> = ["red", "blue", "manager"]
-
-fn token_of(team: Str) -> Text { "the-secret-token-of-{team}" }
+with scenarios
 
 // Starts the server, and signs each team in on a connection that has the team's name.
 fn with_server(scenario: fn()) {
@@ -38,96 +28,7 @@ fn with_server(scenario: fn()) {
   )
 }
 
-fn sign_in(connection: Str, team: Str) {
-  expect send(connection, "LOGIN {token_of(team)}") == "OK {team}"
-}
-
-fn restart_at(moment: Moment) {
-  send_sigterm()
-  move_clock(moment - clock())
-  start([])
-  sign_in_again()
-}
-
-fn lose_power() {
-  power_loss()
-  start([])
-  sign_in_again()
-}
-
-fn sign_in_again() {
-  for team in teams {
-    scenarios.close(team)
-    sign_in(team, team)
-  }
-}
-
-// Sends a request on the named connection. The reply is empty if there wasn't one.
-fn send(connection: Str, request: Str) -> Text {
-  write_bytes(connection, "{request}\n", 10s).bytes().utf8_lossy().trim_end()
-}
-
 fn is_closed(connection: Str) -> Bool { write_bytes(connection, "", 1s).is_closed() }
-
-// Sends a request that should be refused, and returns the word that says why.
-fn refusal_of(connection: Str, request: Str) -> Text { reason_in(send(connection, request)) }
-
-// Sends the requests without waiting, and returns the replies' lines, with a word for each refusal.
-fn send_together(connection: Str, requests: [Str]) -> List<Text> {
-  send(connection, requests.join("\n")).lines().map(reason_in)
-}
-
-fn reason_in(reply: Str) -> Text {
-  ["ERR", reason, ..] = reply.words().list() else return reply
-  reason
-}
-
-fn flight(name: Str, departs: Str, path: Str, drift: Str = "2.5") -> Text {
-  "{name} DEPART {at(departs)} SEPARATION 10 DRIFT {drift} FROM {path}"
-}
-
-// Every hover is over the same spot, so two conflict if they share an instant.
-fn hover(name: Str, departs: Str, seconds: Int) -> Text {
-  flight(name, departs, "0,0,30 HOVER {seconds}", drift: "2")
-}
-
-// A line of the reply to FLIGHTS.
-fn schedule_row(name: Str, departs: Str, lands: Str) -> Text { "{name} {at(departs)} {at(lands)}" }
-
-// These two cross above the origin, ten seconds after they depart.
-const eastward = "-100,0,30 TO 100,0,30 AT 20"
-const northward = "0,-100,30 TO 0,100,30 AT 20"
-
-// This is far from both of those, and from the tower.
-const aside = "500,500,0 TO 500,500,30 AT 5 HOVER 15"
-
-// The box is around the hovers' spot, unless another is given.
-fn closure(name: Str, from: Str, until: Str, box: Str = "-5,-5,0 5,5,50") -> Text {
-  "{name} {at(from)} {at(until)} {box}"
-}
-
-fn crane_until(until: Str) -> Text { closure("crane", "10:00:00", until) }
-
-// This is on the eastward path, and off the northward one.
-const tower: Text = closure("tower", "10:00:00", "10:05:00", "40,-10,0 60,10.5,80")
-
-fn close(airspace: Str) { expect send("manager", "CLOSE {airspace}") == "OK" }
-
-fn draft(connection: Str, plan: Str) { expect send(connection, "FLIGHT {plan}") == "OK" }
-
-fn file(connection: Str, plan: Str) {
-  draft(connection, plan)
-  expect send(connection, "COMMIT 1") == "OK 1"
-}
-
-fn filed_names(connection: Str) -> List<Text> { listed_names(connection, "FLIGHTS") }
-
-fn listed_names(connection: Str, request: Str) -> List<Text> {
-  listing = send(connection, request)
-  lines = listing.lines()
-  expect lines.first() == "OK {lines.size - 1}"
-  lines[1..].map(line => "{line.cut(' ').0}")
-}
 
 test "nothing runs before a valid login, and a token is never logged" {
   with_server(() => {
@@ -1323,9 +1224,6 @@ test "hanging up discards the draft, and a line that was cut off doesn't run" {
   })
 }
 
-// Writes without waiting for a reply. Any earlier replies that have arrived are discarded.
-fn post(connection: Str, text: Str) { _ = write_bytes_until(connection, text, 0s, _ => true) }
-
 test "lines that were sent together all run, though their sender has hung up" {
   with_server(() => {
     close(crane_until("10:30:00"))
@@ -1336,12 +1234,6 @@ test "lines that were sent together all run, though their sender has hung up" {
     sign_in("manager", "manager")
     expect send("manager", "CLOSURES") == "OK 1\n{larger}"
   })
-}
-
-// These lines change nothing, but their replies are over twice what a connection holds unread.
-fn clogging_lines() -> Text {
-  long = flight("long", "10:00:00", "0,0,30{" HOVER 1".repeat(199)}")
-  "FLIGHT {long}\n{"DRAFT\n".repeat(100)}ROLLBACK\n"
 }
 
 test "whenever replies stop getting through, each whole line takes effect, in order" (
@@ -1365,18 +1257,6 @@ test "whenever replies stop getting through, each whole line takes effect, in or
     wait(70s)
     expect send("blue", "DRAFT\nFLIGHTS\nCLOSURES") == expected.listings(:blue)
   })
-}
-
-// Each team already has one session, which has the team's name.
-fn add_sessions(team: Str, count: Int) {
-  for i in 0..count { sign_in("{team}-{i}", team) }
-}
-
-fn expect_too_many(team: Str) {
-  reply = write_bytes("extra", "LOGIN {token_of(team)}\nCLOSE {tower}\n", 100ms)
-  expect reply.bytes().utf8_lossy() == "ERR too_many that would be over a limit\n"
-  expect reply.is_closed()
-  scenarios.close("extra")
 }
 
 test "a team's thirty-third session is refused, which costs nobody a login or a draft" {
