@@ -15,7 +15,7 @@ import ./scenes/helpers {
 with scenarios
 
 // Starts the server, and signs each team in on a connection that has the team's name.
-fn with_server(scenario: fn()) {
+pub fn with_server(scenario: fn()) {
   tokens = teams.map(team => "{team}:{token_of(team)}").join(",")
   scenarios.run(
     main,
@@ -49,254 +49,6 @@ test "the server won't start with a team's name that the protocol can't carry" {
     since = checkpoint()
     start(["TOKENS=red/one:{token_of("red")}"])
     expect since.exit_codes() == [2]
-  })
-}
-
-test "a session edits a draft that no other session sees" {
-  with_server(() => {
-    draft("red", flight("one", "10:00:00", eastward))
-    draft("red", flight("two", "10:01:00", aside))
-    expect refusal_of("red", "FLIGHT {flight("two", "11:00:00", aside)}") == "exists"
-    expect send("red", "DROP one") == "OK"
-    expect refusal_of("red", "DROP one") == "missing"
-    expect send("red", "DELAY 61") == "OK"
-    expect send("red", "DRAFT") == "OK 1\n{flight("two", "10:02:01", aside)}"
-
-    sign_in("teammate", "red")
-    expect send("teammate", "DRAFT") == "OK 0"
-    expect send("red", "ROLLBACK\nDRAFT") == "OK\nOK 0"
-  })
-}
-
-test "a flight that's replanned keeps its place in the draft, and may leave earlier or later" {
-  with_server(() => {
-    draft("red", flight("one", "10:00:00", eastward))
-    draft("red", flight("two", "10:01:00", aside))
-    replanned = flight("one", each("09:30:00", "11:00:00"), northward)
-    expect send_together("red", ["REPLAN {replanned}", "DRAFT", "COMMIT 2"])
-      == ["OK", "OK 2", replanned, flight("two", "10:01:00", aside), "OK 2"]
-    expect refusal_of("red", "REPLAN {flight("one", "12:00:00", aside)}") == "missing"
-    expect send("red", "SHOW red/one") == "OK red/{replanned}"
-  })
-}
-
-test "a committed series leaves the draft, and every team sees it" {
-  with_server(() => {
-    draft("red", flight("one", "10:00:00", eastward))
-    draft("red", flight("two", "10:00:00", aside))
-    expect send("red", "COMMIT 2\nDRAFT") == "OK 2\nOK 0"
-    times = "{at("10:00:00")} {at("10:00:20")}"
-    expect send("blue", "FLIGHTS") == "OK 2\nred/one {times}\nred/two {times}"
-    expect send("blue", "SHOW red/two") == "OK {flight("red/two", "10:00:00", aside)}"
-    expect refusal_of("blue", "SHOW blue/two") == "missing"
-  })
-}
-
-test "a refused series files no flights, and stays in the draft" {
-  with_server(() => {
-    file("red", flight("taken", "10:30:00", northward))
-    close(tower)
-    (name, departs, path, count, reason) = each(
-      ("crossing", "10:30:00", eastward, 2, "conflict"),
-      ("through-tower", "10:00:00", eastward, 2, "conflict"),
-      ("twin", "12:00:20", aside, 2, "self_conflict"),
-      ("taken", "11:00:00", aside, 2, "exists"),
-      ("late", "08:59:59", aside, 2, "past"),
-      ("miscounted", "11:00:00", aside, 3, "count"),
-    )
-    draft("red", flight("fine", "12:00:00", "500,500,0 HOVER 20"))
-    draft("red", flight(name, departs, path))
-    expect refusal_of("red", "COMMIT {count}") == reason
-    expect filed_names("blue") == ["red/taken"]
-    expect send("red", "DROP {name}\nCOMMIT 1") == "OK\nOK 1"
-  })
-}
-
-test "a cursor pages through the conflicts as they were when it was opened" {
-  with_server(() => {
-    file("blue", flight("one", "10:00:01", northward))
-    close(tower)
-    draft("red", flight("east", "10:00:00", eastward))
-    draft("red", flight("watch", "10:00:00", "100,3,34 HOVER 60"))
-    expect send("red", "CHECK") == "OK"
-    file("blue", flight("newer", "10:00:00", "-100,0,30 HOVER 5"))
-
-    expect send("red", "FETCH 2") == """
-      OK 2 more
-      east {at("10:00:10.500")} 5,0,30 FLIGHT blue/one 0,-5,30 DISTANCE 7.07 REQUIRED 15
-      east {at("10:00:13.750")} 37.5,0,30 CLOSURE tower
-      """
-    expect send("red", "FETCH 1") == """
-      OK 1 done
-      watch {at("10:00:20.000")} 100,3,34 DRAFT east 100,0,30 DISTANCE 5 REQUIRED 15
-      """
-    expect send("red", "FETCH 1") == "OK 0 done"
-    expect send("red", "CHECK\nFETCH 9").starts_with("OK\nOK 4 done\n")
-  })
-}
-
-test "a change to the draft closes the cursor" {
-  with_server(() => {
-    draft("red", flight("one", "10:00:00", eastward))
-    expect send("red", "CHECK") == "OK"
-    change = each(
-      "DELAY 1",
-      "DROP one",
-      "ROLLBACK",
-      "COMMIT 1",
-      "FLIGHT {flight("two", "10:00:00", aside)}",
-      "REPLAN {flight("one", "10:00:00", eastward)}",
-    )
-    expect send("red", change).starts_with("OK")
-    expect refusal_of("red", "FETCH 1") == "no_cursor"
-  })
-}
-
-test "a refused request leaves the draft alone, and the cursor where it was" {
-  with_server(() => {
-    for name in ["one", "two", "three"] { draft("red", flight(name, "10:00:00", aside)) }
-    expect send("red", "FLIGHT last DEPART 9999-01-01T00:00:00Z SEPARATION 1 DRIFT 0 FROM {aside}")
-      == "OK"
-    drafted = send("red", "DRAFT")
-    expect send("red", "CHECK\nFETCH 2").starts_with("OK\nOK 2 more\n")
-
-    (request, reason): (Text, Str) = each(
-      ("FLIGHT {flight("one", "11:00:00", aside)}", "exists"),
-      ("FLIGHT {flight("four", "11:00:00", "0,0,0")}", "bad_path"),
-      ("REPLAN {flight("four", "11:00:00", aside)}", "missing"),
-      ("REPLAN {flight("one", "11:00:00", "0,0,0")}", "bad_path"),
-      ("DROP four", "missing"),
-      ("DELAY 1", "bad_time"),
-      ("DELAY 86401", "bad_seconds"),
-      ("ROLLBACK all", "syntax"),
-      ("FETCH 0", "bad_count"),
-      ("SUGGEST 0", "self_conflict"),
-      ("COMMIT 3", "count"),
-      ("COMMIT 4", "self_conflict"),
-      ("CANCEL red/one", "missing"),
-      ("DELYA 90", "unknown"),
-    )
-    expect refusal_of("red", request) == reason
-    expect send("red", "DRAFT") == drafted
-    expect send("red", "FETCH 9") == """
-      OK 1 done
-      three {at("10:00:00.000")} 500,500,0 DRAFT two 500,500,0 DISTANCE 0 REQUIRED 15
-      """
-  })
-}
-
-test "a team takes the suggested delay and commits, and a second less wouldn't do" {
-  with_server(() => {
-    file("red", flight("one", "10:00:00", eastward))
-    expect refusal_of("blue", "SUGGEST 60") == "empty"
-    draft("blue", flight("one", "10:00:00", northward))
-    expect refusal_of("blue", "SUGGEST 2") == "blocked"
-    expect send("blue", "SUGGEST 60") == "OK 3"
-
-    expect send("blue", "DELAY 2") == "OK"
-    expect refusal_of("blue", "COMMIT 1") == "conflict"
-    expect send("blue", "DELAY 1\nCOMMIT 1") == "OK\nOK 1"
-  })
-}
-
-test "a suggestion puts a missed departure at the current second, and no earlier" {
-  with_server(() => {
-    draft("red", flight("one", "09:00:00", eastward))
-    set_clock("09:05:00")
-
-    // These are sent together, so that they all run within that second.
-    expect send("red", "SUGGEST 299\nSUGGEST 300\nDELAY 299\nCOMMIT 1\nDELAY 1\nCOMMIT 1") == """
-      ERR blocked no delay in the window is clear
-      OK 300
-      OK
-      ERR past a departure is in the past
-      OK
-      OK 1
-      """
-  })
-}
-
-test "a suggestion reserves nothing" {
-  with_server(() => {
-    draft("blue", flight("one", "10:00:00", northward))
-    expect send("blue", "SUGGEST 60") == "OK 0"
-    file("red", flight("one", "10:00:00", eastward))
-    expect refusal_of("blue", "COMMIT 1") == "conflict"
-  })
-}
-
-test "of conflicting drafts that are committed at once, exactly one is filed" {
-  with_server(() => {
-    for index, team in teams {
-      draft(team, flight("apart", "1{index}:00:00", aside))
-      draft(team, flight("crossing", "10:00:00", if index == 0 { eastward } else { northward }))
-    }
-
-    replies = simulate(only: [], () => tasks.map(teams, team => refusal_of(team, "COMMIT 2")))
-    expect replies.sorted() == ["OK 2", "conflict", "conflict"]
-    winner = teams[replies.find("OK 2") else panic("one reply is OK")]
-    expect filed_names("red") == ["{winner}/apart", "{winner}/crossing"]
-  })
-}
-
-test "of a team's two series that share a name, one is filed whole and the other not at all" {
-  with_server(() => {
-    sessions = ["red", "teammate"]
-    sign_in("teammate", "red")
-    for index, session in sessions {
-      draft(session, flight("own-{index}", "1{index}:00:00", aside))
-      draft(session, flight("shared", "1{index}:00:00", eastward))
-    }
-
-    replies =
-      simulate(only: [], () => tasks.map(sessions, session => refusal_of(session, "COMMIT 2")))
-    expect replies.sorted() == ["OK 2", "exists"]
-    winner = replies.find("OK 2") else panic("one reply is OK")
-    expect filed_names("blue") == ["red/own-{winner}", "red/shared"]
-    expect send("blue", "SHOW red/shared")
-      == "OK {flight("red/shared", "1{winner}:00:00", eastward)}"
-  })
-}
-
-test "a closure and a flight through it aren't both accepted" {
-  with_server(() => {
-    draft("red", flight("one", "10:00:00", eastward))
-    replies = simulate(
-      only: [],
-      () => tasks.all(() => refusal_of("red", "COMMIT 1"), () => send("manager", "CLOSE {tower}")),
-    )
-    expect replies is ("conflict", "OK")
-      | ("OK 1", "ERR occupied red/one is filed through that box")
-  })
-}
-
-test "whatever fails, a series is filed whole or not at all, and a confirmed one is kept" {
-  with_server(() => {
-    draft("red", flight("one", "10:00:00", eastward))
-    draft("red", flight("two", "10:00:00", aside))
-    reply = simulate(() => refusal_of("red", "COMMIT 2"))
-
-    lose_power()
-    filed = filed_names("blue")
-    match reply {
-      "OK 2" => expect filed == ["red/one", "red/two"]
-      "not_saved" => expect filed.is_empty()
-      else => {
-        expect reply is "" | "unconfirmed"
-        expect filed.is_empty() or filed == ["red/one", "red/two"]
-      }
-    }
-  })
-}
-
-test "a series that couldn't be saved can be committed again" {
-  with_server(() => {
-    draft("red", flight("one", "10:00:00", eastward))
-    set_disk_fault(:full)
-    expect refusal_of("red", "COMMIT 1") == "not_saved"
-    expect filed_names("blue").is_empty()
-    set_disk_fault(:ok)
-    expect send("red", "COMMIT 1") == "OK 1"
   })
 }
 
