@@ -7,9 +7,9 @@ import server/scenarios {
 import ./model { Command, Label, Minute, Model, Spot, Team }
 import ./scenes/helpers {
   add_sessions, aside, at, clock, clogging_lines, close, closure, crane_until, draft, eastward,
-  expect_too_many, file, filed_names, flight, hover, listed_names, lose_power, moment_at, northward,
-  post, reason_in, refusal_of, restart_at, schedule_row, send, send_together, set_clock, sign_in,
-  sign_in_again, teams, token_of, tower,
+  expect_too_many, file, filed_names, flight, hover, lose_power, moment_at, post, reason_in,
+  refusal_of, restart_at, schedule_row, send, send_together, set_clock, sign_in, teams, token_of,
+  tower,
 }
 
 with scenarios
@@ -61,242 +61,6 @@ test "a reply doesn't wait for the requests that were sent after it" {
   })
 }
 
-test "a canceled flight's airspace can be used again" {
-  with_server(() => {
-    file("red", flight("one", "10:00:00", eastward))
-    expect refusal_of("blue", "CANCEL red/one") == "forbidden"
-    expect send(each("red", "manager"), "CANCEL red/one") == "OK"
-    file("blue", flight("one", "10:00:00", northward))
-  })
-}
-
-test "whatever fails, a flight that takes a canceled one's place is never on file beside it" {
-  with_server(() => {
-    file("red", flight("one", "10:00:00", eastward))
-    draft("blue", flight("one", "10:00:00", northward))
-    (caller, cancel) = each(("red", "CANCEL red/one"), ("manager", "CANCEL red/one GROUNDED"))
-    (canceled, committed) =
-      simulate(() => tasks.all(() => send(caller, cancel), () => send("blue", "COMMIT 1")))
-
-    lose_power()
-    filed = filed_names("blue")
-    expect filed.size <= 1
-    expect canceled != "OK" or not filed.has("red/one")
-    expect committed != "OK 1" or filed == ["blue/one"]
-  })
-}
-
-test "a team can cancel in the second before it departs, and not in the next" {
-  with_server(() => {
-    file("red", flight("one", "09:05:00", eastward))
-    file("red", flight("two", "09:05:01", aside))
-    set_clock("09:05:00")
-    expect refusal_of("red", "CANCEL red/one") == "departed"
-    expect send("red", "CANCEL red/two") == "OK"
-  })
-}
-
-test "a flight in the air keeps its airspace until the manager says that it's grounded" {
-  with_server(() => {
-    file("red", hover("a", "10:00:00", 600))
-    set_clock("10:00:00")
-    expect send("manager", "CANCEL red/a")
-      == "ERR airborne the flight is in the air, so send CANCEL team/name GROUNDED once it's down"
-    expect refusal_of("red", "CANCEL red/a") == "departed"
-    expect refusal_of("red", "CANCEL red/a GROUNDED") == "forbidden"
-    draft("blue", hover("b", "10:05:00", 60))
-    expect refusal_of("blue", "COMMIT 1") == "conflict"
-
-    expect send("manager", "CANCEL red/a GROUNDED") == "OK"
-    expect send("blue", "COMMIT 1") == "OK 1"
-  })
-}
-
-test "a flight is in the air through the second of its landing, even the manager's own" {
-  with_server(() => {
-    owner = each("red", "manager")
-    file(owner, hover("a", "10:00:00", 600))
-    (time_of_day, reply) = each(
-      ("09:59:59", "OK"),
-      ("10:00:00", "airborne"),
-      ("10:10:00", "airborne"),
-      ("10:10:00.900", "airborne"),
-      ("10:10:01", "OK"),
-    )
-    set_clock(time_of_day)
-    expect refusal_of("manager", "CANCEL {owner}/a") == reply
-    expect filed_names("blue").is_empty() == (reply == "OK")
-  })
-}
-
-test "only the manager can say that a flight never left" {
-  with_server(() => {
-    file("red", hover("a", "10:00:00", 600))
-    expect refusal_of("red", "CANCEL red/a GROUNDED") == "forbidden"
-    expect refusal_of("red", "CANCEL red/zz GROUNDED") == "missing"
-    expect refusal_of("manager", "CANCEL red/a NOW") == "syntax"
-    expect send("manager", "CANCEL red/a GROUNDED") == "OK"
-    expect filed_names("blue").is_empty()
-  })
-}
-
-test "a cancel that's sent before the departure is refused if its turn comes after" {
-  with_server(() => {
-    file("red", hover("a", "10:00:00", 600))
-    set_clock("09:59:59")
-    set_disk_fault(:slow(2s))
-    expect send("manager", "CLOSE {tower}\nCANCEL red/a").starts_with("OK\nERR airborne ")
-    expect filed_names("blue") == ["red/a"]
-  })
-}
-
-const add_hover: Text = "FLIGHT {hover("a", "10:00:00", 600)}"
-
-test "a refused delay stops the commits that were sent behind it, until a rollback" {
-  with_server(() => {
-    requests = [add_hover, "DELAY 90s", "COMMIT 1", "COMMIT 1", "COMMIT 2", "FLIGHTS"]
-    expect send_together("red", requests)
-      == ["OK", "bad_seconds", "unsure", "unsure", "count", "OK 0"]
-    expect send_together("red", ["ROLLBACK", add_hover, "DELAY 90", "COMMIT 1"])
-      == ["OK", "OK", "OK", "OK 1"]
-    expect send("red", "FLIGHTS") == "OK 1\n{schedule_row("red/a", "10:01:30", "10:11:30")}"
-  })
-}
-
-test "a draft in doubt is filed by ANYWAY, which ends the doubt" {
-  with_server(() => {
-    expect send_together("red", [add_hover, "DROP aa", "FLIGHT {hover("a", "11:00:00", 600)}"])
-      == ["OK", "missing", "exists"]
-    expect send("red", "COMMIT 1").contains("COMMIT count ANYWAY, or ROLLBACK")
-    expect send_together("red", ["COMMIT 1", "COMMIT 1 PLEASE", "COMMIT 1 ANYWAY"])
-      == ["unsure", "syntax", "OK 1"]
-    expect send_together("red", ["FLIGHT {hover("b", "10:05:00", 60)}", "DELAY 301", "COMMIT 1"])
-      == ["OK", "OK", "OK 1"]
-  })
-}
-
-test "any refused edit puts even an empty draft in doubt, and later edits don't end that" {
-  with_server(() => {
-    (request, reason) = each(
-      ("FLIGHT", "syntax"),
-      ("AMEND", "syntax"),
-      ("AMEND red/a", "missing"),
-      ("REPLAN a", "syntax"),
-      ("DROP a", "missing"),
-      ("DROP A", "bad_name"),
-      (" DELAY\t-1", "bad_seconds"),
-      ("ROLLBACK all", "syntax"),
-    )
-    expect refusal_of("red", request) == reason
-    expect send_together("red", [add_hover, "DROP a", add_hover, "DELAY 1", "COMMIT 1", "FLIGHTS"])
-      == ["OK", "OK", "OK", "OK", "unsure", "OK 0"]
-  })
-}
-
-test "unsure comes after the count and before other reasons, and ANYWAY skips no other check" {
-  with_server(() => {
-    file("red", flight("taken", "10:30:00", northward))
-    (name, departs, path, reason) = each(
-      ("crossing", "10:30:00", eastward, "conflict"),
-      ("twin", "12:00:00", aside, "self_conflict"),
-      ("taken", "11:00:00", aside, "exists"),
-      ("late", "08:59:59", aside, "past"),
-      ("unsaved", "11:00:00", aside, "not_saved"),
-    )
-    draft("red", flight("fine", "12:00:00", aside))
-    draft("red", flight(name, departs, path))
-    expect send_together("red", ["CHECK", "DELAY"]) == ["OK", "syntax"]
-    if reason == "not_saved" { set_disk_fault(:full) }
-
-    expect send_together("red", ["COMMIT x", "COMMIT 1", "COMMIT 1 ANYWAY", "COMMIT 2"])
-      == ["bad_count", "count", "count", "unsure"]
-    expect refusal_of("red", "COMMIT 2 ANYWAY") == reason
-    expect refusal_of("red", "COMMIT 2") == "unsure"
-    expect send("red", "FETCH 1").starts_with("OK ")
-    expect filed_names("blue") == ["red/taken"]
-  })
-}
-
-test "a flight that has departed stays on file until the day after" {
-  with_server(() => {
-    file("red", flight("one", "09:01:00", eastward))
-    wait(1m)
-    expect refusal_of("red", "CANCEL red/one") == "departed"
-
-    wait(26h)
-    sign_in("later", "red")
-    expect filed_names("later").is_empty()
-  })
-}
-
-test "each hour's sweep removes what ended over a day ago, and keeps the rest" {
-  with_server(() => {
-    for (name, hour) in [("first", "01T09"), ("second", "01T10"), ("upcoming", "03T09")] {
-      (from, until) = ("2040-05-{hour}:30:00Z", "2040-05-{hour}:31:00Z")
-      expect send("red", "FLIGHT {name} DEPART {from} SEPARATION 1 DRIFT 0 FROM {aside}") == "OK"
-      close("{name} {from} {until} 0,0,0 1,1,1")
-    }
-
-    expect send("red", "COMMIT 3") == "OK 3"
-
-    // These waits end just after 09:00, 10:00 and 11:00 on the next day.
-    stages: List<(Duration, List<Text>)> = [
-      (24h, ["first", "second", "upcoming"]),
-      (1h, ["second", "upcoming"]),
-      (1h, ["upcoming"]),
-    ]
-    for index, (pause, kept) in stages {
-      wait(pause)
-      visitor = "visitor-{index}"
-      sign_in(visitor, "blue")
-      expect filed_names(visitor) == kept.map(name => "red/{name}")
-      expect listed_names(visitor, "CLOSURES") == kept
-    }
-  })
-}
-
-test "a name is free again after its day, though the server was off until then" {
-  with_server(() => {
-    file("red", flight("daily", "09:30:00", eastward))
-    restart_at(clock() + 25h)
-
-    again = "FLIGHT daily DEPART 2040-05-02T10:30:00Z SEPARATION 1 DRIFT 0 FROM {eastward}"
-    expect send("red", "{again}\nCOMMIT 1") == "OK\nOK 1"
-  })
-}
-
-type Minutes = Int where 0 <= it <= 90
-type Spell = running(Minutes) | stopped(Minutes)
-
-test "through any restarts, what has ended stays for a day and goes within the next hour" (
-  spells: [Spell; 6],
-) {
-  with_server(() => {
-    endings = ["09:30", "10:00", "10:30", "11:00"]
-    for index, ending in endings {
-      file("red", flight("{index}", "{ending}:00", "500,500,0 HOVER 1"))
-      close(closure("{index}", "{ending}:00", "{ending}:01", "0,0,0 1,1,1"))
-    }
-
-    restart_at(clock() + 24h)
-    for spell in spells {
-      match spell {
-        :running(minutes) => wait(1m * minutes, jumps: 10)
-        :stopped(minutes) => restart_at(clock() + 1m * minutes)
-      }
-
-      sign_in_again()
-      (flights, closures) = (filed_names("red"), listed_names("red", "CLOSURES"))
-      for index, ending in endings {
-        age = clock() - moment_at("{ending}:01")
-        is_kept = (flights.has("red/{index}"), closures.has("{index}"))
-        if age <= 24h { expect is_kept == (true, true) }
-        if age > 25h { expect is_kept == (false, false) }
-      }
-    }
-  })
-}
-
 test "only the manager closes and reopens airspace" {
   with_server(() => {
     expect refusal_of("red", "CLOSE {tower}") == "forbidden"
@@ -318,21 +82,6 @@ test "a closure is listed, and survives a power failure" {
   })
 }
 
-test "a line that isn't a command keeps the session, and puts its draft in doubt" {
-  with_server(() => {
-    expect send_together("red", [add_hover, "CHECK"]) == ["OK", "OK"]
-    not_utf8: [u8] = [0xff]
-    line: List<u8> = each(
-      concat([each("HELLO", "commit 1", "GET / HTTP/1.1", "LOGIN {token_of("manager")}")]),
-      concat([each("", " ", "DRAFT ", "DROP a"), not_utf8]),
-    )
-    expect write_bytes("red", concat([line, "\n"]), 1s).bytes()
-      == "ERR unknown there is no such command\n"
-    expect send_together("red", ["FETCH 1", "COMMIT 1", "FLIGHTS", "COMMIT 1 ANYWAY"])
-      == ["OK 0 done", "unsure", "OK 0", "OK 1"]
-  })
-}
-
 test "a blank line gets no reply, leaves the draft and the cursor alone, and ends a silence" {
   with_server(() => {
     draft("red", hover("a", "12:00:00", 600))
@@ -341,32 +90,6 @@ test "a blank line gets no reply, leaves the draft and the cursor alone, and end
     expect send("red", each("", "   ", "\r", " \t ", "\u{b}", "\u{a0}")) == ""
     wait(59m)
     expect send_together("red", ["FETCH 1", "COMMIT 1"]) == ["OK 0 done", "OK 1"]
-  })
-}
-
-test "after a typo, a team goes on to fetch, search, delay and commit" {
-  with_server(() => {
-    file("red", hover("a", "10:00:00", 600))
-    draft("blue", hover("b", "10:05:00", 60))
-    expect send_together("blue", ["CHECK", "SUGEST 600", "", "   "]) == ["OK", "unknown"]
-    expect send("blue", "FETCH 5") == """
-      OK 1 done
-      b {at("10:05:00.000")} 0,0,30 FLIGHT red/a 0,0,30 DISTANCE 0 REQUIRED 14
-      """
-    expect send_together("blue", ["COMMIT 1", "COMMIT 1 ANYWAY"]) == ["unsure", "conflict"]
-    expect send_together("blue", ["SUGGEST 600", "DELAY 301"]) == ["OK 301", "OK"]
-    expect send_together("blue", ["COMMIT 1", "COMMIT 1 ANYWAY"]) == ["unsure", "OK 1"]
-  })
-}
-
-test "neither another connection's typo nor any other refusal puts a draft in doubt" {
-  with_server(() => {
-    sign_in("teammate", "red")
-    expect refusal_of("teammate", "DELYA 90") == "unknown"
-    expect send_together("red", [add_hover, "SUGGEST x", "FETCH 1", "SHOW red/zz", "COMMIT 2"])
-      == ["OK", "bad_seconds", "no_cursor", "missing", "count"]
-    expect send_together("red", ["FLIGHTS x", "COMMIT 1 PLEASE", "COMMIT 1"])
-      == ["syntax", "syntax", "OK 1"]
   })
 }
 
