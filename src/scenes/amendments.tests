@@ -1,11 +1,10 @@
 // Changing filed flights, which keep their slots until the commit.
 import tasks
-import time
 import server/scenarios { set_disk_fault }
 import ../main { with_server }
 import ./helpers {
-  at, crane_until, draft, file, filed_names, hover, lose_power, moment_at, refusal_of, schedule_row,
-  send, send_together, set_clock, sign_in,
+  at, crane_until, draft, file, filed_names, fill_quota, hover, lose_power, refusal_of,
+  schedule_row, send, send_together, set_clock, sign_in,
 }
 
 with scenarios
@@ -136,15 +135,7 @@ test "AMEND closes the cursor unless it's refused, and a rollback leaves the ori
 
 test "a draft holds a hundred amendments, which take no more of a full quota" {
   with_server(() => {
-    lines = List.filled_by(1000, i => {
-      departs = time.format(moment_at("10:00:00") + 1m * i)
-      "FLIGHT f{i} DEPART {departs} SEPARATION 10 DRIFT 2 FROM 0,0,30 HOVER 10"
-    })
-
-    for series in lines.chunks(100) {
-      expect send("red", "{series.join("\n")}\nCOMMIT 100").ends_with("\nOK 100")
-    }
-
+    fill_quota("red", seconds: 10, apart: 1m)
     hundred = List.filled_by(100, i => "red/f{i}").join(" ")
     expect send_together("red", ["AMEND {hundred} red/f100", "AMEND {hundred} red/f0", "DRAFT"])
       == ["too_many", "exists", "OK 0"]
@@ -332,5 +323,13 @@ test "an amendment that couldn't be saved leaves its original, and can be commit
     set_disk_fault(:ok)
     expect send_together("red", ["COMMIT 1", "SHOW red/a"])
       == ["OK 1", "OK {hover("red/a", "10:01:00", 600)}"]
+  })
+}
+
+test "an amendment that changes nothing still has to be saved" {
+  with_server(() => {
+    file("red", hover("a", "10:00:00", 600))
+    set_disk_fault(:full)
+    expect send_together("red", ["AMEND red/a", "COMMIT 1"]) == ["OK", "not_saved"]
   })
 }

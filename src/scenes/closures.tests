@@ -46,6 +46,23 @@ test "a closure is listed, and survives a power failure" {
   })
 }
 
+test "a flight has to clear each of two closures that overlap" {
+  with_server(() => {
+    close(crane_until("10:30:00"))
+    close(closure("mast", "10:20:00", "10:40:00"))
+    draft("red", hover("a", "10:19:30", 60))
+    expect send_together("red", ["CHECK", "FETCH 5", "SUGGEST 3600"]) == [
+      "OK",
+      "OK 2 done",
+      "a {at("10:19:30.000")} 0,0,30 CLOSURE crane",
+      "a {at("10:20:00.000")} 0,0,30 CLOSURE mast",
+      "OK 1231",
+    ]
+    expect send("manager", "REOPEN mast") == "OK"
+    expect send("red", "SUGGEST 3600") == "OK 631"
+  })
+}
+
 test "an extension moves just a closure's end, can be repeated, and survives a power failure" {
   with_server(() => {
     close(crane_until("10:30:00"))

@@ -3,8 +3,8 @@ import tasks
 import server/scenarios { set_disk_fault }
 import ../main { with_server }
 import ./helpers {
-  aside, at, close, draft, eastward, file, filed_names, flight, lose_power, northward, refusal_of,
-  send, sign_in, teams, tower,
+  aside, at, close, dated_hover, draft, eastward, file, filed_names, fill_quota, flight, lose_power,
+  northward, refusal_of, send, send_together, sign_in, teams, tower,
 }
 
 with scenarios
@@ -38,6 +38,16 @@ test "a refused series files no flights, and stays in the draft" {
     expect refusal_of("red", "COMMIT {count}") == reason
     expect filed_names("blue") == ["red/taken"]
     expect send("red", "DROP {name}\nCOMMIT 1") == "OK\nOK 1"
+  })
+}
+
+test "a series is refused for a name that's taken, then for the quota, and then for being past" {
+  with_server(() => {
+    fill_quota("red", seconds: 60, apart: 2m)
+    for name in ["f0", "extra"] { draft("red", dated_hover(name, "2020-01-01T00:00:00Z", 60)) }
+    expect refusal_of("red", "COMMIT 2") == "exists"
+    expect send_together("red", ["DROP f0", "COMMIT 1"]) == ["OK", "too_many"]
+    expect send_together("red", ["CANCEL red/f0", "COMMIT 1"]) == ["OK", "past"]
   })
 }
 

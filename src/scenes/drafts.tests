@@ -2,7 +2,8 @@
 import server/scenarios
 import ../main { with_server }
 import ./helpers {
-  aside, at, draft, eastward, flight, northward, refusal_of, send, send_together, sign_in,
+  aside, at, draft, eastward, file, flight, hover, northward, refusal_of, send, send_together,
+  sign_in,
 }
 
 with scenarios
@@ -65,5 +66,45 @@ test "a refused request leaves the draft alone, and the cursor where it was" {
       OK 1 done
       three {at("10:00:00.000")} 500,500,0 DRAFT two 500,500,0 DISTANCE 0 REQUIRED 15
       """
+  })
+}
+
+test "a flight is written back in one form" {
+  with_server(() => {
+    room = "SEPARATION 10.50 DRIFT 2.00"
+    path = "0,0,30 TO 0,0,30 AT 5 HOVER 5 TO 1.10,0,30 AT 20"
+    draft("red", "a DEPART 2040-05-01T12:00:00+02:00 {room} FROM {path}")
+    expect send("red", "DRAFT") == """
+      OK 1
+      a DEPART {at("10:00:00")} SEPARATION 10.5 DRIFT 2 FROM 0,0,30 HOVER 5 HOVER 5 TO 1.1,0,30 AT 20
+      """
+  })
+}
+
+test "of several mistakes in a flight, the next is named as each is mended" {
+  with_server(() => {
+    var line = "FLIGHT A DEPART noon SEPARATION 0 DRIFT -1 FROM 0,0,-1 HOVER 60"
+    mistakes: List<(Text, Text, Text)> = [
+      ("bad_separation", "SEPARATION 0", "SEPARATION 10"),
+      ("bad_drift", "DRIFT -1", "DRIFT 2"),
+      ("bad_point", "0,0,-1", "0,0,30"),
+      ("bad_name", " A ", " a "),
+      ("bad_time", "noon", at("10:00:00")),
+    ]
+    for (reason, wrong, right) in mistakes {
+      expect refusal_of("red", line) == reason
+      line = line.replace(wrong, right)
+    }
+
+    expect send("red", line) == "OK"
+  })
+}
+
+test "an empty draft can be delayed and checked, which doesn't affect the flights that follow" {
+  with_server(() => {
+    expect send_together("red", ["DELAY 60", "CHECK", "FETCH 5", "COMMIT 1"])
+      == ["OK", "OK", "OK 0 done", "count"]
+    file("red", hover("a", "10:00:00", 60))
+    expect send("red", "SHOW red/a") == "OK {hover("red/a", "10:00:00", 60)}"
   })
 }

@@ -88,7 +88,11 @@ pub fn flight(name: Str, departs: Str, path: Str, drift: Str = "2.5") -> Text {
 
 // Every hover is over the same spot, so two conflict if they share an instant.
 pub fn hover(name: Str, departs: Str, seconds: Int) -> Text {
-  flight(name, departs, "0,0,30 HOVER {seconds}", drift: "2")
+  dated_hover(name, at(departs), seconds)
+}
+
+pub fn dated_hover(name: Str, timestamp: Str, seconds: Int) -> Text {
+  "{name} DEPART {timestamp} SEPARATION 10 DRIFT 2 FROM 0,0,30 HOVER {seconds}"
 }
 
 // These two cross above the origin, ten seconds after they depart.
@@ -118,6 +122,18 @@ pub fn draft(connection: Str, plan: Str) { expect send(connection, "FLIGHT {plan
 pub fn file(connection: Str, plan: Str) {
   draft(connection, plan)
   expect send(connection, "COMMIT 1") == "OK 1"
+}
+
+// Files the hovers f0 to f999, the first of them at 10:00.
+pub fn fill_quota(connection: Str, seconds: Int, apart: Duration) {
+  lines = List.filled_by(1000, i => {
+    departs = time.format(moment_at("10:00:00") + apart * i)
+    "FLIGHT {dated_hover("f{i}", departs, seconds)}"
+  })
+
+  for series in lines.chunks(100) {
+    expect send(connection, "{series.join("\n")}\nCOMMIT 100").ends_with("\nOK 100")
+  }
 }
 
 pub fn close(airspace: Str) { expect send("manager", "CLOSE {airspace}") == "OK" }
