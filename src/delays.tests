@@ -52,7 +52,7 @@ test "the suggestion is the first delay with which a commit succeeds" (
   var field = State.new()
   field.close("manager", "box", box.closure())
   for index, small in theirs {
-    field.commit("team-{index}", series_of([small.flight()]), now: 0) catch Refusal(:conflict) {}
+    field.commit("team-{index}", series_of([small.flight()]), began: 0) catch Refusal(:conflict) {}
   }
 
   series = series_of(ours.map(small => small.flight()))

@@ -75,7 +75,10 @@ fn Session.respond(edit self, request: Request) -> Text {
   }
 
   claim if succeeds and request is :delay(delay) { @series.is_delayed_from(old @series, delay) }
-  claim before Session.commit(_, count, ignores_doubt) { request == :commit(count, ignores_doubt) }
+  claim before Session.commit_if_meant(_, count, ignores_doubt) {
+    request == :commit(count, ignores_doubt)
+  }
+
   claim @team == old @team
 
   // A login only waits for the requests that may change what's on file, so no other does.
@@ -111,7 +114,7 @@ fn Session.respond(edit self, request: Request) -> Text {
       replies.page(cursor.fetch(count))
     }
     :suggest(window) => "OK {@suggest(window)}"
-    :commit(count, ignores_doubt) => @commit(count, ignores_doubt)
+    :commit(count, ignores_doubt) => @commit_if_meant(count, ignores_doubt)
     :flights => replies.listing(
       database.state().flights.all().map(row => replies.schedule_row(row.key(), row.value()))
     )
@@ -170,9 +173,10 @@ fn Session.suggest(self, window: Delay) -> Delay {
   searches.run(() => delays.earliest(@series, window, obstacles, now))
 }
 
-// The client says how many flights it means to file, so that one which sends its lines without
-// waiting doesn't file the rest of a series after one of its flights was refused.
-fn Session.commit(edit self, count: Count, ignores_doubt: Bool) -> Text {
+// Decides only whether the draft is what the team meant, and leaves the rest to the field. The
+// client says how many flights it means to file, so that one which sends its lines without waiting
+// doesn't file the rest of a series after one of its flights was refused.
+fn Session.commit_if_meant(edit self, count: Count, ignores_doubt: Bool) -> Text {
   // The count is judged first, then the doubt, and only then does the series go to be filed.
   claim if count != (old @series).drafts.size {
     fails Refusal(:count) and saved_state.Database.change never called
@@ -184,45 +188,7 @@ fn Session.commit(edit self, count: Count, ignores_doubt: Bool) -> Text {
 
   if count != @series.drafts.size { fail Refusal.count }
   if @is_in_doubt and not ignores_doubt { fail Refusal.unsure }
-  database.change(
-    rules.no_caller(),
-    (state, tx) => commit_in_time(edit state, @team, @series, tx.now.seconds()),
-  )
+  database.change(rules.no_caller(), (state, tx) => state.commit(@team, @series, tx.now.seconds()))
   self = Session(@team)
   "OK {count}"
-}
-
-// `began` is when the commit's turn came. Its checks can take many seconds from then.
-fn commit_in_time(edit field: State, team: Name, series: Series, began: Int) {
-  // **However long the checks take.** A filed flight is only replaced if the clock, when it was
-  // read after them, hadn't reached its departure.
-  claim after State.commit(_, _, _, _) returned _ { Clock.now called }
-  claim every id: FlightId {
-    if (old field).flights.row(id) is some(was) and field.flights.row(id) != was {
-      last Clock.now returned time and time.seconds() < was.departs
-    }
-  }
-
-  // A series that passes those checks is refused for nothing else, and a refusal changes nothing.
-  claim succeeds
-    == (State.commit(_, _, _, _) returned _
-      and last Clock.now returned time
-      and not series.has_departed_original(time.seconds()))
-  claim if succeeds {
-    every draft in series.drafts { field.flights.row((team, draft.name)) == draft.flight }
-  } else {
-    identical(field, old field)
-  }
-
-  // Nothing but the series' own flights is touched.
-  claim identical(field.closures, (old field).closures) and every id: FlightId {
-    if not series.drafts.any(draft => id == (team, draft.name)) {
-      field.flights.row(id) == (old field).flights.row(id)
-    }
-  }
-
-  var checked = copy field
-  checked.commit(team, series, began)
-  series.check_not_departed(Clock.now().seconds())
-  field = checked
 }

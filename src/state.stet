@@ -185,6 +185,10 @@ fn State.check_originals(self, team: Name, series: Series, now: Int) fails Refus
 
 // The field that a series has to fit into. The copy shares its rows with this one.
 pub fn State.without_originals(self, team: Name, series: Series) -> State {
+  // Other claims call this, and so rely on its returning.
+  claim never panics
+  claim terminates
+
   // It leaves out the originals of the series' amendments, and nothing else.
   claim every id: FlightId {
     result.flights.row(id)
@@ -218,10 +222,11 @@ pub fn State.obstacles_for(self, team: Name, series: Series, now: Int) -> List<O
 }
 
 // Replaces each of the series' originals and files each of its new flights, or changes nothing.
-pub fn State.commit(edit self, team: Name, series: Series, now: Int) fails Refusal | Stale {
+// `began` is when the commit's turn came. Its checks can take many seconds from then.
+pub fn State.commit(edit self, team: Name, series: Series, began: Int) fails Refusal | Stale {
   claim if (old self).is_safe() { @is_safe() }
 
-  // **One plan or the other.** A refusal changes nothing. Otherwise each flight is filed as it was
+  // **Whole or not at all.** A refusal changes nothing. Otherwise each flight is filed as it was
   // drafted, and nothing else changes.
   claim if fails { identical(self, old self) }
   claim if succeeds {
@@ -236,13 +241,40 @@ pub fn State.commit(edit self, team: Name, series: Series, now: Int) fails Refus
 
   claim identical(@closures, old @closures)
 
+  // This series is checked against this field, and then the clock is read again. If it passed, it's
+  // only refused for an original that has departed by then.
+  claim before State.check_series(field, checked_team, checked, now) {
+    identical(field, old self) and checked_team == team and checked == series and now == began
+  }
+
+  claim after State.check_series(_, _, _, _) returned _ { Clock.now called }
+  claim succeeds
+    == (State.check_series(_, _, _, _) returned _
+      and last Clock.now returned time
+      and not series.has_departed_original(time.seconds()))
+
   // **Only my team, in time.** A filed flight is only altered by its own team, before it departs,
   // and by an amendment that copied this very version.
   claim every id: FlightId {
     if (old @flights).row(id) is some(was) and @flights.row(id) != was {
       id.0 == team
-        and now < was.departs
+        and began < was.departs
         and any draft in series.drafts { draft.name == id.1 and draft.original == was }
+    }
+  }
+
+  // **However long the checks take.** A filed flight is only replaced if the clock, when it was
+  // read after them, hadn't reached its departure.
+  claim every id: FlightId {
+    if (old @flights).row(id) is some(was) and @flights.row(id) != was {
+      last Clock.now returned time and time.seconds() < was.departs
+    }
+  }
+
+  // A new flight never replaces one that's on file.
+  claim every id: FlightId {
+    if (old @flights).row(id) is some(was) and not (id.0 == team and series.amends(id.1)) {
+      @flights.row(id) == was
     }
   }
 
@@ -253,101 +285,74 @@ pub fn State.commit(edit self, team: Name, series: Series, now: Int) fails Refus
     }
   }
 
-  // **Acceptance.** The originals are judged first. Then only the new flights need a free name and
-  // a share of the quota, and every flight has to be clear of all but the originals.
-  spec rest = (old self).without_originals(team, series)
-  spec added = series.drafts.size - series.drafts.count(draft => draft.original is not none)
-  claim if (old self).has_stale(team, series) {
+  @check_series(team, series, began)
+  series.check_not_departed(Clock.now().seconds())
+  @put_series(team, series)
+}
+
+// The series' new flights have free names, and fit in the team's quota. An amendment takes over its
+// original's name and share.
+pub spec fn State.has_room_for(self, team: Name, series: Series) -> Bool {
+  added = series.drafts.size - series.drafts.count(draft => draft.original is not none)
+  @flights.count_in(:under(team)) + added <= 1_000 and every draft in series.drafts {
+    draft.original is not none or @flights.row((team, draft.name)) is none
+  }
+}
+
+// Decides whether the series may be filed, and if not, which reason it's given.
+pub fn State.check_series(self, team: Name, series: Series, now: Int) fails Refusal | Stale {
+  // **Acceptance.** The originals are judged first. Then there has to be room for the series, and
+  // no flight may depart in the past, or conflict with anything but the originals.
+  spec others = @without_originals(team, series)
+  claim if @has_stale(team, series) {
     fails Stale { .. }
   } else if series.has_departed_original(now) {
     fails Refusal(:departed)
   } else {
     succeeds
-      == ((old @flights).count_in(:under(team)) + added <= 1_000
-        and series.is_separated()
-        and every draft in series.drafts {
-          (draft.original is not none or (old @flights).row((team, draft.name)) is none)
-            and draft.flight.departs >= now
-            and rest.is_clear_for(draft.flight, 0)
-        })
+      == (@has_room_for(team, series) and series.is_separated() and every draft in series.drafts {
+        draft.flight.departs >= now and others.is_clear_for(draft.flight, 0)
+      })
   }
 
+  // A series is only refused for a conflict if it has one.
   claim if fails Refusal(:conflict) {
-    any draft in series.drafts { not rest.is_clear_for(draft.flight, 0) }
+    any draft in series.drafts { not others.is_clear_for(draft.flight, 0) }
   }
 
   claim if fails Refusal(:self_conflict) { not series.is_separated() }
 
   @check_originals(team, series, now)
-  var field = @without_originals(team, series)
-  field.file(team, series, now)
-  self = field
-}
-
-// The series' names are free, and it fits in the team's quota.
-pub spec fn State.has_room_for(self, team: Name, series: Series) -> Bool {
-  @flights.count_in(:under(team)) + series.drafts.size <= 1_000
-    and every draft in series.drafts { @flights.row((team, draft.name)) is none }
-}
-
-// Files all of the series' flights, or none.
-fn State.file(edit self, team: Name, series: Series, now: Int) fails Refusal {
-  claim if (old self).is_safe() { @is_safe() }
-
-  // **Whole or not at all.** A refusal changes nothing, and otherwise each flight is filed as it
-  // was drafted.
-  claim if fails { identical(self, old self) }
-  claim if succeeds {
-    every draft in series.drafts { @flights.row((team, draft.name)) == draft.flight }
-  }
-
-  // No flight that was on file is replaced.
-  claim every id: FlightId {
-    if (old @flights).row(id) is some(flight) { @flights.row(id) == flight }
-  }
-
-  // Nothing but the series is added, and the closures are left alone.
-  claim every id: FlightId {
-    if not series.drafts.any(draft => id == (team, draft.name)) {
-      @flights.row(id) == (old @flights).row(id)
-    }
-  }
-
-  claim identical(@closures, old @closures)
-
-  // **Acceptance.** A series is filed just if there's room for it, and it's clear and not late.
-  claim succeeds
-    == ((old self).has_room_for(team, series)
-      and series.is_separated()
-      and every draft in series.drafts {
-        draft.flight.departs >= now and (old self).is_clear_for(draft.flight, 0)
-      })
-
-  // A series is only refused for a conflict if it has one.
-  claim if fails :conflict {
-    any draft in series.drafts { not (old self).is_clear_for(draft.flight, 0) }
-  }
-
-  claim if fails :self_conflict { not series.is_separated() }
-
-  drafts = series.drafts
-  if drafts.any(draft => @flights.has((team, draft.name))) { fail Refusal.exists }
-  if @flights.count_under(team) + drafts.size > max_flights_per_team { fail Refusal.too_many }
+  (rest, drafts) = (@without_originals(team, series), series.drafts)
+  if drafts.any(draft => rest.flights.has((team, draft.name))) { fail Refusal.exists }
+  if rest.flights.count_under(team) + drafts.size > max_flights_per_team { fail Refusal.too_many }
   if drafts.any(draft => draft.flight.departs < now) { fail Refusal.past }
   if series.has_self_conflict() { fail Refusal.self_conflict }
 
-  obstacles = @obstacles()
+  obstacles = rest.obstacles()
   if drafts.any(draft => obstacles.any(obstacle => obstacle.blocks(draft.flight, 0))) {
     fail Refusal.conflict
   }
 
   prove every draft in drafts { airspace.avoids_all(draft.flight, 0, obstacles) }
+}
+
+// Files a series that has passed its checks, in place of its originals.
+fn State.put_series(edit self, team: Name, series: Series) {
+  spec others = (old self).without_originals(team, series)
+  proved require series.is_separated()
+  proved require every draft in series.drafts { others.is_clear_for(draft.flight, 0) }
+
+  self = @without_originals(team, series)
+  drafts = series.drafts
   for done, draft in drafts {
     invariant if (old self).is_safe() { @is_safe() }
     invariant every i in done..drafts.size { @is_clear_for(drafts[i].flight, 0) }
     invariant every i in 0..done { @flights.row((team, drafts[i].name)) == drafts[i].flight }
     invariant every id: FlightId {
-      if (old @flights).row(id) is some(flight) { @flights.row(id) == flight }
+      if not drafts.any(other => id == (team, other.name)) {
+        @flights.row(id) == others.flights.row(id)
+      }
     }
 
     @add_flight((team, draft.name), draft.flight)

@@ -1,6 +1,6 @@
 // Why `SUGGEST`, `DELAY` and `COMMIT` agree. These functions make the calls that a session does, on
 // a field that doesn't change meanwhile. They're only here to be proved, and the server never runs
-// them. They leave out the commit's last look at the clock, which `commit_in_time` covers.
+// them. They end with the commit's checks, and `State.commit` claims what follows from those.
 part of session
 
 import ../airspace { Obstacle }
@@ -10,7 +10,7 @@ import ../separation { are_separated }
 
 // **A suggestion can be committed.** The commit may come at any time after the search.
 pub fn take_suggestion(
-  edit field: State,
+  field: State,
   team: Name,
   take series: Series,
   window: Delay,
@@ -20,10 +20,7 @@ pub fn take_suggestion(
   claim succeeds
     or fails Refusal(:exists | :too_many | :past)
     or (fails Refusal(:departed) and (old series).has_departed_original(committed_at))
-  claim if (old field).without_originals(team, old series).has_room_for(team, old series)
-      and committed_at == searched_at {
-    succeeds
-  }
+  claim if field.has_room_for(team, old series) and committed_at == searched_at { succeeds }
 
   obstacles = field.obstacles_for(team, series, searched_at) catch _ { return }
   suggested = delays.earliest(series, window, obstacles, searched_at) catch _ { return }
@@ -36,13 +33,13 @@ pub fn take_suggestion(
     suggested,
     series,
   )
-  field.commit(team, series, committed_at)
+  field.check_series(team, series, committed_at)
 }
 
 // **No smaller delay can.** And if the search found none, no delay in the window can. Returns
-// whether the series was filed.
+// whether the series passed its checks.
 pub fn take_less_than_suggested(
-  edit field: State,
+  field: State,
   team: Name,
   take series: Series,
   window: Delay,
@@ -64,7 +61,7 @@ pub fn take_less_than_suggested(
     tried,
     series,
   )
-  field.commit(team, series, now) catch _ { return false }
+  field.check_series(team, series, now) catch _ { return false }
   true
 }
 
@@ -84,7 +81,7 @@ proof fn a_moved_series_has_the_same_field(
     moved.has_departed_original(now) == series.has_departed_original(now)
   }
 
-  claim entered.has_room_for(team, moved) == searched.has_room_for(team, series)
+  claim field.has_room_for(team, moved) == field.has_room_for(team, series)
   claim every flight: Flight {
     entered.is_clear_for(flight, 0) == searched.is_clear_for(flight, 0)
   }
