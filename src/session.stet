@@ -3,6 +3,7 @@ part proofs/suggestion
 
 import server/rules
 import server/saved_state
+import ./amendments
 import ./conflicts { Cursor, Pair }
 import ./delays
 import ./flights { Delay }
@@ -92,7 +93,7 @@ fn Session.respond(edit self, request: Request) -> Text {
   match request {
     :flight(draft) => @edit_series(series => series.add(draft))
     :amend(ids) => {
-      extended = database.state().with_amendments(@team, @series, ids, Clock.now().seconds())
+      extended = amendments.added_to(@series, database.state(), @team, ids, Clock.now().seconds())
       @edit_series(series => series = extended)
     }
     :replan(draft) => @edit_series(series => series.replan(draft.name, draft.flight))

@@ -1,4 +1,5 @@
 import clock { FakeClock }
+import ./amendments
 import ./samples { crane, hover, series_of }
 
 const red_flight: FlightId = ("red", "test-0")
@@ -51,7 +52,7 @@ test "an amendment replaces its original until that departs, though the two over
 test "an original goes by the clock at the end of the checks, and its amendment by their start" {
   var field = State()
   field.commit_at("red", series_of([hover(100, 60, 0)]), now: 0)
-  var amended = field.with_amendments("red", Series(), [red_flight], now: 0)
+  var amended = amendments.added_to(Series(), field, "red", [red_flight], now: 0)
   amended.replan("test-0", hover(90, 60, 0))
 
   Clock.now.answer_next(Moment.from_ms(each(100_000, 161_000)))
