@@ -1,4 +1,4 @@
-// Filing a series: `check_series` decides whether it may be filed, `put_series` files it, and
+// Filing a series: `check_series` decides whether it may be filed, `add_series` files it, and
 // `commit` looks at the clock between the two.
 part of state
 
@@ -70,7 +70,8 @@ pub fn State.commit(edit self, team: Name, series: Series, began: Int) fails Ref
 
   @check_series(team, series, began)
   series.check_not_departed(Clock.now().seconds())
-  @put_series(team, series)
+  self = @without_originals(team, series)
+  @add_series(team, series)
 }
 
 // The series' new flights have free names, and fit in the team's quota. An amendment takes over its
@@ -120,13 +121,10 @@ pub fn State.check_series(self, team: Name, series: Series, now: Int) fails Refu
   prove every draft in drafts { airspace.avoids_all(draft.flight, 0, obstacles) }
 }
 
-// Files a series that has passed its checks, in place of its originals.
-fn State.put_series(edit self, team: Name, series: Series) {
-  spec others = (old self).without_originals(team, series)
+fn State.add_series(edit self, team: Name, series: Series) {
   proved require series.is_separated()
-  proved require every draft in series.drafts { others.is_clear_for(draft.flight, 0) }
+  proved require every draft in series.drafts { @is_clear_for(draft.flight, 0) }
 
-  self = @without_originals(team, series)
   drafts = series.drafts
   for done, draft in drafts {
     invariant if (old self).is_safe() { @is_safe() }
@@ -134,7 +132,7 @@ fn State.put_series(edit self, team: Name, series: Series) {
     invariant every i in 0..done { @flights.row((team, drafts[i].name)) == drafts[i].flight }
     invariant every id: FlightId {
       if not drafts.any(other => id == (team, other.name)) {
-        @flights.row(id) == others.flights.row(id)
+        @flights.row(id) == (old @flights).row(id)
       }
     }
 

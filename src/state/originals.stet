@@ -38,10 +38,6 @@ fn State.check_originals(self, team: Name, series: Series, now: Int) fails Refus
 
 // The field that a series has to fit into. The copy shares its rows with this one.
 pub fn State.without_originals(self, team: Name, series: Series) -> State {
-  // Other claims call this, and so rely on its returning.
-  claim never panics
-  claim terminates
-
   // It leaves out the originals of the series' amendments, and nothing else.
   claim every id: FlightId {
     result.flights.row(id)
