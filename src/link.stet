@@ -1,11 +1,11 @@
-// Carries a session's lines and replies, and clears its team's later logins whenever it's between
+// Carries a session's lines and replies, and releases its team's later logins whenever it's between
 // two lines. Lines that have been read outlast the connection.
 import net
 import sockets { Sockets }
 import tasks
 import server/listener { Connection, EndReason }
 import ./protocol
-import ./roster { Place, Sessions }
+import ./roster { Place, Sessions, Turn }
 
 pub const max_line_size = 16_384
 
@@ -15,8 +15,8 @@ const write_timeout = 60s
 // This only bounds memory. A login waits for input that's further ahead, until that can be read.
 const max_read_ahead = 1 << 20
 
-// The login can be cleared, at the latest, once this many more bytes of input have been run.
-data Backlog { login: Int, size: Size }
+// The login can be released, at the latest, once this many more bytes of input have been run.
+data Backlog { turn: Turn, size: Size }
 
 pub type Link {
   place: Place,
@@ -35,13 +35,13 @@ pub fn Link.wait_for_team(edit self, edit connection: Connection) {
     Sessions.go_last(@place)
   }
 
-  is_cleared = @place.news().wait_until(forever, () => Sessions.is_cleared(@place))
-  if not is_cleared or tasks.is_canceled() { fail EndReason.draining }
+  is_released = @place.news().wait_until(forever, () => Sessions.is_released(@place))
+  if not is_released or tasks.is_canceled() { fail EndReason.draining }
 }
 
 pub fn Link.next_line(edit self, edit connection: Connection) -> List<u8> {
   loop {
-    @clear_logins(edit connection)
+    @release_logins(edit connection)
     connection.mark_idle()
     line = if connection.buffered().has('\n') {
       connection.read_line(max_line_size)
@@ -76,7 +76,7 @@ pub fn Link.send(edit self, edit connection: Connection, reply: Str) {
   (_, outcome) = tasks.race(
     () => {
       while not tasks.is_canceled() and @place.news().wait_until(forever, () => @has_new_login()) {
-        tasks.uncanceled(forever, () => @clear_logins(edit connection))
+        tasks.uncanceled(forever, () => @release_logins(edit connection))
       }
     },
     () => tasks.idle_write_timeout(write_timeout, () => Net.write(socket, line.bytes[count..])),
@@ -85,14 +85,14 @@ pub fn Link.send(edit self, edit connection: Connection, reply: Str) {
 }
 
 fn Link.has_new_login(self) -> Bool {
-  @backlog is none and Sessions.uncleared_login(@place) is not none
+  @backlog is none and Sessions.latest_held_turn(@place) is not none
 }
 
-// Clears each login that it can, and keeps the backlog of the first that it can't.
-fn Link.clear_logins(edit self, edit connection: Connection) {
+// Releases each login that it can, and keeps the backlog of the first that it can't.
+fn Link.release_logins(edit self, edit connection: Connection) {
   loop {
     var backlog = @backlog.take() else Backlog {
-      login: Sessions.uncleared_login(@place) else return,
+      turn: Sessions.latest_held_turn(@place) else return,
       size: most_arrived(connection),
     }
 
@@ -105,7 +105,7 @@ fn Link.clear_logins(edit self, edit connection: Connection) {
       return
     }
 
-    Sessions.clear(@place, backlog.login)
+    Sessions.release_through(@place, backlog.turn)
   }
 }
 
