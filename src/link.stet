@@ -4,8 +4,8 @@ import net
 import sockets { Sockets }
 import tasks
 import server/listener { Connection, EndReason }
-import ./protocol
-import ./roster { Place, Sessions, Turn }
+import ./backlog { Backlog, has_change }
+import ./roster { Place, Sessions }
 
 pub const max_line_size = 16_384
 
@@ -15,8 +15,8 @@ const write_timeout = 60s
 // This only bounds memory. A login waits for input that's further ahead, until that can be read.
 const max_read_ahead = 1 << 20
 
-// The login can be released, at the latest, once this many more bytes of input have been run.
-data Backlog { turn: Turn, size: Size }
+// Reading ahead either buffers all that it was asked for and has arrived, or runs out of room.
+type ReadAhead = caught_up | out_of_room
 
 pub type Link {
   place: Place,
@@ -30,8 +30,8 @@ pub fn Link.new(take place: Place) -> Link { Link { place } }
 pub fn Link.wait_for_team(edit self, edit connection: Connection) {
   // Logins that arrive together may be read in any order, so let those with changes go first.
   _ = tasks.sleep(1ms)
-  if @read_ahead(edit connection, most_arrived(connection))
-      and end_of_last_change(connection.buffered()) == 0 {
+  if @read_ahead(edit connection, most_arrived(connection)) is :caught_up
+      and not has_change(connection.buffered()) {
     Sessions.go_last(@place)
   }
 
@@ -51,9 +51,8 @@ pub fn Link.next_line(edit self, edit connection: Connection) -> List<u8> {
       connection.read_line_or(max_line_size, @place.news(), () => @has_new_login()) else continue
     }
 
-    if edit @backlog is some(backlog) {
-      ending = if connection.had_crlf { 2 } else { 1 }
-      backlog.size = max(backlog.size - line.size - ending, 0)
+    if edit @backlog is some(pending) {
+      pending.advance(line.size + if connection.had_crlf { 2 } else { 1 })
     }
 
     return line
@@ -91,21 +90,18 @@ fn Link.has_new_login(self) -> Bool {
 // Releases each login that it can, and keeps the backlog of the first that it can't.
 fn Link.release_logins(edit self, edit connection: Connection) {
   loop {
-    var backlog = @backlog.take() else Backlog {
-      turn: Sessions.latest_held_turn(@place) else return,
-      size: most_arrived(connection),
+    var pending = @backlog.take()
+      else Backlog(Sessions.latest_held_turn(@place) else return, most_arrived(connection))
+    if pending.unmeasured() is some(bound) and @read_ahead(edit connection, bound) is :caught_up {
+      pending.measure(connection.buffered())
     }
 
-    if @read_ahead(edit connection, backlog.size) {
-      backlog.size = end_of_last_change(connection.buffered().first_items(backlog.size))
-    }
-
-    if backlog.size > 0 {
-      @backlog = backlog
+    if not pending.is_done() {
+      @backlog = pending
       return
     }
 
-    Sessions.release_through(@place, backlog.turn)
+    Sessions.release_through(@place, pending.turn)
   }
 }
 
@@ -117,14 +113,14 @@ fn most_arrived(connection: Connection) -> Size {
   connection.buffered_size() + capacity
 }
 
-// Buffers as much of the next `size` bytes as has arrived, or returns false if there's no room yet.
-fn Link.read_ahead(edit self, edit connection: Connection, size: Size) -> Bool {
+// Buffers as much of the next `size` bytes as has arrived.
+fn Link.read_ahead(edit self, edit connection: Connection, size: Size) -> ReadAhead {
   while connection.buffered_size() < size and not @is_lost {
     match Net.peek(connection.socket) {
       :quiet => break
       :broken => @is_lost = true
       :has_input => {
-        if connection.buffered_size() >= max_read_ahead { return false }
+        if connection.buffered_size() >= max_read_ahead { return :out_of_room }
 
         // Otherwise this input would count as a late part of the request that was read last.
         connection.mark_idle()
@@ -137,19 +133,5 @@ fn Link.read_ahead(edit self, edit connection: Connection, size: Size) -> Bool {
     }
   }
 
-  true
+  :caught_up
 }
-
-// Returns where the last whole line that may change what's on file ends, or 0 if there's none.
-fn end_of_last_change(input: [u8]) -> Size {
-  var end = end_of_last_line(input)
-  while end > 0 {
-    start = end_of_last_line(input[..end - 1])
-    if (protocol.parse(input[start..end]).may_change_file() catch _ { false }) { break }
-    end = start
-  }
-
-  end
-}
-
-fn end_of_last_line(input: [u8]) -> Size { (input.find_last('\n') else return 0) + 1 }
