@@ -4,7 +4,8 @@ import net
 import server/auth_throttle
 import server/config
 import server/listener
-import ./link { Link }
+import ./client { Client }
+import ./link
 import ./names { Name }
 import ./protocol
 import ./refusal { Occupied, Refusal, Stale }
@@ -31,7 +32,7 @@ pub fn handle_connection(edit connection: listener.Connection, tokens: config.To
 
   place = Sessions.join(team) else return connection.send("{replies.refused(:too_many)}\n")
   connection.idle_timeout = session_idle_timeout
-  var client = Link(place)
+  var client = Client(place)
   client.wait_for_team(edit connection)
   client.send(edit connection, "OK {team}")
   run_session(edit connection, edit client, Session(team))
@@ -46,7 +47,7 @@ fn sign_in(socket: net.Conn, line: [u8], tokens: config.Tokens) -> Name {
   }
 }
 
-fn run_session(edit connection: listener.Connection, edit client: Link, take session: Session) {
+fn run_session(edit connection: listener.Connection, edit client: Client, take session: Session) {
   loop {
     line = client.next_line(edit connection)
     if line.utf8() is some(text) and text.is_blank() { continue }
