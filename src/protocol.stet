@@ -9,6 +9,28 @@ import ./units { Coordinate, Height, Meters, Point, Time }
 
 pub type Count = Int where 1 <= it <= 1_000
 
+// A line's first word. An *edit* is a command that changes the draft.
+table Command | word: Str  | is_edit: Bool {
+  flight      | "FLIGHT"   | true
+  amend       | "AMEND"    | true
+  replan      | "REPLAN"   | true
+  drop        | "DROP"     | true
+  delay       | "DELAY"    | true
+  draft       | "DRAFT"    | false
+  rollback    | "ROLLBACK" | true
+  check       | "CHECK"    | false
+  fetch       | "FETCH"    | false
+  suggest     | "SUGGEST"  | false
+  commit      | "COMMIT"   | false
+  flights     | "FLIGHTS"  | false
+  show        | "SHOW"     | false
+  cancel      | "CANCEL"   | false
+  close       | "CLOSE"    | false
+  extend      | "EXTEND"   | false
+  reopen      | "REOPEN"   | false
+  closures    | "CLOSURES" | false
+}
+
 pub type Request =
   | flight(Draft)
   | amend(List<FlightId>)
@@ -42,50 +64,54 @@ pub fn parse_login(line: [u8]) -> Text? {
 pub fn parse(line: [u8]) -> Request fails Refusal {
   text = line.utf8() else fail Refusal.unknown
   words = text.words().list()
-  command = words.first() else fail Refusal.unknown
+  command = command_of(words) else fail Refusal.unknown
   arguments = words[1..]
   match command {
-    "FLIGHT" => :flight(parse_draft(arguments))
-    "AMEND" => {
+    :flight => :flight(parse_draft(arguments))
+    :amend => {
       if arguments.is_empty() { fail Refusal.syntax }
       :amend(arguments.map(parse_flight_id))
     }
-    "REPLAN" => :replan(parse_draft(arguments))
-    "DROP" => :drop(parse_name(only_argument(arguments)))
-    "DELAY" => :delay(parse_seconds(only_argument(arguments)))
-    "DRAFT" => without_arguments(arguments, :draft)
-    "ROLLBACK" => without_arguments(arguments, :rollback)
-    "CHECK" => without_arguments(arguments, :check)
-    "FETCH" => :fetch(parse_count(only_argument(arguments)))
-    "SUGGEST" => :suggest(parse_seconds(only_argument(arguments)))
-    "COMMIT" => {
+    :replan => :replan(parse_draft(arguments))
+    :drop => :drop(parse_name(only_argument(arguments)))
+    :delay => :delay(parse_seconds(only_argument(arguments)))
+    :draft => without_arguments(arguments, :draft)
+    :rollback => without_arguments(arguments, :rollback)
+    :check => without_arguments(arguments, :check)
+    :fetch => :fetch(parse_count(only_argument(arguments)))
+    :suggest => :suggest(parse_seconds(only_argument(arguments)))
+    :commit => {
       (count, ignores_doubt) = argument_and_flag(arguments, "ANYWAY")
       :commit(parse_count(count), ignores_doubt)
     }
-    "FLIGHTS" => without_arguments(arguments, :flights)
-    "SHOW" => :show(parse_flight_id(only_argument(arguments)))
-    "CANCEL" => {
+    :flights => without_arguments(arguments, :flights)
+    :show => :show(parse_flight_id(only_argument(arguments)))
+    :cancel => {
       (id, is_grounded) = argument_and_flag(arguments, "GROUNDED")
       :cancel(parse_flight_id(id), is_grounded)
     }
-    "CLOSE" => {
+    :close => {
       [name, from, until, low, high] = arguments else fail Refusal.syntax
       :close(parse_name(name), parse_closure(from, until, low, high))
     }
-    "EXTEND" => {
+    :extend => {
       [name, until] = arguments else fail Refusal.syntax
       :extend(parse_name(name), parse_time(until))
     }
-    "REOPEN" => :reopen(parse_name(only_argument(arguments)))
-    "CLOSURES" => without_arguments(arguments, :closures)
-    else => fail Refusal.unknown
+    :reopen => :reopen(parse_name(only_argument(arguments)))
+    :closures => without_arguments(arguments, :closures)
   }
 }
 
-// Whether the line's command is one that edits the draft, even if the rest doesn't parse.
+// Whether the line's command is an edit, even if the rest doesn't parse.
 pub fn is_edit(line: [u8]) -> Bool {
   text = line.utf8() else return false
-  text.words().list() is ["FLIGHT" | "AMEND" | "REPLAN" | "DROP" | "DELAY" | "ROLLBACK", ..]
+  command_of(text.words().list()) is some(command) and command.is_edit
+}
+
+fn command_of(words: [Str]) -> Command? {
+  first = try words.first()
+  Command.all.first_where(command => command.word == first)
 }
 
 fn without_arguments(arguments: [Str], take request: Request) -> Request {
