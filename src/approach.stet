@@ -2,9 +2,9 @@
 part proofs/approach
 
 import ./instants { ExactTime, Instant }
-import ./legs { Leg, Motion, reach }
+import ./legs { Leg, Motion }
 import ./parabola { Minimum, Parabola }
-import ./units { Axis, day }
+import ./units { Axis, day, reach }
 
 spec fn square(n: Int) -> Int { n * n }
 

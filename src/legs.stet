@@ -1,10 +1,7 @@
 // A leg is a straight line that's flown at a steady speed. A hover is a leg that ends where it
 // began.
 import ./instants { ExactTime, Fraction, Instant }
-import ./units { Axis, Point, day }
-
-// No coordinate is further from the origin. The proofs that nothing overflows start from this.
-pub const reach = 10_000 * units.meter
+import ./units { Axis, Point, day, reach }
 
 pub type LegDuration = Int where 1 <= it <= day
 

@@ -7,8 +7,11 @@ pub const day = 86_400
 // How clients write a length.
 pub type Meters = Decimal(2)
 
-pub type Coordinate = Int where -10_000 * meter <= it <= 10_000 * meter
-pub type Height = Int where 0 <= it <= 10_000 * meter
+// No coordinate is further from the origin. The proofs that nothing overflows start from this.
+pub const reach = 10_000 * meter
+
+pub type Coordinate = Int where -reach <= it <= reach
+pub type Height = Int where 0 <= it <= reach
 
 // East, north and up from the field's origin.
 pub data Point { x: Coordinate, y: Coordinate, z: Height }
