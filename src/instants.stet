@@ -23,6 +23,31 @@ pub data Fraction { numerator: i128, denominator: i128 } where denominator > 0
 
 pub fn Fraction.whole(n: Int) -> Fraction { Fraction { numerator: n, denominator: 1 } }
 
+// This has the sign of `time - mark`.
+pub spec fn excess(time: Instant, mark: Fraction) -> Int {
+  time.ticks * mark.denominator - mark.numerator * time.rate
+}
+
+pub fn Fraction.is_before(self, other: Fraction) -> Bool {
+  claim every time: Instant {
+    if time.rate > 0 {
+      (past_this, past_other) = (excess(time, self), excess(time, other))
+      if result {
+        past_this > 0 or past_other < 0
+      } else {
+        (past_this < 0 or past_other >= 0) and (past_other > 0 or past_this <= 0)
+      }
+    }
+  }
+
+  prove every time: Instant {
+    excess(time, self) * other.denominator - excess(time, other) * @denominator
+      == (other.numerator * @denominator - @numerator * other.denominator) * time.rate
+  }
+
+  @numerator * other.denominator < other.numerator * @denominator
+}
+
 // An instant that the program has worked out, `elapsed` seconds after the whole second `base`.
 pub data ExactTime { base: Int, elapsed: Fraction }
 
@@ -71,10 +96,12 @@ pub spec fn is_earliest(times: [ExactTime?], index: Int, count: Int) -> Bool {
 fn ExactTime.is_before(self, other: ExactTime) -> Bool {
   claim result == not other.instant().is_no_later_than(@instant())
 
-  @ticks() * other.elapsed.denominator < other.ticks() * @elapsed.denominator
+  @since_1970().is_before(other.since_1970())
 }
 
-fn ExactTime.ticks(self) -> i128 { @base * @elapsed.denominator + @elapsed.numerator }
+fn ExactTime.since_1970(self) -> Fraction {
+  Fraction { ..@elapsed, numerator: @base * @elapsed.denominator + @elapsed.numerator }
+}
 
 // Milliseconds since 1970, rounded down.
 pub fn ExactTime.ms(self) -> Int {

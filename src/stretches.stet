@@ -1,13 +1,11 @@
 // A stretch of time with exact ends, which linear conditions cut down.
-import ./instants { Fraction, Instant }
+import ./instants { Fraction, Instant, excess }
 
 // Both ends are included.
 pub data Stretch { first: Fraction, last: Fraction }
 
-// This has the sign of `time - mark`.
-pub spec fn excess(time: Instant, mark: Fraction) -> Int {
-  time.ticks * mark.denominator - mark.numerator * time.rate
-}
+// Any stretch that ends before it begins is empty, and stays so however it's cut down.
+const no_time = Stretch { first: Fraction.whole(1), last: Fraction.whole(0) }
 
 pub spec fn Stretch.has(self, time: Instant) -> Bool {
   time.rate > 0 and excess(time, @first) >= 0 and excess(time, @last) <= 0
@@ -20,7 +18,7 @@ pub fn Stretch.is_empty(self) -> Bool {
     @has(Instant { ticks: @first.numerator, rate: @first.denominator })
   }
 
-  is_before(@last, @first)
+  @last.is_before(@first)
 }
 
 // Keeps just the times s at which `offset + slope * s >= 0`.
@@ -31,31 +29,11 @@ pub fn Stretch.keep_where_not_negative(edit self, offset: Int, slope: Int) {
 
   if slope > 0 {
     root = Fraction { numerator: -offset, denominator: slope }
-    if is_before(@first, root) { @first = root }
+    if @first.is_before(root) { @first = root }
   } else if slope < 0 {
     root = Fraction { numerator: offset, denominator: -slope }
-    if is_before(root, @last) { @last = root }
+    if root.is_before(@last) { @last = root }
   } else if offset < 0 {
-    self = Stretch { first: Fraction.whole(1), last: Fraction.whole(0) }
+    self = no_time  // The sum never changes, so it's always negative.
   }
-}
-
-fn is_before(a: Fraction, b: Fraction) -> Bool {
-  claim every time: Instant {
-    if time.rate > 0 {
-      (past_a, past_b) = (excess(time, a), excess(time, b))
-      if result {
-        past_a > 0 or past_b < 0
-      } else {
-        (past_a < 0 or past_b >= 0) and (past_b > 0 or past_a <= 0)
-      }
-    }
-  }
-
-  prove every time: Instant {
-    excess(time, a) * b.denominator - excess(time, b) * a.denominator
-      == (b.numerator * a.denominator - a.numerator * b.denominator) * time.rate
-  }
-
-  a.numerator * b.denominator < b.numerator * a.denominator
 }
