@@ -36,7 +36,8 @@ pub table Refusal | explanation: Str {
   unconfirmed     | "the change may or may not have been saved"
 }
 
-// A closure was refused because this filed flight would enter it.
+// A `CLOSE` or an `EXTEND` was refused because filed flights would enter the closure. This is the
+// one that would enter first.
 pub data Occupied { flight: FlightId }
 
 // This flight is no longer on file as it was when an amendment copied it.
