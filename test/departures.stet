@@ -1,11 +1,10 @@
 // Has flights depart while a commit is being checked, which takes no time in a simulation.
-import exec
-import settings
 import tasks
 import time
 import server/listener { Connection }
-import ./support/client { expect_refusal, expect_reply, start_server, with_session }
+import ./support/client { expect_refusal, expect_reply, with_session }
 import ./support/crowd { aside }
+import ./support/program { with_server }
 
 fn in_a_few_seconds() -> Moment { Moment.from_seconds(Clock.now().seconds() + 4) }
 
@@ -37,17 +36,16 @@ fn file_as_new_flight_departs(edit red: Connection, departs: Moment) {
 }
 
 fn main() {
-  port = settings.port("PORT") else panic("PORT isn't set")
-  server = start_server(port)
-  crowd.fill_field(port)
+  with_server(server => {
+    crowd.fill_field(server.port)
 
-  departs = in_a_few_seconds()
-  with_session(port, red => amend_as_original_departs(edit red, departs))
-  with_session(port, team: "manager", manager => {
-    expect_airspace_kept(edit manager, departs)
-    expect_reply(edit manager, "CANCEL red/a GROUNDED", "OK")
+    departs = in_a_few_seconds()
+    with_session(server.port, red => amend_as_original_departs(edit red, departs))
+    with_session(server.port, team: "manager", manager => {
+      expect_airspace_kept(edit manager, departs)
+      expect_reply(edit manager, "CANCEL red/a GROUNDED", "OK")
+    })
+
+    with_session(server.port, red => file_as_new_flight_departs(edit red, in_a_few_seconds()))
   })
-
-  with_session(port, red => file_as_new_flight_departs(edit red, in_a_few_seconds()))
-  if exec.stop(server, :term, 10s) is not :exited(0) { panic("the server didn't stop cleanly") }
 }

@@ -1,14 +1,12 @@
 // Logs in while a team's earlier lines are still running, which takes no time in a simulation.
-import exec
 import net
-import settings
 import tasks
 import server/listener { Connection }
 import ./support/client {
-  expect_prompt_reply, expect_refusal, expect_reply, login, start_server, with_connection,
-  with_session,
+  expect_prompt_reply, expect_refusal, expect_reply, login, with_connection, with_session,
 }
 import ./support/crowd { aside }
+import ./support/program { with_server }
 
 fn at(hour: Int) -> Text { "2040-05-01T{hour}:00:00Z" }
 
@@ -85,11 +83,10 @@ fn leave_old_cancels(port: net.Port) {
 }
 
 fn main() {
-  port = settings.port("PORT") else panic("PORT isn't set")
-  server = start_server(port)
-  crowd.fill_field(port)
-  look_after_hanging_up(port)
-  look_with_old_connection_open(port)
-  leave_old_cancels(port)
-  if exec.stop(server, :term, 10s) is not :exited(0) { panic("the server didn't stop cleanly") }
+  with_server(server => {
+    crowd.fill_field(server.port)
+    look_after_hanging_up(server.port)
+    look_with_old_connection_open(server.port)
+    leave_old_cancels(server.port)
+  })
 }

@@ -1,10 +1,10 @@
 // Runs the built server at its largest sizes, with many sessions at once, and through a kill.
 import exec
 import net
-import settings
 import tasks
 import server/listener { Connection }
-import ./support/client { ask, expect_reply, start_server, with_session }
+import ./support/client { ask, expect_reply, with_session }
+import ./support/program { start_server, with_server }
 
 // Drafts 100 flights of 200 waypoints, which cross the whole field for 85,570 s, one above another.
 fn draft_largest_series(edit session: Connection, name: Str, day: Int, command: Str = "FLIGHT") {
@@ -115,17 +115,16 @@ fn expect_extended_closure(edit session: Connection) {
 }
 
 fn main() {
-  port = settings.port("PORT") else panic("PORT isn't set")
-  first = start_server(port)
-  race_for_one_spot(port)
-  with_session(port, session => fill_quota(edit session))
-  with_session(port, session => amend_largest_series(edit session))
-  with_session(port, manager => extend_in_full_file(edit manager), team: "manager")
-  _ = exec.stop(first, :kill, 10s)
+  first = start_server()
+  race_for_one_spot(first.port)
+  with_session(first.port, session => fill_quota(edit session))
+  with_session(first.port, session => amend_largest_series(edit session))
+  with_session(first.port, manager => extend_in_full_file(edit manager), team: "manager")
+  _ = exec.stop(first.process, :kill, 10s)
 
-  second = start_server(port)
-  with_session(port, session => expect_amended_series(edit session))
-  with_session(port, session => expect_extended_closure(edit session))
-  with_session(port, session => search_full_field(edit session))
-  if exec.stop(second, :term, 10s) is not :exited(0) { panic("the server didn't stop cleanly") }
+  with_server(server => {
+    with_session(server.port, session => expect_amended_series(edit session))
+    with_session(server.port, session => expect_extended_closure(edit session))
+    with_session(server.port, session => search_full_field(edit session))
+  })
 }

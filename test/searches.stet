@@ -1,11 +1,9 @@
 // Searches for a delay on a field whose launch pad is in use all day.
-import exec
-import net
 import random
-import settings
 import time
 import server/listener { Connection }
-import ./support/client { expect_reply, start_server, with_session }
+import ./support/client { expect_reply, with_session }
+import ./support/program { with_server }
 
 const window = 86_400
 
@@ -57,11 +55,10 @@ fn file_traffic(edit session: Connection, visits: [Visit]) {
 }
 
 // On each of these days, the series has to wait until the last visit has ended.
-fn expect_suggestion(port: net.Port, folder: Str, day: Day) {
+fn expect_suggestion(folder: Str, day: Day) {
   ends = day.visits.map(visit => visit.start + visit.duration)
   last_end = ends.max() else panic("each day has a visit")
-  server = start_server(port, folder)
-  with_session(port, session => {
+  with_server(folder: folder, server => with_session(server.port, session => {
     file_traffic(edit session, day.visits)
     for index, ours in day.ours {
       (start, path) = if ours is some(visit) {
@@ -77,9 +74,7 @@ fn expect_suggestion(port: net.Port, folder: Str, day: Day) {
     expect_reply(edit session, "SUGGEST {window}", "OK {last_end + 1}")
     taken = Clock.monotonic() - began
     if taken > time_allowed { panic("the search in {folder} took {taken}") }
-  })
-
-  if exec.stop(server, :term, 10s) is not :exited(0) { panic("the server didn't stop cleanly") }
+  }))
 }
 
 // The pad has no gap until its last visit ends, and the visits' names run against their times.
@@ -117,13 +112,12 @@ fn drawn_day(edit rng: random.Rng, turns: Int, is_shuffled: Bool) -> Day {
 }
 
 fn main() {
-  port = settings.port("PORT") else panic("PORT isn't set")
-  expect_suggestion(port, "no-gaps", day_without_gaps())
+  expect_suggestion("no-gaps", day_without_gaps())
 
   var rng = random.new(1)
   for turns in [1, 2, 10, 100] {
     for is_shuffled in [false, true] {
-      expect_suggestion(port, "{turns}-{is_shuffled}", drawn_day(edit rng, turns, is_shuffled))
+      expect_suggestion("{turns}-{is_shuffled}", drawn_day(edit rng, turns, is_shuffled))
     }
   }
 }

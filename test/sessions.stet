@@ -1,11 +1,9 @@
 // Logs in to the built server, and hangs up on it, over real sockets.
 import exec
 import net
-import settings
 import tasks
-import ./support/client {
-  expect_refusal, expect_reply, login, start_server, with_connection, with_session,
-}
+import ./support/client { expect_refusal, expect_reply, login, with_connection, with_session }
+import ./support/program { Server, with_server }
 
 fn crowd_out_others(port: net.Port) {
   _held = List.filled_by(32, _ => {
@@ -40,15 +38,18 @@ fn hang_up_without_reading(port: net.Port, ending: Str) {
 }
 
 // The server is paused, so that it finds both logins at once, and reads the later one first.
-fn log_in_together(server: exec.Child, port: net.Port) {
-  with_connection(port, earlier => {
+fn log_in_together(server: Server) {
+  with_connection(server.port, earlier => {
     _ = tasks.sleep(50ms)
-    if Exec.signal(server, :stop, false) is not :done { panic("the server wasn't paused") }
+    if Exec.signal(server.process, :stop, false) is not :done { panic("the server wasn't paused") }
     _ = tasks.sleep(50ms)
-    with_connection(port, later => {
+    with_connection(server.port, later => {
       earlier.send("{login("manager")}\nCLOSE {crane} -5,-5,0 5,5,50\n")
       later.send("{login("manager")}\nCLOSURES\n")
-      if Exec.signal(server, :cont, false) is not :done { panic("the server wasn't resumed") }
+      if Exec.signal(server.process, :cont, false) is not :done {
+        panic("the server wasn't resumed")
+      }
+
       if later.read_exact(16) != "OK manager\nOK 1\n" { panic("a login overtook a change") }
     })
   })
@@ -71,14 +72,13 @@ fn log_in_during_flood(port: net.Port) {
 }
 
 fn main() {
-  port = settings.port("PORT") else panic("PORT isn't set")
-  server = start_server(port)
-  crowd_out_others(port)
-  for _ in 0..25 {
-    for ending in ["", "REOPEN crane"] { hang_up_without_reading(port, ending) }
-  }
+  with_server(server => {
+    crowd_out_others(server.port)
+    for _ in 0..25 {
+      for ending in ["", "REOPEN crane"] { hang_up_without_reading(server.port, ending) }
+    }
 
-  log_in_together(server, port)
-  log_in_during_flood(port)
-  if exec.stop(server, :term, 10s) is not :exited(0) { panic("the server didn't stop cleanly") }
+    log_in_together(server)
+    log_in_during_flood(server.port)
+  })
 }

@@ -1,24 +1,7 @@
-// Starts the built server and talks to it, for the scripts.
-import exec
+// Talks to the built server, for the scripts.
 import net
 import server/listener { Connection }
-
-fn token_of(team: Str) -> Text { "the-secret-token-of-{team}" }
-
-pub fn start_server(port: net.Port, folder: Str = "data") -> exec.Child {
-  program = Env.get("PROGRAM") else panic("PROGRAM isn't set")
-  command = exec.any_program(program, ["--listen", "127.0.0.1:{port}", "--data", folder])
-  tokens = ["red", "blue", "manager"].map(team => "{team}:{token_of(team)}").join(",")
-  how = exec.Start {
-    output: :pipe,
-    error: :inherit,
-    env: [exec.Variable { name: "TOKENS", value: tokens }],
-  }
-
-  :started(server) = exec.start(command, how) else panic("the server didn't start")
-  if Exec.stream(server, :output)?.next() is none { panic("the server didn't listen") }
-  server
-}
+import ./program { token_of }
 
 pub fn with_session<T, E>(
   port: net.Port,
