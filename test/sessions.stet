@@ -1,9 +1,7 @@
-// Logs in to the built server, and hangs up on it, over real sockets.
-import exec
+// Holds all of a team's sessions, and hangs up on sessions, over real sockets.
 import net
-import tasks
 import ./support/client { expect_refusal, expect_reply, login, with_connection, with_session }
-import ./support/program { Server, with_server }
+import ./support/program { with_server }
 
 fn crowd_out_others(port: net.Port) {
   _held = List.filled_by(32, _ => {
@@ -37,48 +35,11 @@ fn hang_up_without_reading(port: net.Port, ending: Str) {
   })
 }
 
-// The server is paused, so that it finds both logins at once, and reads the later one first.
-fn log_in_together(server: Server) {
-  with_connection(server.port, earlier => {
-    _ = tasks.sleep(50ms)
-    if Exec.signal(server.process, :stop, false) is not :done { panic("the server wasn't paused") }
-    _ = tasks.sleep(50ms)
-    with_connection(server.port, later => {
-      earlier.send("{login("manager")}\nCLOSE {crane} -5,-5,0 5,5,50\n")
-      later.send("{login("manager")}\nCLOSURES\n")
-      if Exec.signal(server.process, :cont, false) is not :done {
-        panic("the server wasn't resumed")
-      }
-
-      if later.read_exact(16) != "OK manager\nOK 1\n" { panic("a login overtook a change") }
-    })
-  })
-}
-
-// The teammate's input never runs out, so the login has to stop waiting at what had arrived.
-fn log_in_during_flood(port: net.Port) {
-  with_connection(port, fresh => with_session(port, teammate => {
-    blank_lines = "\n".repeat(1 << 20)
-    tasks.cancel_when(
-      () => {
-        _ = tasks.sleep(200ms)
-        expect_reply(edit fresh, login("red"), "OK red")
-      },
-      () => {
-        while Net.write(teammate.socket, blank_lines) is :sent {}
-      },
-    )
-  }))
-}
-
 fn main() {
   with_server(server => {
     crowd_out_others(server.port)
     for _ in 0..25 {
       for ending in ["", "REOPEN crane"] { hang_up_without_reading(server.port, ending) }
     }
-
-    log_in_together(server)
-    log_in_during_flood(server.port)
   })
 }

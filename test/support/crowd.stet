@@ -22,12 +22,12 @@ pub fn draft(edit session: Connection, first: Int, count: Int) {
 }
 
 // A hover that's well away from the crowd.
-pub fn aside(name: Str, departs: Str, seconds: Int = 600) -> Text {
+pub fn lone_hover(name: Str, departs: Str, seconds: Int = 600) -> Text {
   "{name} DEPART {departs} SEPARATION 10 DRIFT 2 FROM -500,0,30 HOVER {seconds}"
 }
 
-pub fn file_aside(edit red: Connection, departs: Str) {
-  expect_reply(edit red, "FLIGHT {aside("a", departs)}", "OK")
+pub fn file_lone_hover(edit red: Connection, departs: Str) {
+  expect_reply(edit red, "FLIGHT {lone_hover("a", departs)}", "OK")
   expect_reply(edit red, "COMMIT 1", "OK 1")
 }
 
