@@ -3,7 +3,7 @@ import exec
 import net
 import tasks
 import server/listener { Connection }
-import ./support/client { ask, expect_reply, with_session }
+import ./support/client { ask, expect_refusal, expect_reply, with_session }
 import ./support/program { start_server, with_server }
 
 // Drafts 100 flights of 200 waypoints, which cross the whole field for 85,570 s, one above another.
@@ -21,38 +21,42 @@ fn draft_largest_series(edit session: Connection, name: Str, day: Int, command: 
   }
 }
 
+// A team may only have 32 sessions, so the racers come from two.
+fn team_of(racer: Int) -> Str {
+  if racer % 2 == 0 { "red" } else { "blue" }
+}
+
 fn race_for_one_spot(port: net.Port) {
-  replies = tasks.map_index(50, i => with_session(port, session => {
+  racers = List.filled_by(50, i => client.open_session(port, team_of(i)))
+  replies = tasks.map_index(racers.size, i => {
+    var session = client.wrap(racers[i])
     hover = "DEPART 2998-01-01T00:00:00Z SEPARATION 1 DRIFT 0 FROM 0,0,9 HOVER 9"
     expect_reply(edit session, "FLIGHT racer-{i} {hover}", "OK")
     ask(edit session, "COMMIT 1")
-  }))
+  })
 
   winner = replies.find("OK 1") else panic("nobody committed")
   if replies.count(reply => reply.starts_with("ERR conflict ")) != 49 {
     panic("the others weren't all refused")
   }
 
-  with_session(port, session => expect_reply(edit session, "CANCEL red/racer-{winner}", "OK"))
+  var session = client.wrap(racers[winner])
+  expect_reply(edit session, "CANCEL {team_of(winner)}/racer-{winner}", "OK")
 }
 
-fn fill_quota(edit session: Connection) {
+fn file_nine_days(edit session: Connection) {
   for day in 1..=9 {
     draft_largest_series(edit session, "day-{day}", day)
     expect_reply(edit session, "COMMIT 100", "OK 100")
   }
-
-  draft_largest_series(edit session, "day-10", 10)
-  commit_after_typo(edit session)
 }
 
-fn commit_after_typo(edit session: Connection) {
+// The longest typo, behind a flood of blank lines, stops a commit but keeps the largest draft.
+fn file_tenth_day_after_typo(edit session: Connection) {
+  draft_largest_series(edit session, "day-10", 10)
   session.send("\n".repeat(100_000) + " ".repeat(16_384) + "\n")
   expect_reply(edit session, "X ".repeat(8_192), "ERR unknown there is no such command")
-  if not ask(edit session, "COMMIT 100").starts_with("ERR unsure ") {
-    panic("the typo didn't stop the commit")
-  }
-
+  expect_refusal(edit session, "COMMIT 100", "unsure")
   expect_reply(edit session, "COMMIT 100 ANYWAY", "OK 100")
 }
 
@@ -117,7 +121,11 @@ fn expect_extended_closure(edit session: Connection) {
 fn main() {
   first = start_server()
   race_for_one_spot(first.port)
-  with_session(first.port, session => fill_quota(edit session))
+  with_session(first.port, session => {
+    file_nine_days(edit session)
+    file_tenth_day_after_typo(edit session)
+  })
+
   with_session(first.port, session => amend_largest_series(edit session))
   with_session(first.port, manager => extend_in_full_file(edit manager), team: "manager")
   _ = exec.stop(first.process, :kill, 10s)

@@ -4,13 +4,7 @@ import ./support/client { expect_refusal, expect_reply, login, with_connection, 
 import ./support/program { with_server }
 
 fn crowd_out_others(port: net.Port) {
-  _held = List.filled_by(32, _ => {
-    socket = net.connect("127.0.0.1", port)
-    var session = client.wrap(socket)
-    expect_reply(edit session, login("red"), "OK red")
-    socket
-  })
-
+  _held = List.filled_by(32, _ => client.open_session(port, "red"))
   for _ in 0..=1000 {
     with_connection(port, extra => expect_refusal(edit extra, login("red"), "too_many"))
   }

@@ -14,6 +14,14 @@ pub fn with_session<T, E>(
   })
 }
 
+// The session lasts until its socket is dropped.
+pub fn open_session(port: net.Port, team: Str) -> net.Conn {
+  socket = net.connect("127.0.0.1", port)
+  var session = wrap(socket)
+  expect_reply(edit session, login(team), "OK {team}")
+  socket
+}
+
 // Hangs up as soon as `talk` returns.
 pub fn with_connection<T, E>(port: net.Port, talk: fn(edit Connection) -> T fails E) -> T {
   socket = net.connect("127.0.0.1", port)
