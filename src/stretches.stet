@@ -4,9 +4,6 @@ import ./instants { Fraction, Instant, excess }
 // Both ends are included.
 pub data Stretch { first: Fraction, last: Fraction }
 
-// Any stretch that ends before it begins is empty, and stays so however it's cut down.
-const no_time = Stretch { first: Fraction.whole(1), last: Fraction.whole(0) }
-
 pub spec fn Stretch.has(self, time: Instant) -> Bool {
   time.rate > 0 and excess(time, @first) >= 0 and excess(time, @last) <= 0
 }
@@ -34,6 +31,8 @@ pub fn Stretch.keep_where_not_negative(edit self, offset: Int, slope: Int) {
     root = Fraction { numerator: offset, denominator: -slope }
     if root.is_before(@last) { @last = root }
   } else if offset < 0 {
-    self = no_time  // The sum never changes, so it's always negative.
+    // The sum is always negative, so nothing is kept. Any stretch that ends before it begins is
+    // empty, and stays so however it's cut down.
+    self = Stretch { first: Fraction.whole(1), last: Fraction.whole(0) }
   }
 }
