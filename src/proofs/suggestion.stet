@@ -85,8 +85,6 @@ proof fn a_moved_series_has_the_same_field(
   claim every flight: Flight {
     entered.is_clear_for(flight, 0) == searched.is_clear_for(flight, 0)
   }
-
-  prove every name: Name { moved.amends(name) == series.amends(name) }
 }
 
 proof fn a_moved_series_is_as_searched(

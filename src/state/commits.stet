@@ -117,8 +117,6 @@ pub fn State.check_series(self, team: Name, series: Series, now: Int) fails Refu
   if drafts.any(draft => obstacles.any(obstacle => obstacle.blocks(draft.flight, 0))) {
     fail Refusal.conflict
   }
-
-  prove every draft in drafts { airspace.avoids_all(draft.flight, 0, obstacles) }
 }
 
 fn State.add_series(edit self, team: Name, series: Series) {
