@@ -145,7 +145,7 @@ The team named `manager` runs the field. It has these commands too, but like any
 ## For whoever runs the server
 
 - `TOKENS` names each team and its token, which in real use should be 16 random bytes in hex. There's no TLS, so keep the server on a network that you trust.
-- Start it only once the machine's clock is right, since it begins by removing what ended over a day ago. Setting the clock back can make a departed flight cancelable.
+- Start it only once the machine's clock is right, since it removes what ended over a day ago as it starts, and then each hour. Setting the clock back can make a departed flight cancelable.
 - Replacing or editing the data folder can lose confirmed flights.
 - Give it room for every team's 32 sessions, at 8 MB of memory each, or logins can get `ERR busy`. It logs its number of slots as it starts.
 - Checking the largest series takes 2 to 4 s for each 1,000 of the longest flights that are in the air with it. Other changes wait while such a commit runs.
